@@ -1,0 +1,16 @@
+# Notes
+
+## Open questions
+1. **A late upload that ties.** The spec gives equal times to the lower station number, and also lets a late upload move a credit only to an *earlier* time. Both can't hold when the lower station uploads second. Here the tie rule wins: the credit moves, and its time stays the same. Otherwise a slow link, or the order of decoding, would decide who holds it.
+2. **What a raw capture is.** The spec gives no format. Here it's the receiver's demodulated bytes, as stamped and checksummed records, and not audio or I/Q samples.
+3. **What makes a frame unique.** Here it's the satellite and the frame's bytes. So a beacon that never changes is one frame, however many passes repeat it.
+4. **What a pass is.** Here it's one station's recording, so two stations under the same overflight have a pass each, and share frames.
+5. **Whether stations can be trusted.** Anyone may join, and a station's stamps and offset are taken at its word. A wrong or dishonest offset can win credits, and since a credit never moves to a later time, nothing takes them back.
+
+## What must always hold
+1. Each unique frame is credited to exactly one reception: the one with the earliest corrected time, and of equal times, the lower station number.
+2. A late upload never takes my credit with a later time, and never makes a credit disappear.
+3. A corrected time is my station's time plus its offset, to the microsecond, and never overflows.
+4. No frame is counted twice, even if its capture is uploaded or decoded twice. My score is the number of frames credited to me.
+5. An upload that was acknowledged gets decoded, even after a crash, and another station's backlog doesn't hold it up.
+6. Only my station's keys can upload as my station, and only I can make or revoke them.
