@@ -1,0 +1,22 @@
+// These tests find every route by themselves, including any that's added later.
+import server/access_test { Customer }
+import server/request_search
+import server/scenarios { anonymous, as_user }
+import ./scenes { register, sign_up, with_server }
+
+fn set_up_operator(name: Str) -> Customer {
+  operator = sign_up(name)
+  _ = register(operator, "{name}'s station")
+  login = anonymous().post("/login", "name={name}&password={name}+password", :form)
+  spare = as_user(name).with_login(login)
+  Customer { people: [operator], leavers: [(spare, spare.new_request("POST", "/logout", ""))] }
+}
+
+test "each route keeps operators apart" with scenarios {
+  set_time_limit(5m)
+  access_test.run(with_server, set_up_operator)
+}
+
+test "no sequence of requests breaks a rule" (seed: request_search.Seed) with scenarios {
+  request_search.run(with_server, seed, set_up_operator)
+}

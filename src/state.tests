@@ -1,0 +1,37 @@
+// These tests break each rule in `State.rules` on purpose. The routes never do, so nothing else
+// would notice if a rule were weakened or removed.
+
+// Ann has station 1.
+fn sample_state() -> State {
+  var state = State {}
+  add_station(edit state, 1, "ann")
+  state
+}
+
+// Returns the rule that stops `user_id` from making this edit to the sample state, or "" if none
+// does.
+fn broken_rule(user_id: Str, make_edit: fn(edit State)) -> Text {
+  before = sample_state()
+  var after = copy before, tx = saved_state.fake_tx(user_id, Moment.epoch())
+  make_edit(edit after)
+  saved_state.run_rules(before, after, edit tx)
+  if tx.broken_rule is some(rule) { "{rule.text()}" } else { "" }
+}
+
+fn add_station(edit state: State, number: StationNumber, operator: Str) {
+  state.stations.put(number, Station { name: "Hilltop", operator })
+}
+
+test "a station stays with the operator who registered it" {
+  rule = "a station stays with the operator who registered it"
+  expect broken_rule("bo", state => add_station(edit state, 9, "bo")) == ""
+  expect broken_rule("bo", state => add_station(edit state, 9, "ann")) == rule
+  expect broken_rule("bo", state => add_station(edit state, 1, "bo")) == rule
+  expect broken_rule("ann", state => state.stations.remove(1)) == rule
+}
+
+test "an operator has at most 100 stations" {
+  expect broken_rule("cy", state => for n in 101..=200 { add_station(edit state, n, "cy") }) == ""
+  expect broken_rule("cy", state => for n in 101..=201 { add_station(edit state, n, "cy") })
+    == "You have too many stations."
+}
