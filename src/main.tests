@@ -2,11 +2,11 @@
 import server/access_test { Customer }
 import server/request_search
 import server/scenarios { anonymous, as_user }
-import ./scenes { register, sign_up, with_server }
+import ./scenes { issue_key, register, sign_up, with_server }
 
 fn set_up_operator(name: Str) -> Customer {
   operator = sign_up(name)
-  _ = register(operator, "{name}'s station")
+  _ = issue_key(operator, register(operator, "{name}'s station"))
   login = anonymous().post("/login", "name={name}&password={name}+password", :form)
   spare = as_user(name).with_login(login)
   Customer { people: [operator], leavers: [(spare, spare.new_request("POST", "/logout", ""))] }

@@ -1,6 +1,6 @@
 // Steps that the scenes share. A scene runs the real server on a simulated network, disk and clock.
 import json
-import server/scenarios { TestClient, anonymous, as_user }
+import server/scenarios { Reply, TestClient, anonymous, as_user }
 import ./main
 
 pub fn with_server(scene: fn()) { scenarios.run(main.main, scene) }
@@ -12,4 +12,16 @@ pub fn sign_up(name: Str) -> TestClient {
 // Returns the new station's number.
 pub fn register(operator: TestClient, name: Str) -> Int {
   operator.post("/stations", json.object().put("name", name).finish()).int_at("number")
+}
+
+pub fn issue_key(operator: TestClient, station: Int) -> Reply {
+  body = json.object()
+    .put("label", "{operator.name}'s recorder")
+    .put("password", "{operator.name} password")
+  operator.post("/stations/{station}/keys", body.finish())
+}
+
+// The client that signs in with the key in this reply.
+pub fn recorder_with(key: Reply) -> TestClient {
+  as_user("recorder").with_header("authorization", "Bearer {key.text_at("key")}")
 }

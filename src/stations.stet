@@ -1,10 +1,20 @@
-// Operators register their stations.
+// Operators register their stations, and make keys for their unattended recorders.
 import json { Json }
+import server/account
+import server/api_keys
 import server/http { Created, Reply, Request, Response, SignedIn }
+import server/members
 import server/verbs { Verbs }
+import ./access
 import ./state { database, Station, StationName, StationNumber }
 
-pub fn add_routes(edit router: http.Router<Text>) { router.write("POST /stations", create) }
+pub fn add_routes(edit router: http.Router<Text>) {
+  router.write("POST /stations", create)
+  router.read("GET /stations", list_own)
+  router.with(members.slow, group => group.write("POST /stations/:number/keys", create_key))
+  router.read("GET /stations/:number/keys", list_keys)
+  router.write("DELETE /stations/:number/keys/:id", revoke_key)
+}
 
 data NewStation is Json { name: StationName }
 data StationView is Json { number: StationNumber, name: Text }
@@ -15,5 +25,61 @@ fn create(caller: SignedIn<Text>, request: Request, new: NewStation) -> Response
     number = state.stations.size() + 1
     state.stations.insert(number, Station { name: new.name, operator: tx.user_id })
     Created(StationView { number, name: new.name }).respond()
+  })
+}
+
+data StationList is Json { stations: List<StationView> }
+
+fn list_own(caller: SignedIn<Text>, request: Request) -> StationList {
+  database.read(request, state => {
+    own = state.stations.all_with_key(it => it.operator, caller.id)
+    StationList {
+      stations: own.map(row => StationView { number: row.key(), name: row.value().name }),
+    }
+  })
+}
+
+data NewKey is Json { label: Text, password: account.Password }
+
+// This needs the password, so that a stolen session can't make a key that outlasts it. The library
+// adds the key to the response as "key", which is the only time that it's shown.
+fn create_key(
+  caller: SignedIn<Text>,
+  request: Request,
+  number: StationNumber,
+  new: NewKey,
+) -> Response {
+  api_keys.create(
+    request,
+    caller,
+    new.password,
+    new.label,
+    database,
+    password_grace: 0s,
+    (state, tx, key) => {
+      access.check_operates(state, tx.user_id, number)
+      Created(key).respond()
+    },
+    rights: :team(access.key_team(number)),
+  )
+}
+
+data KeyList is Json { keys: List<api_keys.Key> }
+
+fn list_keys(caller: SignedIn<Text>, request: Request, number: StationNumber) -> KeyList {
+  database.read(request, state => access.check_operates(state, caller.id, number))
+  KeyList { keys: api_keys.list(database.members(), :team(access.key_team(number))) }
+}
+
+fn revoke_key(
+  caller: SignedIn<Text>,
+  request: Request,
+  number: StationNumber,
+  id: Str,
+) -> Response {
+  database.write(request, caller, (state, tx) => {
+    access.check_operates(state, tx.user_id, number)
+    api_keys.revoke(edit tx, :team(access.key_team(number)), id)
+    http.empty(204)
   })
 }

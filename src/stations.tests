@@ -1,6 +1,6 @@
 import tasks
 import server/scenarios { anonymous, kill, start }
-import ./scenes { register, sign_up, with_server }
+import ./scenes { issue_key, recorder_with, register, sign_up, with_server }
 
 test "stations are numbered in the order that they register, across a crash" with scenarios {
   with_server(() => {
@@ -24,5 +24,44 @@ test "a station needs an operator and a name" with scenarios {
   with_server(() => {
     expect anonymous().post("/stations", `{"name":"Hilltop"}`).status() == 401
     expect sign_up("ann").post("/stations", `{"name":" "}`).status() == 400
+  })
+}
+
+test "an operator's list has only their own stations" with scenarios {
+  with_server(() => {
+    (ann, bo) = (sign_up("ann"), sign_up("bo"))
+    _ = register(ann, "Hilltop")
+    _ = register(bo, "Harbor")
+    expect bo.get("/stations").body == `{"stations":[{"number":2,"name":"Harbor"}]}`
+  })
+}
+
+test "only a station's operator can make, list or revoke its keys" with scenarios {
+  with_server(() => {
+    (ann, bo) = (sign_up("ann"), sign_up("bo"))
+    (hilltop, harbor) = (register(ann, "Hilltop"), register(bo, "Harbor"))
+    id = issue_key(ann, hilltop).text_at("id")
+
+    expect issue_key(bo, hilltop).status() == 403
+    expect issue_key(bo, 3).status() == 404
+    expect bo.get("/stations/{hilltop}/keys").status() == 403
+    expect bo.delete("/stations/{hilltop}/keys/{id}").status() == 403
+    expect bo.delete("/stations/{harbor}/keys/{id}").status() == 404
+    expect ann.get("/stations/{hilltop}/keys").int_at("keys.size") == 1
+
+    expect ann.delete("/stations/{hilltop}/keys/{id}").status() == 204
+    expect ann.get("/stations/{hilltop}/keys").int_at("keys.size") == 0
+  })
+}
+
+test "making a key takes the password, and a key can't manage stations" with scenarios {
+  with_server(() => {
+    ann = sign_up("ann")
+    keys = "/stations/{register(ann, "Hilltop")}/keys"
+    expect ann.post(keys, `{"label":"shed","password":"a wrong guess"}`).status() == 403
+
+    recorder = recorder_with(issue_key(ann, 1))
+    expect recorder.get(keys).status() == 401
+    expect recorder.post("/stations", `{"name":"Harbor"}`).status() == 401
   })
 }
