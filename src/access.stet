@@ -1,6 +1,7 @@
 // Who may act for a station. Everything that's been decoded is pooled, so any operator may read it.
 import error
-import ./state { State, StationNumber }
+import ./credit { StationNumber }
+import ./state { State }
 
 // A station's keys belong to a "team" of server/api_keys that has this id.
 pub fn key_team(station: StationNumber) -> Text { "{station}" }

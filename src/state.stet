@@ -1,8 +1,8 @@
 // The stored data, and the rules that every change to it has to pass.
 import server/saved_state { Tx }
 import server/store
+import ./credit { StationNumber }
 
-pub type StationNumber = Int where it >= 1
 pub type StationName = Text where not it.is_blank() and it.char_count() <= 80
 
 // `operator` is the id of the member who registered it.

@@ -6,7 +6,8 @@ import server/http { Created, Reply, Request, Response, SignedIn }
 import server/members
 import server/verbs { Verbs }
 import ./access
-import ./state { database, Station, StationName, StationNumber }
+import ./credit { StationNumber }
+import ./state { database, Station, StationName }
 
 pub fn add_routes(edit router: http.Router<Text>) {
   router.write("POST /stations", create)
