@@ -1,5 +1,8 @@
 // Who may act for a station. Everything that's been decoded is pooled, so any operator may read it.
 import error
+import server/api_keys
+import server/http { SignedIn }
+import server/members
 import ./credit { StationNumber }
 import ./state { State }
 
@@ -12,4 +15,11 @@ pub fn check_operates(state: State, member: Str, number: StationNumber) {
   if error.found(state.stations.get(number)).operator != member {
     fail error.forbidden("that's another operator's station", code: "not_your_station")
   }
+}
+
+// Returns the station whose key the caller signed in with.
+pub fn station_of(all: members.Members, caller: SignedIn<Text>) -> StationNumber {
+  team = api_keys.team_of(all, caller) else fail error.forbidden(code: "not_a_recorder")
+  number = team.to_int() else panic("a key's team is a station's number")
+  number
 }

@@ -25,3 +25,16 @@ pub fn issue_key(operator: TestClient, station: Int) -> Reply {
 pub fn recorder_with(key: Reply) -> TestClient {
   as_user("recorder").with_header("authorization", "Bearer {key.text_at("key")}")
 }
+
+// Registers a station, and returns its recorder.
+pub fn new_recorder(operator: TestClient) -> TestClient {
+  recorder_with(issue_key(operator, register(operator, "Hilltop")))
+}
+
+pub fn upload(recorder: TestClient, capture: [u8], offset: Int = 0, satellite: Int = 7) -> Reply {
+  recorder.call_with_bytes(
+    "POST",
+    "/passes?satellite={satellite}&clock_offset_us={offset}",
+    capture,
+  )
+}

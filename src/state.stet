@@ -1,6 +1,8 @@
 // The stored data, and the rules that every change to it has to pass.
+import server/attachments
 import server/saved_state { Tx }
 import server/store
+import ./clock { Offset }
 import ./credit { StationNumber }
 
 pub type StationName = Text where not it.is_blank() and it.char_count() <= 80
@@ -16,8 +18,38 @@ pub StationIndexes is store.Indexes<StationNumber, Station> {
   }
 }
 
+// A NORAD catalog number, which has up to nine digits.
+pub type Satellite = Int where 1 <= it <= 999_999_999
+
+// What a recorder sent.
+pub data Upload {
+  station: StationNumber,
+  satellite: Satellite,
+  clock_offset: Offset,
+  capture: attachments.File,
+}
+
+// Two uploads with the same fingerprint would decode to the same receptions.
+pub type Fingerprint = (StationNumber, Satellite, Offset, Text)
+
+pub fn Upload.fingerprint(self) -> Fingerprint {
+  (@station, @satellite, @clock_offset, @capture.sha256)
+}
+
+// One station's recording of a satellite's pass.
+pub data Pass { upload: Upload, uploaded_at: Moment }
+
+pub data PassIndexes { fingerprint: store.Index<Fingerprint> }
+
+pub PassIndexes is store.Indexes<Text, Pass> {
+  fn add_keys(edit self, _id: Text, pass: Pass) {
+    @fingerprint.add_unique(pass.upload.fingerprint())
+  }
+}
+
 pub type State {
   pub stations: store.Table<StationNumber, Station, store.InMemory, StationIndexes> = store.Table(),
+  pub passes: store.Table<Text, Pass, store.InMemory, PassIndexes> = store.Table(),
 }
 
 pub State is store.Tables
@@ -26,10 +58,17 @@ pub const database = saved_state.Database<State>.new()
 
 pub State is saved_state.Stored {
   keeps_members = true
+  keeps_files = true
 
   fn rules(before: State, after: State, edit tx: Tx) {
     // A new table won't compile until it's listed here.
-    State { stations } = after
+    State { stations, passes } = after
+
+    keeps_upload = passes.all_changes(before.passes, (_, was, now) => {
+      now is some(pass) and pass.upload == (was?.upload else pass.upload)
+    })
+
+    tx.guard_rule("a pass keeps what was uploaded", keeps_upload)
 
     keeps_operator = stations.all_changes(before.stations, (_, was, now) => {
       now is some(station) and station.operator == (was?.operator else tx.user_id)

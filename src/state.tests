@@ -1,10 +1,13 @@
 // These tests break each rule in `State.rules` on purpose. The routes never do, so nothing else
 // would notice if a rule were weakened or removed.
 
-// Ann has station 1.
+import server/attachments { fake_file }
+
+// Ann has station 1, which has uploaded pass "p1".
 fn sample_state() -> State {
   var state = State {}
   add_station(edit state, 1, "ann")
+  add_pass(edit state, "p1", 1, 0)
   state
 }
 
@@ -20,6 +23,18 @@ fn broken_rule(user_id: Str, make_edit: fn(edit State)) -> Text {
 
 fn add_station(edit state: State, number: StationNumber, operator: Str) {
   state.stations.put(number, Station { name: "Hilltop", operator })
+}
+
+fn add_pass(edit state: State, id: Str, station: StationNumber, clock_offset: Offset) {
+  upload = Upload { station, satellite: 7, clock_offset, capture: fake_file(id) }
+  state.passes.put(id, Pass { upload, uploaded_at: Moment.epoch() })
+}
+
+test "a pass keeps what was uploaded" {
+  rule = "a pass keeps what was uploaded"
+  expect broken_rule("", state => add_pass(edit state, "p9", 1, 0)) == ""
+  expect broken_rule("", state => add_pass(edit state, "p1", 1, -5)) == rule
+  expect broken_rule("", state => state.passes.remove("p1")) == rule
 }
 
 test "a station stays with the operator who registered it" {

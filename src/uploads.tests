@@ -1,0 +1,79 @@
+import tasks
+import server/scenarios { anonymous, power_loss, start, stored_rows, wait }
+import ./recorder { recording }
+import ./scenes { issue_key, new_recorder, recorder_with, register, sign_up, upload, with_server }
+
+fn sample() -> List<u8> { recording([(1_000, "hello")]) }
+
+test "an acknowledged capture survives a power loss, and any operator can download it"
+    with scenarios {
+  with_server(() => {
+    reply = upload(new_recorder(sign_up("ann")), sample())
+    expect reply.status() == 202
+    power_loss()
+    start([])
+
+    (bo, path) = (sign_up("bo"), "/passes/{reply.text_at("id")}/capture")
+    expect bo.get(path).bytes() == sample()
+    expect anonymous().get(path).status() == 401
+    expect bo.get("/passes/nothing/capture").status() == 404
+  })
+}
+
+test "the same upload twice is one pass, even at the same time" with scenarios {
+  with_server(() => {
+    recorder = new_recorder(sign_up("ann"))
+    replies = simulate(only: [], () => tasks.map_index(2, _ => upload(recorder, sample())))
+    expect replies.map(reply => reply.status()).sorted() == [200, 202]
+    expect replies[0].text_at("id") == replies[1].text_at("id")
+  })
+}
+
+test "another station, satellite, offset or capture makes another pass" with scenarios {
+  with_server(() => {
+    ann = sign_up("ann")
+    recorder = new_recorder(ann)
+    expect upload(recorder, sample()).status() == 202
+    expect upload(new_recorder(ann), sample()).status() == 202
+    expect upload(recorder, sample(), satellite: 8).status() == 202
+    expect upload(recorder, sample(), offset: 1).status() == 202
+    expect upload(recorder, []).status() == 202
+  })
+}
+
+test "an upload needs a satellite and a whole offset, both in range" with scenarios {
+  with_server(() => {
+    recorder = new_recorder(sign_up("ann"))
+    for query in ["satellite=7", "clock_offset_us=0", "satellite=7&clock_offset_us=0.5"] {
+      expect recorder.call_with_bytes("POST", "/passes?{query}", sample()).status() == 400
+    }
+
+    for offset in [Int.min_value(), -(1 << 52) - 1, (1 << 52) + 1, Int.max_value()] {
+      expect upload(recorder, sample(), offset).status() == 400
+    }
+
+    expect upload(recorder, sample(), satellite: 0).status() == 400
+    expect stored_rows("passes").is_empty()
+  })
+}
+
+test "only a live key can upload, even if it's revoked partway through" with scenarios {
+  with_server(() => {
+    ann = sign_up("ann")
+    key = issue_key(ann, register(ann, "Hilltop"))
+    expect upload(anonymous(), sample()).status() == 401
+    expect upload(ann, sample()).status() == 401
+
+    (slow, _) = tasks.all(
+      () => upload(recorder_with(key).with_slow_body(10s), sample()),
+      () => {
+        wait(2s)
+        expect ann.delete("/stations/1/keys/{key.text_at("id")}").status() == 204
+      },
+    )
+
+    expect slow.status() == 401
+    expect upload(recorder_with(key), sample()).status() == 401
+    expect stored_rows("passes").is_empty()
+  })
+}
