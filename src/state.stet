@@ -4,6 +4,7 @@ import server/saved_state { Tx }
 import server/store
 import ./clock { Offset }
 import ./credit { StationNumber }
+import ./ledger { Ledger, Satellite }
 
 pub type StationName = Text where not it.is_blank() and it.char_count() <= 80
 
@@ -17,9 +18,6 @@ pub StationIndexes is store.Indexes<StationNumber, Station> {
     @operator.add(station.operator)
   }
 }
-
-// A NORAD catalog number, which has up to nine digits.
-pub type Satellite = Int where 1 <= it <= 999_999_999
 
 // What a recorder sent.
 pub data Upload {
@@ -50,6 +48,7 @@ pub PassIndexes is store.Indexes<Text, Pass> {
 pub type State {
   pub stations: store.Table<StationNumber, Station, store.InMemory, StationIndexes> = store.Table(),
   pub passes: store.Table<Text, Pass, store.InMemory, PassIndexes> = store.Table(),
+  pub ledger: Ledger = Ledger.new(),
 }
 
 pub State is store.Tables
@@ -62,7 +61,16 @@ pub State is saved_state.Stored {
 
   fn rules(before: State, after: State, edit tx: Tx) {
     // A new table won't compile until it's listed here.
-    State { stations, passes } = after
+    State { stations, passes, ledger: _ } = after
+
+    only_improves = after.ledger.credits_only_improve(before.ledger)
+    tx.guard_rule("a credit moves only to a reception that beats it", only_improves)
+
+    is_earliest = after.ledger.no_reception_beats_its_credit(before.ledger)
+    tx.guard_rule("no reception beats its frame's credit", is_earliest)
+
+    adds_up = after.ledger.scores_count_credits(before.ledger)
+    tx.guard_rule("a station's score is the number of its credits", adds_up)
 
     keeps_upload = passes.all_changes(before.passes, (_, was, now) => {
       now is some(pass) and pass.upload == (was?.upload else pass.upload)

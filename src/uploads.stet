@@ -7,7 +7,8 @@ import server/rules
 import server/verbs { Verbs }
 import ./access
 import ./clock { Offset }
-import ./state { database, Pass, Satellite, Upload }
+import ./ledger { Satellite }
+import ./state { database, Pass, Upload }
 
 // That's over a quarter of an hour at 115,200 baud.
 const max_capture_bytes = 16 << 20

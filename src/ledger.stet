@@ -1,0 +1,89 @@
+// Every unique frame, who heard it, and who holds its credit. Only `Ledger.hear` changes these.
+import sha256
+import server/store
+import ./clock { Corrected }
+import ./credit { Reception, StationNumber }
+
+// A NORAD catalog number, which has up to nine digits.
+pub type Satellite = Int where 1 <= it <= 999_999_999
+
+pub type FrameId = [u8; 32]
+
+// The same bytes from another satellite are another frame.
+pub fn frame_id(satellite: Satellite, bytes: [u8]) -> FrameId {
+  sha256.sha256(concat([u32(satellite).be_bytes(), bytes]))
+}
+
+pub data Frame { bytes: List<u8>, credit: Reception }
+
+pub data ReceptionIndexes { in_pass: store.Index<(Text, Corrected)> }
+
+pub ReceptionIndexes is store.Indexes<(Text, FrameId), Reception> {
+  fn add_keys(edit self, _key: (Text, FrameId), heard: Reception) {
+    @in_pass.add((heard.pass, heard.at))
+  }
+}
+
+pub type Ledger {
+  pub readonly frames: store.Table<FrameId, Frame, store.OnDisk> = store.Table(),
+
+  // Each pass's earliest reception of each frame.
+  pub readonly receptions: store.Table<(Text, FrameId), Reception, store.OnDisk, ReceptionIndexes> =
+    store.Table(),
+
+  // How many credits each station holds. One that holds none has no row.
+  pub readonly scores: store.Table<StationNumber, Int> = store.Table(),
+}
+
+pub Ledger is store.Tables
+
+pub fn Ledger.new() -> Ledger { Ledger {} }
+
+// Records one reception of a frame. It's safe to repeat.
+pub fn Ledger.hear(edit self, id: FrameId, bytes: [u8], heard: Reception) {
+  key = (heard.pass, id)
+  earlier = @receptions.get(key)
+  if earlier is none or (earlier is some(known) and heard.beats(known)) {
+    @receptions.put(key, heard)
+  }
+
+  holder = @frames.get(id)?.credit
+  winner = credit.award(holder, heard)
+  if some(winner) == holder { return }
+
+  @frames.put(id, Frame { bytes, credit: winner })
+  if holder is some(loser) { @add_to_score(loser.station, -1) }
+  @add_to_score(winner.station, 1)
+}
+
+fn Ledger.add_to_score(edit self, station: StationNumber, change: Int) {
+  score = (@scores.get(station) else 0) + change
+  if score == 0 { @scores.remove(station) } else { @scores.put(station, score) }
+}
+
+// These say whether a change from `before` to this ledger is allowed. `State.rules` asks each.
+
+pub fn Ledger.credits_only_improve(self, before: Ledger) -> Bool {
+  @frames.all_changes(before.frames, (_, was, now) => match (was, now) {
+    (none, _) => true
+    (some(_), none) => false
+    (some(old_frame), some(frame)) => frame.credit.beats(old_frame.credit)
+  })
+}
+
+pub fn Ledger.no_reception_beats_its_credit(self, before: Ledger) -> Bool {
+  @receptions.all_changes(before.receptions, ((_, id), _, now) => {
+    now is some(heard) and @frames.get(id) is some(frame) and not heard.beats(frame.credit)
+  })
+}
+
+pub fn Ledger.scores_count_credits(self, before: Ledger) -> Bool {
+  @frames.totals_match(
+    before.frames,
+    key: frame => frame.credit.station,
+    amount: _ => 1,
+    totals: @scores,
+    totals_before: before.scores,
+    total: score => score,
+  )
+}

@@ -1,0 +1,86 @@
+type Few = Int where 1 <= it <= 3
+
+// Small numbers make ties and repeats common.
+data Event { frame: Few, station: Few, pass: Few, at: Few }
+
+fn Event.id(self) -> FrameId { frame_id(7, "{@frame}") }
+
+fn Event.reception(self) -> Reception {
+  Reception { at: @at, station: @station, pass: "{@station}-{@pass}" }
+}
+
+fn ledger_after(events: [Event]) -> Ledger {
+  var ledger = Ledger {}
+  for event in events { ledger.hear(event.id(), "{event.frame}", event.reception()) }
+  ledger
+}
+
+// The spec's rule, worked out from the whole history at once.
+fn first_to_hear(events: [Event], frame: Int) -> (Int, Int)? {
+  heard = events.filter(event => event.frame == frame)
+  earliest = try heard.map(event => event.at).min()
+  (earliest, try heard.filter(event => event.at == earliest).map(event => event.station).min())
+}
+
+test "credits and scores match a plain model, in any order and with repeats" (events: List<Event>) {
+  ledger = ledger_after(each(events, events.reversed(), events + events))
+  firsts = [1, 2, 3].filter_map(frame => first_to_hear(events, frame))
+  expect ledger.frames.size() == firsts.size
+
+  for event in events {
+    held = ledger.frames.get(event.id())?.credit else panic("a frame that was heard has a credit")
+    expect first_to_hear(events, event.frame) is some((at, station))
+      and held.at == at
+      and held.station == station
+    expect ledger.receptions.get((held.pass, event.id())) == some(held)
+  }
+
+  for station in 1..=3 {
+    score = firsts.count(((_, holder)) => holder == station)
+    expect ledger.scores.get(station) == if score == 0 { none } else { some(score) }
+  }
+}
+
+test "the same bytes from two satellites are two frames" {
+  expect frame_id(7, "beacon") != frame_id(8, "beacon")
+}
+
+// The rest break each rule on purpose, which `hear` never does.
+const first = Event { frame: 1, station: 2, pass: 1, at: 2 }
+
+fn with_credit(at: Corrected, station: StationNumber) -> Ledger {
+  var ledger = ledger_after([first])
+  ledger.frames.put(first.id(), Frame {
+    bytes: [],
+    credit: Reception { at, station, pass: "late" },
+  })
+
+  ledger
+}
+
+test "a credit can't get later, go to a higher station in a tie, or disappear" {
+  before = ledger_after([first])
+  expect with_credit(at: 1, station: 3).credits_only_improve(before)
+  expect not with_credit(at: 3, station: 1).credits_only_improve(before)
+  expect not with_credit(at: 2, station: 3).credits_only_improve(before)
+
+  var emptied = copy before
+  emptied.frames.remove(first.id())
+  expect not emptied.credits_only_improve(before)
+}
+
+test "an earlier reception can't be saved without its credit" {
+  before = ledger_after([first])
+  var after = copy before
+  earlier = Event { ..first, pass: 2, at: 1 }.reception()
+  after.receptions.put((earlier.pass, first.id()), earlier)
+  expect not after.no_reception_beats_its_credit(before)
+}
+
+test "a score can't move without a credit, nor a credit without the scores" {
+  before = ledger_after([first])
+  var inflated = copy before
+  inflated.scores.put(2, 2)
+  expect not inflated.scores_count_credits(before)
+  expect not with_credit(at: 1, station: 3).scores_count_credits(before)
+}
