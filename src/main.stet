@@ -13,6 +13,8 @@ import server/saved_state
 import server/saved_state_disk
 import ./accounts
 import ./uploads
+import ./decoding
+import ./passes
 import ./state { database }
 import ./stations
 
@@ -20,6 +22,8 @@ fn add_routes(edit router: http.Router<Text>) {
   accounts.add_routes(edit router)
   stations.add_routes(edit router)
   uploads.add_routes(edit router)
+  passes.add_routes(edit router)
+  decoding.add_worker(edit router)
   router.health("/healthz", () => true)
 }
 

@@ -1,6 +1,6 @@
 // Steps that the scenes share. A scene runs the real server on a simulated network, disk and clock.
 import json
-import server/scenarios { Reply, TestClient, anonymous, as_user }
+import server/scenarios { Reply, TestClient, anonymous, as_user, becomes_true }
 import ./main
 
 pub fn with_server(scene: fn()) { scenarios.run(main.main, scene) }
@@ -37,4 +37,15 @@ pub fn upload(recorder: TestClient, capture: [u8], offset: Int = 0, satellite: I
     "/passes?satellite={satellite}&clock_offset_us={offset}",
     capture,
   )
+}
+
+pub fn is_decoded(operator: TestClient, pass: Str) -> Bool {
+  operator.get("/passes/{pass}").text_at("status") == "decoded"
+}
+
+// Waits until the pass in this reply to an upload has been decoded, and returns its id.
+pub fn decoded(operator: TestClient, uploaded: Reply) -> Text {
+  id = uploaded.text_at("id")
+  expect becomes_true(15m, () => is_decoded(operator, id))
+  id
 }

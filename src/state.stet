@@ -35,7 +35,14 @@ pub fn Upload.fingerprint(self) -> Fingerprint {
 }
 
 // One station's recording of a satellite's pass.
-pub data Pass { upload: Upload, uploaded_at: Moment }
+pub data Pass {
+  upload: Upload,
+  uploaded_at: Moment,
+  decoded_bytes: Size = 0,
+  damaged_records: Int = 0,
+}
+
+pub fn Pass.is_decoded(self) -> Bool { @decoded_bytes == @upload.capture.blob.size }
 
 pub data PassIndexes { fingerprint: store.Index<Fingerprint> }
 
@@ -58,6 +65,7 @@ pub const database = saved_state.Database<State>.new()
 pub State is saved_state.Stored {
   keeps_members = true
   keeps_files = true
+  keeps_jobs = true
 
   fn rules(before: State, after: State, edit tx: Tx) {
     // A new table won't compile until it's listed here.

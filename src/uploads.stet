@@ -7,6 +7,7 @@ import server/rules
 import server/verbs { Verbs }
 import ./access
 import ./clock { Offset }
+import ./decoding
 import ./ledger { Satellite }
 import ./state { database, Pass, Upload }
 
@@ -54,8 +55,9 @@ fn receive(caller: SignedIn<Text>, edit out: http.Stream, request: Request, deta
         return http.json_of(200, Receipt { id })
       }
 
-      id = tx.new_id()
-      state.passes.insert(id, Pass { upload, uploaded_at: tx.now })
+      (id, pass) = (tx.new_id(), Pass { upload, uploaded_at: tx.now })
+      decoding.queue_rest(edit tx, id, pass)
+      state.passes.insert(id, pass)
       http.json_of(202, Receipt { id })
     },
   )

@@ -1,0 +1,73 @@
+// Decodes passes in the background, one window of a capture at a time.
+//
+// A pass that isn't finished has one job, which is saved with its upload or with its last window.
+// So a restart loses none, which it would in server/work_queue. Stations take turns by the window,
+// so neither a backlog nor one long capture holds up the others.
+import server/blobs
+import server/http
+import server/jobs
+import server/saved_state { Tx }
+import ./capture
+import ./clock
+import ./credit { Reception }
+import ./ledger { FrameId }
+import ./state { database, Pass, State, Upload }
+
+// Other writers wait while a window is saved, and this holds about 1,200 frames at most.
+const window_bytes = 16 << 10
+
+// Each job is a pass's id.
+data Decodes {}
+Decodes is jobs.Queue { name = "decodes" }
+
+pub fn add_worker(edit router: http.Router<Text>) {
+  options = jobs.Options { give_up: :not_ever, max_concurrent: 4, max_concurrent_per_owner: 1 }
+  router.background(() => Decodes {}.run(database, :exact, decode_next, save_window, options))
+}
+
+// Call this in the change that saves the pass.
+pub inline fn queue_rest(edit tx: Tx, id: Str, pass: Pass) {
+  if not pass.is_decoded() { Decodes {}.add(edit tx, "{pass.upload.station}", id) }
+}
+
+data Heard { id: FrameId, bytes: List<u8>, reception: Reception }
+
+// What was found in a capture's window, which stops at `end`.
+data Window { end: Size, heard: List<Heard>, damaged: Int }
+
+fn decode_next(job: jobs.Job<Text>) -> Window {
+  pass = database.state().passes.get(job.value) else panic("no pass is ever removed")
+  blob = pass.upload.capture.blob
+  start = pass.decoded_bytes
+  end = min(start + window_bytes, blob.size)
+
+  var bytes = List<u8>()
+  read_end = min(end + capture.lookahead_bytes, blob.size)
+  blobs.read(database.upload_folder(), blob, start, read_end, chunk => bytes.extend(chunk))
+
+  decoded = capture.decode(bytes, end - start)
+  heard = decoded.records.map(record => heard_in(job.value, pass.upload, record))
+  Window { end, heard, damaged: decoded.damaged }
+}
+
+fn heard_in(pass: Str, upload: Upload, record: capture.Record) -> Heard {
+  claim result.reception.at == record.stamp + upload.clock_offset
+  claim result.reception.station == upload.station
+
+  at = clock.correct(record.stamp, upload.clock_offset)
+  Heard {
+    id: ledger.frame_id(upload.satellite, record.frame),
+    bytes: record.frame,
+    reception: Reception { at, station: upload.station, pass },
+  }
+}
+
+fn save_window(edit state: State, edit tx: Tx, id: Text, window: Window) {
+  for heard in window.heard { state.ledger.hear(heard.id, heard.bytes, heard.reception) }
+
+  var pass = state.passes.get(id) else panic("no pass is ever removed")
+  pass.decoded_bytes = window.end
+  pass.damaged_records += window.damaged
+  queue_rest(edit tx, id, pass)
+  state.passes.put(id, pass)
+}

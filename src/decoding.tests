@@ -1,0 +1,65 @@
+import tasks
+import server/scenarios { kill, set_disk_fault, start, wait }
+import ./recorder { record, recording }
+import ./scenes { is_decoded, new_recorder, sign_up, upload, with_server }
+
+// Frames of about 1,000 bytes that all differ, so sixteen or so fill a window.
+fn long_capture(frames: Int, name: Str = "") -> List<u8> {
+  var bytes = List<u8>()
+  for i in 0..frames { bytes.extend(record(u64(i), "{name}{i}".pad_end(1_000))) }
+  bytes
+}
+
+test "a pass counts its unique frames and its damaged records" with scenarios {
+  with_server(() => {
+    ann = sign_up("ann")
+    sent = concat([recording([(1, "a"), (2, "b"), (3, "a")]), [0xc0], "static"])
+    id = scenes.decoded(ann, upload(new_recorder(ann), sent, offset: -40, satellite: 9))
+
+    pass = ann.get("/passes/{id}")
+    expect pass.int_at("frames") == 2 and pass.int_at("damaged_records") == 1
+    expect pass.int_at("station") == 1 and pass.int_at("satellite") == 9
+    expect pass.int_at("clock_offset_us") == -40 and pass.int_at("capture_bytes") == sent.size
+    expect ann.get("/passes/nothing").status() == 404
+  })
+}
+
+test "a capture with no records is a pass with no frames" with scenarios {
+  with_server(() => {
+    ann = sign_up("ann")
+    id = scenes.decoded(ann, upload(new_recorder(ann), "x".repeat(each(0, 1, window_bytes))))
+    expect ann.get("/passes/{id}").int_at("frames") == 0
+  })
+}
+
+test "a long capture is finished after a crash in the middle of decoding" with scenarios {
+  with_server(() => {
+    ann = sign_up("ann")
+    recorder = new_recorder(ann)
+    set_disk_fault(:slow(1s))
+    reply = upload(recorder, long_capture(200))
+    path = "/passes/{reply.text_at("id")}"
+    wait(4s)
+    expect 0 < ann.get(path).int_at("frames") < 200
+
+    kill()
+    set_disk_fault(:ok)
+    start([])
+    _ = scenes.decoded(ann, reply)
+    expect ann.get(path).int_at("frames") == 200 and ann.get(path).int_at("damaged_records") == 0
+  })
+}
+
+test "a busy station doesn't hold up another" with scenarios {
+  with_server(() => {
+    ann = sign_up("ann")
+    (busy, quiet) = (new_recorder(ann), new_recorder(ann))
+    set_disk_fault(:slow(100ms))
+    backlog = tasks.map_index(6, i => upload(busy, long_capture(160, "{i}-")).text_at("id"))
+
+    id = upload(quiet, recording([(1, "a")])).text_at("id")
+    wait(1s)
+    expect is_decoded(ann, id)
+    expect backlog.count(pass => is_decoded(ann, pass)) <= 1
+  })
+}
