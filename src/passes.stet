@@ -1,11 +1,19 @@
-// Operators browse the pooled passes.
+// Operators browse the pooled passes, and see who holds the credit for each of their frames.
+import codec
 import error
 import json { Json }
 import server/http { Request, SignedIn }
 import server/verbs { Verbs }
-import ./state { database, Pass, State }
+import ./credit { Reception, StationNumber }
+import ./ledger { FrameId, Satellite }
+import ./paging { Paging }
+import ./state { any_number, database, Pass, State }
 
-pub fn add_routes(edit router: http.Router<Text>) { router.read("GET /passes/:id", show) }
+pub fn add_routes(edit router: http.Router<Text>) {
+  router.read("GET /passes", list)
+  router.read("GET /passes/:id", show)
+  router.read("GET /passes/:id/frames", list_frames)
+}
 
 type Status = decoding | decoded
 
@@ -37,4 +45,56 @@ fn pass_view(state: State, id: Str, pass: Pass) -> PassView {
 
 fn show(_: SignedIn<Text>, request: Request, id: Str) -> PassView {
   database.read(request, state => pass_view(state, id, error.found(state.passes.get(id))))
+}
+
+data Filter is http.Query { satellite: Satellite?, station: StationNumber? }
+
+fn or_any(number: Int?) -> Int { number else any_number }
+
+data PassList { passes: List<PassView>, next: Text? }
+PassList is Json { writes_null = true }
+
+// The latest upload comes first.
+fn list(_: SignedIn<Text>, request: Request, filter: Filter, wanted: Paging) -> PassList {
+  database.read(request, state => {
+    key = (or_any(filter.satellite), or_any(filter.station))
+    rows = state.passes.all_with_key(it => it.filter, key).reversed()
+    page = rows.page(wanted.from, wanted.limit, (id, pass) => pass_view(state, id, pass))
+    PassList { passes: page.items, next: page.next }
+  })
+}
+
+data CreditView is Json { station: Int, station_name: Text, pass: Text, heard_at_us: Int }
+
+// `heard_at_us` is this pass's corrected time, and `credit` may be another pass's.
+data FrameView is Json { id: Text, hex: Text, heard_at_us: Int, credit: CreditView }
+
+fn frame_view(state: State, id: FrameId, heard: Reception) -> FrameView {
+  frame = state.ledger.frames.get(id) else panic("a reception is saved with its frame")
+  Reception { at, station, pass } = frame.credit
+  FrameView {
+    id: codec.hex(id),
+    hex: codec.hex(frame.bytes),
+    heard_at_us: heard.at,
+    credit: CreditView {
+      station,
+      station_name: state.station_name(station),
+      pass,
+      heard_at_us: at,
+    },
+  }
+}
+
+data FrameList { frames: List<FrameView>, next: Text? }
+FrameList is Json { writes_null = true }
+
+// Frames come in the order that this pass first heard them.
+fn list_frames(_: SignedIn<Text>, request: Request, id: Str, wanted: Paging) -> FrameList {
+  database.read(request, state => {
+    if not state.passes.has(id) { fail error.not_found() }
+    rows = state.ledger.receptions.all_by(it => it.in_pass).under(id)
+    page =
+      rows.page(wanted.from, wanted.limit, ((_, frame), heard) => frame_view(state, frame, heard))
+    FrameList { frames: page.items, next: page.next }
+  })
 }

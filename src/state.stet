@@ -44,11 +44,17 @@ pub data Pass {
 
 pub fn Pass.is_decoded(self) -> Bool { @decoded_bytes == @upload.capture.blob.size }
 
-pub data PassIndexes { fingerprint: store.Index<Fingerprint> }
+// `filter` is a satellite and a station, where `any_number` stands for all of them.
+pub data PassIndexes { fingerprint: store.Index<Fingerprint>, filter: store.Index<(Int, Int)> }
+
+pub const any_number = 0
 
 pub PassIndexes is store.Indexes<Text, Pass> {
   fn add_keys(edit self, _id: Text, pass: Pass) {
     @fingerprint.add_unique(pass.upload.fingerprint())
+    for satellite in [Int(pass.upload.satellite), any_number] {
+      for station in [Int(pass.upload.station), any_number] { @filter.add((satellite, station)) }
+    }
   }
 }
 
@@ -59,6 +65,10 @@ pub type State {
 }
 
 pub State is store.Tables
+
+pub fn State.station_name(self, number: StationNumber) -> Text {
+  @stations.get(number)?.name else panic("no station is ever removed")
+}
 
 pub const database = saved_state.Database<State>.new()
 
