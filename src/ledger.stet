@@ -24,6 +24,13 @@ pub ReceptionIndexes is store.Indexes<(Text, FrameId), Reception> {
   }
 }
 
+pub data ScoreIndexes { rank: store.Index<(Int, Int)> }
+
+// Walked in reverse, this gives the highest score first, and of equal ones, the lower station.
+pub ScoreIndexes is store.Indexes<StationNumber, Int> {
+  fn add_keys(edit self, station: StationNumber, score: Int) { @rank.add((score, -station)) }
+}
+
 pub type Ledger {
   pub readonly frames: store.Table<FrameId, Frame, store.OnDisk> = store.Table(),
 
@@ -32,7 +39,8 @@ pub type Ledger {
     store.Table(),
 
   // How many credits each station holds. One that holds none has no row.
-  pub readonly scores: store.Table<StationNumber, Int> = store.Table(),
+  pub readonly scores: store.Table<StationNumber, Int, store.InMemory, ScoreIndexes> =
+    store.Table(),
 }
 
 pub Ledger is store.Tables

@@ -14,6 +14,7 @@ import server/saved_state_disk
 import ./accounts
 import ./uploads
 import ./decoding
+import ./leaderboard
 import ./passes
 import ./state { database }
 import ./stations
@@ -23,6 +24,7 @@ fn add_routes(edit router: http.Router<Text>) {
   stations.add_routes(edit router)
   uploads.add_routes(edit router)
   passes.add_routes(edit router)
+  leaderboard.add_routes(edit router)
   decoding.add_worker(edit router)
   router.health("/healthz", () => true)
 }

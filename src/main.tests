@@ -19,7 +19,8 @@ fn set_up_operator(name: Str) -> Customer {
 
 test "each route keeps operators apart" with scenarios {
   set_time_limit(5m)
-  access_test.run(with_server, set_up_operator, [:shared("GET /passes/*")])  // Passes are pooled.
+  pooled: List<access_test.Exception> = [:shared("GET /passes/*"), :shared("GET /leaderboard/*")]
+  access_test.run(with_server, set_up_operator, pooled)
 }
 
 test "no sequence of requests breaks a rule" (seed: request_search.Seed) with scenarios {

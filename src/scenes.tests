@@ -49,3 +49,10 @@ pub fn decoded(operator: TestClient, uploaded: Reply) -> Text {
   expect becomes_true(15m, () => is_decoded(operator, id))
   id
 }
+
+// Each station on a leaderboard, and its credits.
+pub fn scores(board: Reply) -> List<(Int, Int)> {
+  List.filled_by(board.int_at("stations.size"), i => {
+    (board.int_at("stations.{i}.station"), board.int_at("stations.{i}.credits"))
+  })
+}
