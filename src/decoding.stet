@@ -68,6 +68,7 @@ fn save_window(edit state: State, edit tx: Tx, id: Text, window: Window) {
   var pass = state.passes.get(id) else panic("no pass is ever removed")
   pass.decoded_bytes = window.end
   pass.damaged_records += window.damaged
+  state.revisions.put(pass.upload.satellite, state.revision(pass.upload.satellite) + 1)
   queue_rest(edit tx, id, pass)
   state.passes.put(id, pass)
 }

@@ -1,11 +1,17 @@
 // The public ranking of stations, by how many frames each heard first.
 import json { Json }
+import sse
 import server/http { Anyone, Request }
+import server/rules
+import server/updates
 import server/verbs { Verbs }
 import ./paging { Paging }
 import ./state { database, State }
 
-pub fn add_routes(edit router: http.Router<Text>) { router.read("GET /leaderboard", show) }
+pub fn add_routes(edit router: http.Router<Text>) {
+  router.read("GET /leaderboard", show)
+  router.stream("GET /leaderboard/live", watch)
+}
 
 // Stations with equal credits share a rank.
 data Standing is Json { rank: Int, station: Int, name: Text, credits: Int }
@@ -28,4 +34,26 @@ fn leaderboard_page(state: State, wanted: Paging) -> Leaderboard {
 
 fn show(_: Anyone, request: Request, wanted: Paging) -> Leaderboard {
   database.read(request, state => leaderboard_page(state, wanted))
+}
+
+// Sends the page at once, and again whenever it differs. Each event is the whole page, so a client
+// that reconnects has nothing to catch up on.
+fn watch(_: Anyone, edit out: http.Stream, request: Request, wanted: Paging) {
+  updates.stream(
+    request,
+    rules.no_caller(),
+    updates.Options {},
+    edit out,
+    Text(),
+    () => (database.state(), database.members()),
+    (state, last_sent, events) => {
+      current = json.encode(leaderboard_page(state, wanted))
+      if current != last_sent {
+        events.push(sse.Event { name: "leaderboard", data: current })
+        last_sent = current
+      }
+
+      :wait
+    },
+  )
 }

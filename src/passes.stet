@@ -3,6 +3,7 @@ import codec
 import error
 import json { Json }
 import server/http { Request, SignedIn }
+import server/updates
 import server/verbs { Verbs }
 import ./credit { Reception, StationNumber }
 import ./ledger { FrameId, Satellite }
@@ -13,6 +14,7 @@ pub fn add_routes(edit router: http.Router<Text>) {
   router.read("GET /passes", list)
   router.read("GET /passes/:id", show)
   router.read("GET /passes/:id/frames", list_frames)
+  router.stream("GET /passes/:id/live", watch)
 }
 
 type Status = decoding | decoded
@@ -97,4 +99,10 @@ fn list_frames(_: SignedIn<Text>, request: Request, id: Str, wanted: Paging) -> 
       rows.page(wanted.from, wanted.limit, ((_, frame), heard) => frame_view(state, frame, heard))
     FrameList { frames: page.items, next: page.next }
   })
+}
+
+// Tells a page to read the pass again. Any pass of the same satellite may take one of its credits.
+fn watch(caller: SignedIn<Text>, edit out: http.Stream, request: Request, id: Str) {
+  satellite = database.read(request, state => error.found(state.passes.get(id)).upload.satellite)
+  updates.notify_on_change(request, caller.id, edit out, () => database.state().revision(satellite))
 }

@@ -88,3 +88,20 @@ test "passes are listed latest first, by satellite, station or both" with scenar
     expect column(ann.get("/passes?from={next}"), "passes", "id") == [a]
   })
 }
+
+test "a pass's open page is told when another pass takes its credit" with scenarios {
+  with_server(() => {
+    ann = sign_up("ann")
+    (one, two) = (new_recorder(ann), new_recorder(ann))
+    first = decoded(ann, upload(one, recording([(5, "a")])))
+    live = ann.stream("/passes/{first}/live")
+    expect live.read_for(2s).size == 1
+
+    _ = upload(two, recording([(4, "a")]), satellite: 8)
+    expect live.read_for(5s).is_empty()
+
+    late = upload(two, recording([(4, "a")])).text_at("id")
+    expect live.read_for(2s).size == 1 and holder(ann, first) == (2, late, 4)
+    expect ann.stream("/passes/nothing/live").response.status() == 404
+  })
+}

@@ -62,6 +62,9 @@ pub type State {
   pub stations: store.Table<StationNumber, Station, store.InMemory, StationIndexes> = store.Table(),
   pub passes: store.Table<Text, Pass, store.InMemory, PassIndexes> = store.Table(),
   pub ledger: Ledger = Ledger.new(),
+
+  // Rises whenever part of a satellite's pass is decoded, which is how its open pages find out.
+  pub revisions: store.Table<Satellite, Int> = store.Table(),
 }
 
 pub State is store.Tables
@@ -69,6 +72,8 @@ pub State is store.Tables
 pub fn State.station_name(self, number: StationNumber) -> Text {
   @stations.get(number)?.name else panic("no station is ever removed")
 }
+
+pub fn State.revision(self, satellite: Satellite) -> Int { @revisions.get(satellite) else 0 }
 
 pub const database = saved_state.Database<State>.new()
 
@@ -79,7 +84,7 @@ pub State is saved_state.Stored {
 
   fn rules(before: State, after: State, edit tx: Tx) {
     // A new table won't compile until it's listed here.
-    State { stations, passes, ledger: _ } = after
+    State { stations, passes, ledger: _, revisions: _ } = after
 
     only_improves = after.ledger.credits_only_improve(before.ledger)
     tx.guard_rule("a credit moves only to a reception that beats it", only_improves)
