@@ -78,3 +78,9 @@ test "only a live key can upload, even if it's revoked partway through" with sce
     expect disk_store_rows("passes").is_empty()
   })
 }
+
+test "a capture over 16 MiB is refused" with scenarios {
+  with_server(() => {
+    expect upload(new_recorder(sign_up("ann")), List.filled((16 << 20) + 1, u8(0))).status() == 413
+  })
+}
