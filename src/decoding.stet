@@ -63,7 +63,12 @@ fn heard_in(pass: Str, upload: Upload, record: capture.Record) -> Heard {
 }
 
 fn save_window(edit state: State, edit tx: Tx, id: Text, window: Window) {
-  for heard in window.heard { state.ledger.hear(heard.id, heard.bytes, heard.reception) }
+  spec was_fair = state.ledger.is_fair()
+  for heard in window.heard {
+    invariant if was_fair { state.ledger.is_fair() }
+
+    state.ledger.hear(heard.id, heard.bytes, heard.reception)
+  }
 
   var pass = state.passes.get(id) else panic("no pass is ever removed")
   pass.decoded_bytes = window.end

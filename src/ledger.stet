@@ -47,8 +47,34 @@ pub Ledger is store.Tables
 
 pub fn Ledger.new() -> Ledger { Ledger {} }
 
+// Each frame's credit is one of its receptions, and none of the others is earlier, or as early from
+// a lower station. This is written from the spec, without `beats`.
+pub spec fn Ledger.is_fair(self) -> Bool {
+  every id: FrameId {
+    if @frames.row(id) is some(frame) {
+      @receptions.row((frame.credit.pass, id)) == some(frame.credit)
+    }
+  }
+    and every key: (Text, FrameId) {
+      if @receptions.row(key) is some(heard) {
+        @frames.row(key.1) is some(frame)
+          and frame.credit.at <= heard.at
+          and if frame.credit.at == heard.at { frame.credit.station <= heard.station }
+      }
+    }
+}
+
 // Records one reception of a frame. It's safe to repeat.
 pub fn Ledger.hear(edit self, id: FrameId, bytes: [u8], heard: Reception) {
+  claim @frames.row(id)?.credit == some(credit.award((old @frames).row(id)?.credit, heard))
+  claim @frames.differs_only_at(old @frames, id)
+  claim if (old self).is_fair() { @is_fair() }
+
+  // Hearing a frame again, no earlier than before, changes nobody's score.
+  claim if (old @frames).row(id) is some(frame) and not heard.beats(frame.credit) {
+    identical(@frames, old @frames) and identical(@scores, old @scores)
+  }
+
   key = (heard.pass, id)
   earlier = @receptions.get(key)
   if earlier is none or (earlier is some(known) and heard.beats(known)) {

@@ -75,6 +75,8 @@ pub fn State.station_name(self, number: StationNumber) -> Text {
 
 pub fn State.revision(self, satellite: Satellite) -> Int { @revisions.get(satellite) else 0 }
 
+pub proof fn a_new_state_is_fair() { claim State {}.ledger.is_fair() }
+
 pub const database = saved_state.Database<State>.new()
 
 pub State is saved_state.Stored {
@@ -82,30 +84,40 @@ pub State is saved_state.Stored {
   keeps_files = true
   keeps_jobs = true
 
+  // A `keeps_rule` is proved for every route and job, as well as checked at each change.
   fn rules(before: State, after: State, edit tx: Tx) {
     // A new table won't compile until it's listed here.
     State { stations, passes, ledger: _, revisions: _ } = after
 
     only_improves = after.ledger.credits_only_improve(before.ledger)
-    tx.guard_rule("a credit moves only to a reception that beats it", only_improves)
-
-    is_earliest = after.ledger.no_reception_beats_its_credit(before.ledger)
-    tx.guard_rule("no reception beats its frame's credit", is_earliest)
+    credits_kept = tx.keeps_rule("a credit moves only to a reception that beats it", only_improves)
+    proved require credits_kept
 
     adds_up = after.ledger.scores_count_credits(before.ledger)
-    tx.guard_rule("a station's score is the number of its credits", adds_up)
+    scores_kept = tx.keeps_rule("a station's score is the number of its credits", adds_up)
+    proved require scores_kept
 
-    keeps_upload = passes.all_changes(before.passes, (_, was, now) => {
+    // This checks the receptions that changed, and the proof below covers all of them.
+    is_earliest = after.ledger.no_reception_beats_its_credit(before.ledger)
+    tx.guard_rule("no reception beats its frame's credit", is_earliest)
+    if not tx.skips_proof {
+      proved require if before.ledger.is_fair() { after.ledger.is_fair() }
+    }
+
+    same_upload = passes.all_changes(before.passes, (_, was, now) => {
       now is some(pass) and pass.upload == (was?.upload else pass.upload)
     })
 
-    tx.guard_rule("a pass keeps what was uploaded", keeps_upload)
+    uploads_kept = tx.keeps_rule("a pass keeps what was uploaded", same_upload)
+    proved require uploads_kept
 
-    keeps_operator = stations.all_changes(before.stations, (_, was, now) => {
+    same_operator = stations.all_changes(before.stations, (_, was, now) => {
       now is some(station) and station.operator == (was?.operator else tx.user_id)
     })
 
-    tx.guard_rule("a station stays with the operator who registered it", keeps_operator)
+    operators_kept =
+      tx.keeps_rule("a station stays with the operator who registered it", same_operator)
+    proved require operators_kept
 
     within_limit = stations.all_new_values(
       before.stations,

@@ -2,12 +2,15 @@
 // would notice if a rule were weakened or removed.
 
 import server/attachments { fake_file }
+import ./clock { Corrected }
+import ./credit { Reception }
 
-// Ann has station 1, which has uploaded pass "p1".
+// Ann has station 1, which heard a beacon at time 5 in pass "p1".
 fn sample_state() -> State {
   var state = State {}
   add_station(edit state, 1, "ann")
   add_pass(edit state, "p1", 1, 0)
+  hear_beacon(edit state, 5)
   state
 }
 
@@ -28,6 +31,23 @@ fn add_station(edit state: State, number: StationNumber, operator: Str) {
 fn add_pass(edit state: State, id: Str, station: StationNumber, clock_offset: Offset) {
   upload = Upload { station, satellite: 7, clock_offset, capture: fake_file(id) }
   state.passes.put(id, Pass { upload, uploaded_at: Moment.epoch() })
+}
+
+fn hear_beacon(edit state: State, at: Corrected) {
+  state.ledger.hear(ledger.frame_id(7, "beacon"), "beacon", Reception {
+    at,
+    station: 1,
+    pass: "p1",
+  })
+}
+
+// ledger.tests breaks the ledger's other rules, whose tables only that module can edit.
+test "a credit can't be made later by starting the ledger again" {
+  expect broken_rule("", state => hear_beacon(edit state, 4)) == ""
+  expect broken_rule("", state => {
+    state.ledger = Ledger.new()
+    hear_beacon(edit state, 6)
+  }) == "a credit moves only to a reception that beats it"
 }
 
 test "a pass keeps what was uploaded" {
