@@ -14,3 +14,13 @@
 4. No frame is counted twice, even if its capture is uploaded or decoded twice. My score is the number of frames credited to me.
 5. An upload that was acknowledged gets decoded, even after a crash, and another station's backlog doesn't hold it up.
 6. Only my station's keys can upload as my station, and only I can make or revoke them.
+
+## Other rules
+- Stations are numbered from 1 in the order that they register. An operator may have 100.
+- An upload is a repeat if its station, satellite, offset and bytes all match an earlier one. The same capture with another offset is a new pass, which can move credits earlier but not later.
+- If one station hears a frame at the same time in two passes, the pass that's decoded first keeps the credit.
+- A pass lists a frame once, at the earliest time that it heard it.
+- Credits count as they're decoded, before their pass is finished.
+- Stations with equal credits share a rank, and are listed by number. One with none isn't listed.
+- Nothing deletes an operator, a station, a pass or a frame. A station may store 64 GiB in a million captures.
+- An upload may take 12 hours, but is dropped after a minute of silence.
