@@ -19,6 +19,7 @@ Upload a capture of one frame from a clock that's 1.5 ms fast, and see who holds
     echo wAAGZRcomIAAaGVsbG+50Hcf | base64 -d > /tmp/pass.capture
     curl '127.0.0.1:8080/passes?satellite=25544&clock_offset_us=-1500' -H 'Authorization: Bearer KEY' --data-binary @/tmp/pass.capture
     curl 127.0.0.1:8080/passes/PASS/frames -H 'Authorization: Bearer TOKEN'
+    curl 127.0.0.1:8080/leaderboard
     curl -N 127.0.0.1:8080/leaderboard/live
 
 ## Routes
@@ -37,7 +38,7 @@ Upload a capture of one frame from a clock that's 1.5 ms fast, and see who holds
 | `GET /passes/:id/capture` | operator | Downloads the raw capture |
 | `GET /passes/:id/live` | operator | Sends a server-sent event, `changed`, when the pass or its credits may have changed |
 | `GET /leaderboard` | anyone | Ranks the stations by their credits |
-| `GET /leaderboard/live` | anyone | Sends the same as a `leaderboard` event, at once and whenever it changes |
+| `GET /leaderboard/live` | anyone | Sends `changed` when the leaderboard may have changed |
 
 The lists of passes and frames, and the leaderboard, take `limit` (50, up to 200) and `from`, which is the last page's `next`. `satellite` is a NORAD catalog number. Times that end in `_us` are microseconds, and `heard_at_us` counts from 1970 (UTC). `clock_offset_us` is *added* to the station's stamps, and is at most 2^52 either way.
 

@@ -11,7 +11,7 @@ import ./capture
 import ./clock
 import ./credit { Reception }
 import ./ledger { FrameId }
-import ./state { database, Pass, State, Upload }
+import ./state { any_number, database, Pass, State, Upload }
 
 // Other writers wait while a window is saved, and this holds about 1,200 frames at most.
 const window_bytes = 16 << 10
@@ -73,7 +73,10 @@ fn save_window(edit state: State, edit tx: Tx, id: Text, window: Window) {
   var pass = state.passes.get(id) else panic("no pass is ever removed")
   pass.decoded_bytes = window.end
   pass.damaged_records += window.damaged
-  state.revisions.put(pass.upload.satellite, state.revision(pass.upload.satellite) + 1)
+  for satellite in [Int(pass.upload.satellite), any_number] {
+    state.revisions.put(satellite, state.revision(satellite) + 1)
+  }
+
   queue_rest(edit tx, id, pass)
   state.passes.put(id, pass)
 }

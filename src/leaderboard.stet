@@ -1,12 +1,10 @@
 // The public ranking of stations, by how many frames each heard first.
 import json { Json }
-import sse
 import server/http { Anyone, Request }
-import server/rules
 import server/updates
 import server/verbs { Verbs }
 import ./paging { Paging }
-import ./state { database, State }
+import ./state { any_number, database, State }
 
 pub fn add_routes(edit router: http.Router<Text>) {
   router.read("GET /leaderboard", show)
@@ -36,24 +34,7 @@ fn show(_: Anyone, request: Request, wanted: Paging) -> Leaderboard {
   database.read(request, state => leaderboard_page(state, wanted))
 }
 
-// Sends the page at once, and again whenever it differs. Each event is the whole page, so a client
-// that reconnects has nothing to catch up on.
-fn watch(_: Anyone, edit out: http.Stream, request: Request, wanted: Paging) {
-  updates.stream(
-    request,
-    rules.no_caller(),
-    updates.Options {},
-    edit out,
-    Text(),
-    () => (database.state(), database.members()),
-    (state, last_sent, events) => {
-      current = json.encode(leaderboard_page(state, wanted))
-      if current != last_sent {
-        events.push(sse.Event { name: "leaderboard", data: current })
-        last_sent = current
-      }
-
-      :wait
-    },
-  )
+// Tells a page to read the leaderboard again.
+fn watch(_: Anyone, edit out: http.Stream, request: Request) {
+  updates.notify_on_change(request, "", edit out, () => database.state().revision(any_number))
 }

@@ -88,22 +88,19 @@ test "whatever fails, an acknowledged upload is decoded and a retry counts nothi
   })
 }
 
-test "an open page is sent each new leaderboard, even hours later" with scenarios {
+test "an open page is told of each new leaderboard, even hours later" with scenarios {
   with_server(() => {
     ann = sign_up("ann")
     (one, two) = (new_recorder(ann), new_recorder(ann))
     live = anonymous().stream("/leaderboard/live")
-    expect scores(live.next(2s)).is_empty()
+    expect live.read_for(2s).size == 1
 
     _ = upload(one, recording([(5, "a")]))
-    expect scores(live.next(2s)) == [(1, 1)]
-
-    // This one wins nothing, so there's nothing to send.
-    _ = decoded(ann, upload(two, recording([(6, "a")])))
-    expect live.read_for(30s).is_empty()
+    expect live.read_for(2s).size == 1 and scores(board()) == [(1, 1)]
 
     wait(3h)
+    expect live.read_for(30s).is_empty()
     _ = upload(two, recording([(4, "a")]))
-    expect live.next(2s).body == board().body and scores(board()) == [(2, 1)]
+    expect live.read_for(2s).size == 1 and scores(board()) == [(2, 1)]
   })
 }

@@ -63,8 +63,9 @@ pub type State {
   pub passes: store.Table<Text, Pass, store.InMemory, PassIndexes> = store.Table(),
   pub ledger: Ledger = Ledger.new(),
 
-  // Rises whenever part of a satellite's pass is decoded, which is how its open pages find out.
-  pub revisions: store.Table<Satellite, Int> = store.Table(),
+  // Rises whenever part of a satellite's pass is decoded, which is how open pages find out. The row
+  // for `any_number` counts every satellite.
+  pub revisions: store.Table<Int, Int> = store.Table(),
 }
 
 pub State is store.Tables
@@ -73,7 +74,7 @@ pub fn State.station_name(self, number: StationNumber) -> Text {
   @stations.get(number)?.name else panic("no station is ever removed")
 }
 
-pub fn State.revision(self, satellite: Satellite) -> Int { @revisions.get(satellite) else 0 }
+pub fn State.revision(self, satellite: Int) -> Int { @revisions.get(satellite) else 0 }
 
 pub proof fn a_new_state_is_fair() { claim State {}.ledger.is_fair() }
 

@@ -1,6 +1,5 @@
 import tasks
 import server/scenarios { anonymous, power_loss, start, wait }
-import server/scenarios_disk { disk_store_rows }
 import ./recorder { recording }
 import ./scenes { issue_key, new_recorder, recorder_with, register, sign_up, upload, with_server }
 
@@ -54,7 +53,7 @@ test "an upload needs a satellite and a whole offset, both in range" with scenar
     }
 
     expect upload(recorder, sample(), satellite: 0).status() == 400
-    expect disk_store_rows("passes").is_empty()
+    expect sign_up("bo").get("/passes").int_at("passes.size") == 0
   })
 }
 
@@ -75,7 +74,7 @@ test "only a live key can upload, even if it's revoked partway through" with sce
 
     expect slow.status() == 401
     expect upload(recorder_with(key), sample()).status() == 401
-    expect disk_store_rows("passes").is_empty()
+    expect sign_up("bo").get("/passes").int_at("passes.size") == 0
   })
 }
 
