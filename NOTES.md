@@ -23,4 +23,4 @@
 - Credits count as they're decoded, before their pass is finished.
 - Stations with equal credits share a rank, and are listed by number. One with none isn't listed.
 - Nothing deletes an operator, a station, a pass or a frame. A station may store 64 GiB in a million captures.
-- An upload may take 12 hours, but is dropped after a minute of silence.
+- An upload may take hours. It's dropped after a minute of silence, or if it's trickling in while the server is full.

@@ -17,9 +17,10 @@ pub fn check_operates(state: State, member: Str, number: StationNumber) {
   }
 }
 
-// Returns the station whose key the caller signed in with.
+// Returns the station whose key the caller signed in with. Fails if it has been revoked since.
 pub fn station_of(all: members.Members, caller: SignedIn<Text>) -> StationNumber {
-  team = api_keys.team_of(all, caller) else fail error.forbidden(code: "not_a_recorder")
+  team =
+    api_keys.team_of(all, caller) else fail error.new(401, "the key has ended", code: "key_ended")
   number = team.to_int() else panic("a key's team is a station's number")
   number
 }

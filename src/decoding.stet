@@ -3,10 +3,10 @@
 // A pass that isn't finished has one job, which is saved with its upload or with its last window.
 // So a restart loses none, which it would in server/work_queue. Stations take turns by the window,
 // so neither a backlog nor one long capture holds up the others.
-import server/blobs
 import server/http
 import server/jobs
 import server/saved_state { Tx }
+import server/store
 import ./capture
 import ./clock
 import ./credit { Reception }
@@ -15,6 +15,8 @@ import ./state { any_number, database, Pass, State, Upload }
 
 // Other writers wait while a window is saved, and this holds about 1,200 frames at most.
 const window_bytes = 16 << 10
+
+expect window_bytes >= capture.lookahead_bytes  // so a record never reaches past the next window
 
 // Each job is a pass's id.
 data Decodes {}
@@ -25,8 +27,17 @@ pub fn add_worker(edit router: http.Router<Text>) {
   router.background(() => Decodes {}.run(database, :exact, decode_next, save_window, options))
 }
 
-// Call this in the change that saves the pass.
-pub inline fn queue_rest(edit tx: Tx, id: Str, pass: Pass) {
+// Saves a new pass, along with the work of decoding its capture's bytes.
+pub fn add_pass(edit state: State, edit tx: Tx, id: Str, take pass: Pass, bytes: [u8]) {
+  for start in 0..bytes.size by window_bytes {
+    state.undecoded.insert((id, start), bytes[start..].first_items(window_bytes))
+  }
+
+  queue_rest(edit tx, id, pass)
+  state.passes.insert(id, pass)
+}
+
+inline fn queue_rest(edit tx: Tx, id: Str, pass: Pass) {
   if not pass.is_decoded() { Decodes {}.add(edit tx, "{pass.upload.station}", id) }
 }
 
@@ -36,18 +47,17 @@ data Heard { id: FrameId, bytes: List<u8>, reception: Reception }
 data Window { end: Size, heard: List<Heard>, damaged: Int }
 
 fn decode_next(job: jobs.Job<Text>) -> Window {
-  pass = database.state().passes.get(job.value) else panic("no pass is ever removed")
-  blob = pass.upload.capture.blob
-  start = pass.decoded_bytes
-  end = min(start + window_bytes, blob.size)
+  id = job.value
+  (pass, bytes, following) = store.read_state(database.state(), state => {
+    found = state.passes.get(id) else panic("no pass is ever removed")
+    start = found.decoded_bytes
+    window = state.undecoded.get((id, start)) else panic("a pass with a job has a window left")
+    (found, window, state.undecoded.get((id, start + window.size)) else [])
+  })
 
-  var bytes = List<u8>()
-  read_end = min(end + capture.lookahead_bytes, blob.size)
-  blobs.read(database.upload_folder(), blob, start, read_end, chunk => bytes.extend(chunk))
-
-  decoded = capture.decode(bytes, end - start)
-  heard = decoded.records.map(record => heard_in(job.value, pass.upload, record))
-  Window { end, heard, damaged: decoded.damaged }
+  decoded = capture.decode(bytes + following, bytes.size)
+  heard = decoded.records.map(record => heard_in(id, pass.upload, record))
+  Window { end: pass.decoded_bytes + bytes.size, heard, damaged: decoded.damaged }
 }
 
 fn heard_in(pass: Str, upload: Upload, record: capture.Record) -> Heard {
@@ -71,6 +81,7 @@ fn save_window(edit state: State, edit tx: Tx, id: Text, window: Window) {
   }
 
   var pass = state.passes.get(id) else panic("no pass is ever removed")
+  state.undecoded.remove((id, pass.decoded_bytes))
   pass.decoded_bytes = window.end
   pass.damaged_records += window.damaged
   for satellite in [Int(pass.upload.satellite), any_number] {

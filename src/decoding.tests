@@ -1,4 +1,5 @@
 import tasks
+import server/attachments { fake_file }
 import server/scenarios { kill, set_disk_fault, start, wait }
 import ./recorder { record, recording }
 import ./scenes { is_decoded, new_recorder, sign_up, upload, with_server }
@@ -62,4 +63,16 @@ test "a busy station doesn't hold up another" with scenarios {
     expect is_decoded(ann, id)
     expect backlog.count(pass => is_decoded(ann, pass)) <= 1
   })
+}
+
+test "a window's bytes are dropped once it has been decoded" {
+  var state = State {}, tx = saved_state.fake_tx("", Moment.epoch())
+  sent = "x".repeat(window_bytes + 1)
+  uploaded = Upload { station: 1, satellite: 7, clock_offset: 0, capture: fake_file(sent) }
+  add_pass(edit state, edit tx, "p", Pass { upload: uploaded, uploaded_at: tx.now }, sent)
+
+  for (end, left) in [(window_bytes, 1), (sent.size, 0)] {
+    save_window(edit state, edit tx, "p", Window { end, heard: [], damaged: 0 })
+    expect state.undecoded.size() == left
+  }
 }

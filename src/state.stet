@@ -63,6 +63,10 @@ pub type State {
   pub passes: store.Table<Text, Pass, store.InMemory, PassIndexes> = store.Table(),
   pub ledger: Ledger = Ledger.new(),
 
+  // The windows of each capture that are still to be decoded, by pass and first byte. The pass's
+  // attachment is the copy that's kept.
+  pub undecoded: store.Table<(Text, Int), List<u8>, store.OnDisk> = store.Table(),
+
   // Rises whenever part of a satellite's pass is decoded, which is how open pages find out. The row
   // for `any_number` counts every satellite.
   pub revisions: store.Table<Int, Int> = store.Table(),
@@ -88,7 +92,7 @@ pub State is saved_state.Stored {
   // A `keeps_rule` is proved for every route and job, as well as checked at each change.
   fn rules(before: State, after: State, edit tx: Tx) {
     // A new table won't compile until it's listed here.
-    State { stations, passes, ledger: _, revisions: _ } = after
+    State { stations, passes, ledger: _, undecoded: _, revisions: _ } = after
 
     only_improves = after.ledger.credits_only_improve(before.ledger)
     credits_kept = tx.keeps_rule("a credit moves only to a reception that beats it", only_improves)

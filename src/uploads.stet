@@ -2,7 +2,7 @@
 import error
 import json { Json }
 import server/attachments
-import server/http { Request, SignedIn }
+import server/http { Request, Response, SignedIn }
 import server/rules
 import server/verbs { Verbs }
 import ./access
@@ -23,12 +23,11 @@ pub const station_quota = attachments.Options {
 pub fn add_routes(edit router: http.Router<Text>) {
   from_recorders = http.Options {
     caller_kinds: ["team_key"],
-    stream_body: true,
     max_body: max_capture_bytes,
-    time_limit: 12h,  // for the largest capture on a slow link
+    cpu: 2s,  // to hash and save the largest capture
   }
 
-  router.with(from_recorders, group => group.write_stream("POST /passes", receive))
+  router.with(from_recorders, group => group.write("POST /passes", receive))
   router.stream("GET /passes/:id/capture", download)
 }
 
@@ -36,31 +35,38 @@ pub fn add_routes(edit router: http.Router<Text>) {
 data Details is http.Query { satellite: Satellite, clock_offset_us: Offset }
 data Receipt is Json { id: Text }
 
-fn receive(caller: SignedIn<Text>, edit out: http.Stream, request: Request, details: Details) {
+fn receive(caller: SignedIn<Text>, details: Details, body: http.Body) -> Response {
   station = access.station_of(database.members(), caller)
-  attachments.receive(
-    request,
+  quota_owner = access.key_team(station)
+  folder = database.upload_folder()
+  (id, is_new) = attachments.create_many(
     rules.caller(caller),
-    database.upload_folder(),
-    max_capture_bytes,
-    edit out,
+    quota_owner,
+    folder,
+    [body.bytes],
     database,
-    (_, _) => access.key_team(station),  // whose quota it counts against
-    (state, tx, capture) => {
+    (state, tx, files) => {
       Details { satellite, clock_offset_us } = details
-      upload = Upload { station, satellite, clock_offset: clock_offset_us, capture }
+      upload = Upload { station, satellite, clock_offset: clock_offset_us, capture: files[0] }
 
       // A recorder that got no reply sends its capture again.
-      if state.passes.find(it => it.fingerprint, upload.fingerprint()) is some((id, _)) {
-        return http.json_of(200, Receipt { id })
+      if state.passes.find(it => it.fingerprint, upload.fingerprint()) is some((earlier, _)) {
+        return (earlier, false)
       }
 
-      (id, pass) = (tx.new_id(), Pass { upload, uploaded_at: tx.now })
-      decoding.queue_rest(edit tx, id, pass)
-      state.passes.insert(id, pass)
-      http.json_of(202, Receipt { id })
+      new_id = tx.new_id()
+      decoding.add_pass(
+        edit state,
+        edit tx,
+        new_id,
+        Pass { upload, uploaded_at: tx.now },
+        body.bytes,
+      )
+      (new_id, true)
     },
   )
+
+  http.json_of(if is_new { 202 } else { 200 }, Receipt { id })
 }
 
 fn download(_: SignedIn<Text>, edit out: http.Stream, request: Request, id: Str) {

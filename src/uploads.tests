@@ -83,3 +83,17 @@ test "a capture over 16 MiB is refused" with scenarios {
     expect upload(new_recorder(sign_up("ann")), List.filled((16 << 20) + 1, u8(0))).status() == 413
   })
 }
+
+test "an upload may trickle in for an hour" with scenarios {
+  with_server(() => {
+    ann = sign_up("ann")
+    key = issue_key(ann, register(ann, "Hilltop")).text_at("key")
+    head = "POST /passes?satellite=7&clock_offset_us=0 HTTP/1.1\r\nhost: localhost\r\n"
+      + "authorization: Bearer {key}\r\ncontent-length: 120000\r\n\r\n"
+
+    // Each write waits 30 s for a reply, which comes only after the last.
+    _ = scenarios.write("link", head, 30s)
+    for _ in 0..119 { _ = scenarios.write("link", "x".repeat(1_000), 30s) }
+    expect scenarios.write("link", "x".repeat(1_000), 30s)[0].status() == 202
+  })
+}
