@@ -1,0 +1,175 @@
+// Sends drawn captures through the routes, and compares what they then show with a plain model. The
+// model is told what was written into each capture, so it shares no code with the server.
+import codec
+import json { Json }
+import random { Rng }
+import tasks
+import server/scenarios { TestClient, anonymous, power_loss, start }
+import ./recorder { record }
+import ./scenes { decoded, new_recorder, sign_up, upload, with_server }
+
+const station_count = 3
+const window_bytes = 16 << 10
+
+// A capture, with the stamp and frame of each whole record in it, and the number of damaged ones.
+data Capture { bytes: List<u8> = [], written: List<(Int, List<u8>)> = [], damaged: Int = 0 }
+
+data Sent { station: Int, satellite: Int, offset: Int, capture: Capture }
+
+// Few frames, stamps and offsets make ties and repeats common. The last frame is the longest there
+// can be, and escaping doubles it.
+const payloads: List<List<u8>> = [['a'], ['b'], ['a', 0xc0, 0xdb], List.filled(4_096, u8(0xc0))]
+
+fn Capture.add_record(edit self, edit rng: Rng) {
+  (stamp, frame) = (rng.below(4), payloads[rng.below(payloads.size)])
+  whole = record(u64(stamp), frame)
+  spoiled: List<List<u8>> = [
+    whole + ['x'],
+    whole + [0xdb],
+    copy whole[..rng.between(2, whole.size - 1)],
+    record(u64(stamp), "x".repeat(4_097)),
+  ]
+
+  if rng.chance(0.2) {
+    @bytes.extend(spoiled[rng.below(spoiled.size)])
+    @damaged += 1
+  } else {
+    @bytes.extend(whole)
+    @written.push((stamp, frame))
+  }
+}
+
+// Fills the capture so that the next record starts at a window's edge, or ends at or after it. The
+// filling is spare markers, or static that counts as one damaged record.
+fn Capture.fill_window(edit self, edit rng: Rng) {
+  lead = [0, 1, 2, 13, 14, 15, 8_000][rng.below(7)]
+  end = (@bytes.size + lead + 2).round_up(window_bytes) - lead
+  is_static = rng.chance(0.7)
+  @bytes.push(0xc0)
+  @bytes.grow_to(end, if is_static { 'x' } else { 0xc0 })
+  if is_static { @damaged += 1 }
+}
+
+// One upload in five reuses an earlier capture, and half of those are exact repeats.
+fn draw_upload(edit rng: Rng, earlier: [Sent]) -> Sent {
+  var capture = Capture {}
+  if rng.chance(0.2) and rng.choice(earlier) is some(reused) {
+    if rng.chance(0.5) { return reused }
+    capture = reused.capture
+  } else {
+    for _ in 0..rng.below(7) {
+      if rng.chance(0.4) { capture.fill_window(edit rng) }
+      capture.add_record(edit rng)
+    }
+  }
+
+  Sent {
+    station: rng.between(1, station_count),
+    satellite: rng.between(7, 8),
+    offset: rng.between(-2, 2),
+    capture,
+  }
+}
+
+// The model is a list of these. A round's uploads are sent together, and decoded before the next.
+data Pass { id: Text, sent: Sent, round: Int }
+
+data Credit is Json { station: Int, pass: Text, heard_at_us: Int }
+
+fn Pass.first_heard(self, frame: [u8]) -> Int? {
+  matching = @sent.capture.written.filter(((_, bytes)) => bytes == frame)
+  matching.map(((stamp, _)) => stamp + @sent.offset).min()
+}
+
+// The credits that the rules allow. There's more than one only if a station ties with itself within
+// a round, where either pass may be decoded first.
+fn fair_credits(passes: [Pass], satellite: Int, frame: [u8]) -> List<Credit> {
+  rivals = passes
+    .filter(pass => pass.sent.satellite == satellite)
+    .filter_map(
+      pass => pass.first_heard(frame).map(at => ((at, pass.sent.station, pass.round), pass.id))
+    )
+  best = rivals.map(rival => rival.0).min() else return []
+  rivals
+    .filter(rival => rival.0 == best)
+    .map(rival => Credit { station: best.1, pass: rival.1, heard_at_us: best.0 })
+}
+
+data FrameView is Json { hex: Text, heard_at_us: Int, credit: Credit }
+data Standing is Json { rank: Int, station: Int, credits: Int }
+
+// Reads a whole list two items at a time, so that paging is compared too.
+fn read_list<T: Json + Owned>(client: TestClient, path: Str, field: Str) -> List<T> {
+  var items = List<T>(), from = ""
+  loop {
+    page = client.get("{path}?limit=2&from={from}")
+    items.append(json.decode<List<T>>(page.json_at(field)))
+    if page.json_at("next") == "null" { return items }
+    from = page.text_at("next")
+  }
+}
+
+fn compare_pass(operator: TestClient, passes: [Pass], pass: Pass) {
+  expected = payloads.filter_map(frame => pass.first_heard(frame).map(at => (codec.hex(frame), at)))
+  summary = operator.get("/passes/{pass.id}")
+  expect summary.int_at("frames") == expected.size
+  expect summary.int_at("damaged_records") == pass.sent.capture.damaged
+
+  shown = read_list<FrameView>(operator, "/passes/{pass.id}/frames", "frames")
+  expect shown.map(frame => (frame.hex, frame.heard_at_us)).sorted() == expected.sorted()
+  expect shown.map(frame => frame.heard_at_us).is_sorted()
+  for frame in shown {
+    bytes = codec.from_hex(frame.hex) else panic("it was compared with hex above")
+    expect fair_credits(passes, pass.sent.satellite, bytes).has(frame.credit)
+  }
+}
+
+fn compare_leaderboard(passes: [Pass]) {
+  holders = [7, 8].flat_map(satellite => {
+    payloads.filter_map(frame => fair_credits(passes, satellite, frame).first()?.station)
+  })
+
+  scores = List.filled_by(station_count, i => holders.count(holder => holder == i + 1))
+  var expected = List<Standing>()
+  for i, credits in scores {
+    rank = 1 + scores.count(other => other > credits)
+    if credits > 0 { expected.push(Standing { rank, station: i + 1, credits }) }
+  }
+
+  expect read_list<Standing>(anonymous(), "/leaderboard", "stations")
+    == expected.sorted_by(standing => (standing.rank, standing.station))
+  expect anonymous().get("/leaderboard").int_at("frames") == holders.size
+}
+
+test "frames, credits and ranks match a plain model" (seed: u32) with scenarios {
+  set_time_limit(5m)
+  with_server(() => {
+    ann = sign_up("ann")
+    recorders = List.filled_by(station_count, _ => new_recorder(ann))
+    var rng = random.new(seed), passes = List<Pass>()
+    for round in 0..3 {
+      earlier = passes.map(pass => pass.sent)
+      batch = List.filled_by(rng.between(1, 4), _ => draw_upload(edit rng, earlier))
+      replies = tasks.map(batch, sent => {
+        upload(recorders[sent.station - 1], sent.capture.bytes, sent.offset, sent.satellite)
+      })
+
+      if rng.chance(0.3) {
+        power_loss()
+        start([])
+      }
+
+      for i, sent in batch {
+        id = decoded(ann, replies[i])
+        match passes.first_where(pass => pass.sent == sent)?.id {
+          some(first_id) => expect id == first_id
+          none => passes.push(Pass { id, sent, round })
+        }
+      }
+
+      expect ann.get("/passes").int_at("passes.size") == passes.size
+      for pass in passes { compare_pass(ann, passes, pass) }
+      compare_leaderboard(passes)
+    }
+  })
+}
