@@ -18,12 +18,19 @@ const window_bytes = 16 << 10
 
 expect window_bytes >= capture.lookahead_bytes  // so a record never reaches past the next window
 
+const decodes_at_once = 4
+
 // Each job is a pass's id.
 data Decodes {}
 Decodes is jobs.Queue { name = "decodes" }
 
 pub fn add_worker(edit router: http.Router<Text>) {
-  options = jobs.Options { give_up: :not_ever, max_concurrent: 4, max_concurrent_per_owner: 1 }
+  options = jobs.Options {
+    give_up: :not_ever,
+    max_concurrent: decodes_at_once,
+    max_concurrent_per_owner: 1,
+  }
+
   router.background(() => Decodes {}.run(database, :exact, decode_next, save_window, options))
 }
 

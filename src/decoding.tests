@@ -1,6 +1,6 @@
 import tasks
 import server/attachments { fake_file }
-import server/scenarios { kill, set_disk_fault, start, wait }
+import server/scenarios { TestClient, kill, set_disk_fault, start, wait }
 import ./recorder { record, recording }
 import ./scenes { is_decoded, new_recorder, sign_up, upload, with_server }
 
@@ -62,6 +62,47 @@ test "a busy station doesn't hold up another" with scenarios {
     wait(1s)
     expect is_decoded(ann, id)
     expect backlog.count(pass => is_decoded(ann, pass)) <= 1
+  })
+}
+
+// How many frames each station's passes have had decoded, all read at one moment.
+fn frames_by_station(operator: TestClient, stations: Size) -> List<Int> {
+  listed = operator.get("/passes?limit=200")
+  var frames = List.filled(stations, 0)
+  for i in 0..listed.int_at("passes.size") {
+    frames[listed.int_at("passes.{i}.station") - 1] += listed.int_at("passes.{i}.frames")
+  }
+
+  frames
+}
+
+// At most this many of `long_capture`'s frames start in one window.
+const window_frames = 17
+
+test "with more busy stations than decodes at once, each gets a window in turn" with scenarios {
+  with_server(() => {
+    ann = sign_up("ann")
+    busy = List.filled_by(2 * decodes_at_once + 1, _ => new_recorder(ann))
+    quiet = new_recorder(ann)
+    set_disk_fault(:slow(100ms))
+
+    // The first station splits its backlog into six passes, which mustn't earn it more turns.
+    tasks.each_index(busy.size + 5, i => {
+      _ = upload(busy[max(i - 5, 0)], long_capture(30 * 16, "{i}-"))
+    })
+
+    // Decoding goes on as the quiet station uploads, so count from when that's acknowledged.
+    id = upload(quiet, recording([(1, "a")])).text_at("id")
+    at_upload = frames_by_station(ann, busy.size + 1)
+    while not is_decoded(ann, id) { wait(20ms) }
+    when_decoded = frames_by_station(ann, busy.size + 1)
+    for i in 0..busy.size { expect when_decoded[i] - at_upload[i] <= 2 * window_frames }
+
+    wait(3s)
+    later = frames_by_station(ann, busy.size + 1)
+    gains = List.filled_by(busy.size, i => later[i] - when_decoded[i])
+    expect gains.all(gain => gain >= 4 * window_frames)
+    expect gains.all(gain => gains.all(other => gain - other <= 2 * window_frames))
   })
 }
 
