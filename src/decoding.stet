@@ -10,7 +10,7 @@ import server/store
 import ./capture
 import ./clock
 import ./credit { Reception }
-import ./ledger { FrameId }
+import ./ledger { FrameId, Ledger }
 import ./state { any_number, database, Pass, State, Upload }
 
 // Other writers wait while a window is saved, and this holds about 1,200 frames at most.
@@ -79,10 +79,28 @@ fn heard_in(pass: Str, upload: Upload, record: capture.Record) -> Heard {
   }
 }
 
+// Each reception in `after` was in `before`, or is one of those `found`.
+spec fn only_adds(after: Ledger, before: Ledger, found: [Heard]) -> Bool {
+  every key: (Text, FrameId) {
+    after.receptions.row(key) == before.receptions.row(key) or any heard in found {
+      key == (heard.reception.pass, heard.id) and after.receptions.row(key) == some(heard.reception)
+    }
+  }
+}
+
 fn save_window(edit state: State, edit tx: Tx, id: Text, window: Window) {
-  spec was_fair = state.ledger.is_fair()
-  for heard in window.heard {
-    invariant if was_fair { state.ledger.is_fair() }
+  // Every reception in the window is recorded, and nothing else is.
+  claim every heard in window.heard { state.ledger.has_recorded(heard.id, heard.reception) }
+  claim only_adds(state.ledger, (old state).ledger, window.heard)
+
+  spec before = state.ledger
+  for done, heard in window.heard {
+    invariant if before.is_fair() { state.ledger.is_fair() }
+    invariant every i in 0..done {
+      state.ledger.has_recorded(window.heard[i].id, window.heard[i].reception)
+    }
+
+    invariant only_adds(state.ledger, before, window.heard)
 
     state.ledger.hear(heard.id, heard.bytes, heard.reception)
   }

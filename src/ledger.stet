@@ -64,9 +64,21 @@ pub spec fn Ledger.is_fair(self) -> Bool {
     }
 }
 
+// The pass that `heard` is from has a saved reception of the frame, and it's no later than `heard`.
+pub spec fn Ledger.has_recorded(self, id: FrameId, heard: Reception) -> Bool {
+  @receptions.row((heard.pass, id)) is some(saved) and saved.at <= heard.at
+}
+
 // Records one reception of a frame. It's safe to repeat.
 pub fn Ledger.hear(edit self, id: FrameId, bytes: [u8], heard: Reception) {
+  // The pass keeps the earlier of this reception and the one that it had.
+  claim @receptions.row((heard.pass, id))
+    == some(credit.award((old @receptions).row((heard.pass, id)), heard))
+  claim @receptions.differs_only_at(old @receptions, (heard.pass, id))
+  claim @has_recorded(id, heard)
+
   claim @frames.row(id)?.credit == some(credit.award((old @frames).row(id)?.credit, heard))
+  claim @frames.row(id) == (old @frames).row(id) or @frames.row(id)?.bytes == some(bytes)
   claim @frames.differs_only_at(old @frames, id)
   claim if (old self).is_fair() { @is_fair() }
 
@@ -102,6 +114,14 @@ pub fn Ledger.credits_only_improve(self, before: Ledger) -> Bool {
     (none, _) => true
     (some(_), none) => false
     (some(old_frame), some(frame)) => frame.credit.beats(old_frame.credit)
+  })
+}
+
+pub fn Ledger.receptions_only_improve(self, before: Ledger) -> Bool {
+  @receptions.all_changes(before.receptions, (_, was, now) => match (was, now) {
+    (none, _) => true
+    (some(_), none) => false
+    (some(old_heard), some(heard)) => heard.beats(old_heard)
   })
 }
 

@@ -69,6 +69,20 @@ test "a credit can't get later, go to a higher station in a tie, or disappear" {
   expect not emptied.credits_only_improve(before)
 }
 
+test "a pass's reception can't get later or disappear" {
+  before = ledger_after([first])
+  key = (first.reception().pass, first.id())
+  var after = copy before
+  after.receptions.put(key, Event { ..first, at: 1 }.reception())
+  expect after.receptions_only_improve(before)
+
+  after.receptions.put(key, Event { ..first, at: 3 }.reception())
+  expect not after.receptions_only_improve(before)
+
+  after.receptions.remove(key)
+  expect not after.receptions_only_improve(before)
+}
+
 test "an earlier reception can't be saved without its credit" {
   before = ledger_after([first])
   var after = copy before

@@ -98,6 +98,10 @@ pub State is saved_state.Stored {
     credits_kept = tx.keeps_rule("a credit moves only to a reception that beats it", only_improves)
     proved require credits_kept
 
+    none_lost = after.ledger.receptions_only_improve(before.ledger)
+    receptions_kept = tx.keeps_rule("a pass keeps its earliest reception of a frame", none_lost)
+    proved require receptions_kept
+
     adds_up = after.ledger.scores_count_credits(before.ledger)
     scores_kept = tx.keeps_rule("a station's score is the number of its credits", adds_up)
     proved require scores_kept

@@ -33,12 +33,8 @@ fn add_pass(edit state: State, id: Str, station: StationNumber, clock_offset: Of
   state.passes.put(id, Pass { upload, uploaded_at: Moment.epoch() })
 }
 
-fn hear_beacon(edit state: State, at: Corrected) {
-  state.ledger.hear(ledger.frame_id(7, "beacon"), "beacon", Reception {
-    at,
-    station: 1,
-    pass: "p1",
-  })
+fn hear_beacon(edit state: State, at: Corrected, pass: Str = "p1") {
+  state.ledger.hear(ledger.frame_id(7, "beacon"), "beacon", Reception { at, station: 1, pass })
 }
 
 // ledger.tests breaks the ledger's other rules, whose tables only that module can edit.
@@ -48,6 +44,14 @@ test "a credit can't be made later by starting the ledger again" {
     state.ledger = Ledger.new()
     hear_beacon(edit state, 6)
   }) == "a credit moves only to a reception that beats it"
+}
+
+test "a reception can't be dropped, even when another pass takes its credit" {
+  expect broken_rule("", state => {
+    add_pass(edit state, "p2", 1, 0)
+    state.ledger = Ledger.new()
+    hear_beacon(edit state, 4, pass: "p2")
+  }) == "a pass keeps its earliest reception of a frame"
 }
 
 test "a pass keeps what was uploaded" {
