@@ -36,6 +36,8 @@ pub fn add_worker(edit router: http.Router<Text>) {
 
 // Saves a new pass, along with the work of decoding its capture's bytes.
 pub fn add_pass(edit state: State, edit tx: Tx, id: Str, take pass: Pass, bytes: [u8]) {
+  require state.stations.has(pass.upload.station)
+
   for start in 0..bytes.size by window_bytes {
     state.undecoded.insert((id, start), bytes[start..].first_items(window_bytes))
   }
@@ -50,8 +52,15 @@ inline fn queue_rest(edit tx: Tx, id: Str, pass: Pass) {
 
 data Heard { id: FrameId, bytes: List<u8>, reception: Reception }
 
-// What was found in a capture's window, which stops at `end`.
-data Window { end: Size, heard: List<Heard>, damaged: Int }
+spec fn Heard.is_from(self, pass: Str, upload: Upload) -> Bool {
+  @reception.pass == pass
+    and @reception.station == upload.station
+    and ledger.is_frame_id(@id, upload.satellite, @bytes)
+}
+
+// What was found in the next window of `pass`, which is that row as it was read. It stops at `end`.
+type Window { id: Text, pass: Pass, end: Size, heard: List<Heard>, damaged: Int }
+  claim every heard in @heard { heard.is_from(@id, @pass.upload) }
 
 fn decode_next(job: jobs.Job<Text>) -> Window {
   id = job.value
@@ -64,12 +73,13 @@ fn decode_next(job: jobs.Job<Text>) -> Window {
 
   decoded = capture.decode(bytes + following, bytes.size)
   heard = decoded.records.map(record => heard_in(id, pass.upload, record))
-  Window { end: pass.decoded_bytes + bytes.size, heard, damaged: decoded.damaged }
+  Window { id, pass, end: pass.decoded_bytes + bytes.size, heard, damaged: decoded.damaged }
 }
 
 fn heard_in(pass: Str, upload: Upload, record: capture.Record) -> Heard {
   claim result.reception.at == record.stamp + upload.clock_offset
-  claim result.reception.station == upload.station
+  claim result.bytes == record.frame
+  claim result.is_from(pass, upload)
 
   at = clock.correct(record.stamp, upload.clock_offset)
   Heard {
@@ -93,9 +103,13 @@ fn save_window(edit state: State, edit tx: Tx, id: Text, window: Window) {
   claim every heard in window.heard { state.ledger.has_recorded(heard.id, heard.reception) }
   claim only_adds(state.ledger, (old state).ledger, window.heard)
 
+  var pass = state.passes.get(id) else panic("no pass is ever removed")
+  if id != window.id or pass != window.pass { panic("only a pass's own job changes it") }
+
   spec before = state.ledger
+  spec was_valid = state.is_valid()
   for done, heard in window.heard {
-    invariant if before.is_fair() { state.ledger.is_fair() }
+    invariant if was_valid { state.is_valid() }
     invariant every i in 0..done {
       state.ledger.has_recorded(window.heard[i].id, window.heard[i].reception)
     }
@@ -105,7 +119,6 @@ fn save_window(edit state: State, edit tx: Tx, id: Text, window: Window) {
     state.ledger.hear(heard.id, heard.bytes, heard.reception)
   }
 
-  var pass = state.passes.get(id) else panic("no pass is ever removed")
   state.undecoded.remove((id, pass.decoded_bytes))
   pass.decoded_bytes = window.end
   pass.damaged_records += window.damaged

@@ -3,6 +3,7 @@ import server/attachments { fake_file }
 import server/scenarios { TestClient, kill, set_disk_fault, start, wait }
 import ./recorder { record, recording }
 import ./scenes { is_decoded, new_recorder, sign_up, upload, with_server }
+import ./state { Station }
 
 // Frames of about 1,000 bytes that all differ, so sixteen or so fill a window.
 fn long_capture(frames: Int, name: Str = "") -> List<u8> {
@@ -108,12 +109,14 @@ test "with more busy stations than decodes at once, each gets a window in turn" 
 
 test "a window's bytes are dropped once it has been decoded" {
   var state = State {}, tx = saved_state.fake_tx("", Moment.epoch())
+  state.stations.put(1, Station { name: "Hilltop", operator: "ann" })
   sent = "x".repeat(window_bytes + 1)
   uploaded = Upload { station: 1, satellite: 7, clock_offset: 0, capture: fake_file(sent) }
   add_pass(edit state, edit tx, "p", Pass { upload: uploaded, uploaded_at: tx.now }, sent)
 
   for (end, left) in [(window_bytes, 1), (sent.size, 0)] {
-    save_window(edit state, edit tx, "p", Window { end, heard: [], damaged: 0 })
+    pass = state.passes.get("p") else panic("it was added")
+    save_window(edit state, edit tx, "p", Window { id: "p", pass, end, heard: [], damaged: 0 })
     expect state.undecoded.size() == left
   }
 }

@@ -14,6 +14,10 @@ pub fn frame_id(satellite: Satellite, bytes: [u8]) -> FrameId {
   sha256.sha256(concat([u32(satellite).be_bytes(), bytes]))
 }
 
+pub spec fn is_frame_id(id: FrameId, satellite: Satellite, bytes: [u8]) -> Bool {
+  frame_id(satellite, bytes) returns _ and frame_id(satellite, bytes) == id
+}
+
 pub data Frame { bytes: List<u8>, credit: Reception }
 
 pub data ReceptionIndexes { in_pass: store.Index<(Text, Corrected)> }

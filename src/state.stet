@@ -4,7 +4,7 @@ import server/saved_state { Tx }
 import server/store
 import ./clock { Offset }
 import ./credit { StationNumber }
-import ./ledger { Ledger, Satellite }
+import ./ledger { FrameId, Ledger, Satellite }
 
 pub type StationName = Text where not it.is_blank() and it.char_count() <= 80
 
@@ -80,7 +80,48 @@ pub fn State.station_name(self, number: StationNumber) -> Text {
 
 pub fn State.revision(self, satellite: Int) -> Int { @revisions.get(satellite) else 0 }
 
-pub proof fn a_new_state_is_fair() { claim State {}.ledger.is_fair() }
+// What's true of all the rows at once. `State.rules` proves that every change keeps it true.
+pub spec fn State.is_valid(self) -> Bool {
+  @ledger.is_fair() and @receptions_belong_to_passes() and @frames_are_under_their_ids()
+}
+
+pub proof fn a_new_state_is_valid() { claim State {}.is_valid() }
+
+spec fn State.receptions_belong_to_passes(self) -> Bool {
+  every key: (Text, FrameId) {
+    if @ledger.receptions.row(key) is some(heard) {
+      heard.pass == key.0
+        and @passes.row(key.0) is some(pass)
+        and heard.station == pass.upload.station
+    }
+  }
+}
+
+// A frame's satellite is that of the pass that holds its credit.
+spec fn State.frames_are_under_their_ids(self) -> Bool {
+  every id: FrameId {
+    if @ledger.frames.row(id) is some(frame) {
+      @passes.row(frame.credit.pass) is some(pass)
+        and ledger.is_frame_id(id, pass.upload.satellite, frame.bytes)
+    }
+  }
+}
+
+// Nobody scores with another station's pass, and no frame is saved twice.
+pub proof fn credits_are_earned_once(state: State, id: FrameId, other_id: FrameId) {
+  require state.is_valid()
+  claim if state.ledger.frames.row(id) is some(frame) {
+    state.passes.row(frame.credit.pass)?.upload.station == some(frame.credit.station)
+  }
+
+  claim if state.ledger.frames.row(id) is some(frame)
+      and state.ledger.frames.row(other_id) is some(other)
+      and frame.bytes == other.bytes
+      and state.passes.row(frame.credit.pass)?.upload.satellite
+        == state.passes.row(other.credit.pass)?.upload.satellite {
+    id == other_id
+  }
+}
 
 pub const database = saved_state.Database<State>.new()
 
@@ -106,12 +147,22 @@ pub State is saved_state.Stored {
     scores_kept = tx.keeps_rule("a station's score is the number of its credits", adds_up)
     proved require scores_kept
 
-    // This checks the receptions that changed, and the proof below covers all of them.
+    // This checks the receptions that changed, and `is_valid` covers all of them.
     is_earliest = after.ledger.no_reception_beats_its_credit(before.ledger)
     tx.guard_rule("no reception beats its frame's credit", is_earliest)
-    if not tx.skips_proof {
-      proved require if before.ledger.is_fair() { after.ledger.is_fair() }
-    }
+
+    from_its_pass = after.ledger.receptions.all_changes(
+      before.ledger.receptions,
+      ((id, _), _, now) => {
+        now is some(heard)
+          and heard.pass == id
+          and passes.read(id, pass => pass.upload.station) == some(heard.station)
+      },
+    )
+
+    passes_kept =
+      tx.keeps_rule("a reception is from a saved pass, and that pass's station", from_its_pass)
+    proved require passes_kept
 
     same_upload = passes.all_changes(before.passes, (_, was, now) => {
       now is some(pass) and pass.upload == (was?.upload else pass.upload)
@@ -119,6 +170,14 @@ pub State is saved_state.Stored {
 
     uploads_kept = tx.keeps_rule("a pass keeps what was uploaded", same_upload)
     proved require uploads_kept
+
+    from_a_station = passes.all_new_values(
+      before.passes,
+      pass => pass.upload.station,
+      number => stations.has(number),
+    )
+    stations_kept = tx.keeps_rule("a pass is from a registered station", from_a_station)
+    proved require stations_kept
 
     same_operator = stations.all_changes(before.stations, (_, was, now) => {
       now is some(station) and station.operator == (was?.operator else tx.user_id)
@@ -138,5 +197,9 @@ pub State is saved_state.Stored {
       within_limit,
       message: "You have too many stations.",
     )
+
+    if not tx.skips_proof {
+      proved require if before.is_valid() { after.is_valid() }
+    }
   }
 }

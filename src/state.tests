@@ -54,6 +54,24 @@ test "a reception can't be dropped, even when another pass takes its credit" {
   }) == "a pass keeps its earliest reception of a frame"
 }
 
+test "a reception is from a saved pass, and that pass's station" {
+  rule = "a reception is from a saved pass, and that pass's station"
+  expect broken_rule("", state => hear_beacon(edit state, 4, pass: "p9")) == rule
+
+  // `hear_beacon` says that station 1 heard it.
+  station = each(1, 2)
+  expect broken_rule("bo", state => {
+    add_station(edit state, 2, "bo")
+    add_pass(edit state, "p9", station, 0)
+    hear_beacon(edit state, 4, pass: "p9")
+  }) == if station == 1 { "" } else { rule }
+}
+
+test "a pass is from a registered station" {
+  expect broken_rule("", state => add_pass(edit state, "p9", 2, 0))
+    == "a pass is from a registered station"
+}
+
 test "a pass keeps what was uploaded" {
   rule = "a pass keeps what was uploaded"
   expect broken_rule("", state => add_pass(edit state, "p9", 1, 0)) == ""
