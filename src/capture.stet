@@ -20,7 +20,7 @@ const max_record_bytes = stamp_bytes + max_frame_bytes + checksum_bytes
 pub const lookahead_bytes = 2 * max_record_bytes + 1
 
 pub data Record { stamp: Stamp, frame: List<u8> }
-pub data Decoded { records: List<Record> = [], damaged: Int = 0 }
+pub data Decoded { records: List<Record> = [], damaged: Size = 0 }
 
 // Decodes the records whose marker is in the first `window` bytes, so windows that are side by side
 // find each record once. `bytes` goes on for `lookahead_bytes` more, or to the end of the capture.

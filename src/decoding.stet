@@ -9,12 +9,9 @@ import server/saved_state { Tx }
 import server/store
 import ./capture
 import ./clock
-import ./credit { Reception }
+import ./credit { Reception, StationNumber }
 import ./ledger { FrameId, Ledger }
-import ./state { any_number, database, Pass, State, Upload }
-
-// Other writers wait while a window is saved, and this holds about 1,200 frames at most.
-const window_bytes = 16 << 10
+import ./state { any_number, database, Pass, State, Upload, window_bytes }
 
 expect window_bytes >= capture.lookahead_bytes  // so a record never reaches past the next window
 
@@ -35,19 +32,45 @@ pub fn add_worker(edit router: http.Router<Text>) {
 }
 
 // Saves a new pass, along with the work of decoding its capture's bytes.
-pub fn add_pass(edit state: State, edit tx: Tx, id: Str, take pass: Pass, bytes: [u8]) {
-  require state.stations.has(pass.upload.station)
+pub fn add_pass(edit state: State, edit tx: Tx, id: Str, take upload: Upload, bytes: [u8]) {
+  require state.stations.has(upload.station), bytes.size == upload.capture.blob.size
+  claim state.passes.row(id) == some(Pass { upload: old upload, uploaded_at: (old tx).now })
+  claim holds_windows(state, id, bytes, bytes.size)
+  claim if (old state).is_valid() { state.is_valid() }
+  claim (add_job(id: id) called) == (bytes.size > 0)
 
-  for start in 0..bytes.size by window_bytes {
+  spec before = state.undecoded
+  for index in 0..bytes.size.ceil_div(window_bytes) {
+    invariant holds_windows(state, id, bytes, min(index * window_bytes, bytes.size))
+    invariant every key: (Text, Int) {
+      if not (key.0 == id and 0 <= key.1 < index * window_bytes and key.1 % window_bytes == 0) {
+        state.undecoded.row(key) == before.row(key)
+      }
+    }
+
+    start = index * window_bytes
     state.undecoded.insert((id, start), bytes[start..].first_items(window_bytes))
   }
 
-  queue_rest(edit tx, id, pass)
+  pass = Pass { upload, uploaded_at: tx.now }
+  if not pass.is_decoded() { add_job(edit tx, pass.upload.station, id) }
   state.passes.insert(id, pass)
 }
 
-inline fn queue_rest(edit tx: Tx, id: Str, pass: Pass) {
-  if not pass.is_decoded() { Decodes {}.add(edit tx, "{pass.upload.station}", id) }
+// The pass's windows that start before `end` are these bytes, in order.
+spec fn holds_windows(state: State, id: Text, bytes: [u8], end: Int) -> Bool {
+  every start in 0..min(end, bytes.size) {
+    if start % window_bytes == 0 {
+      state.undecoded.row((id, start)) is some(window)
+        and window == bytes[start..min(start + window_bytes, bytes.size)]
+    }
+  }
+}
+
+inline fn add_job(edit tx: Tx, station: StationNumber, id: Str) {
+  claim jobs.Queue.add called
+
+  Decodes {}.add(edit tx, "{station}", id)
 }
 
 data Heard { id: FrameId, bytes: List<u8>, reception: Reception }
@@ -58,22 +81,40 @@ spec fn Heard.is_from(self, pass: Str, upload: Upload) -> Bool {
     and ledger.is_frame_id(@id, upload.satellite, @bytes)
 }
 
-// What was found in the next window of `pass`, which is that row as it was read. It stops at `end`.
-type Window { id: Text, pass: Pass, end: Size, heard: List<Heard>, damaged: Int }
+// What was found in the next window of `pass`, which is that row as it was read.
+type Window { id: Text, pass: Pass, heard: List<Heard>, damaged: Size }
   claim every heard in @heard { heard.is_from(@id, @pass.upload) }
 
 fn decode_next(job: jobs.Job<Text>) -> Window {
-  id = job.value
-  (pass, bytes, following) = store.read_state(database.state(), state => {
-    found = state.passes.get(id) else panic("no pass is ever removed")
-    start = found.decoded_bytes
-    window = state.undecoded.get((id, start)) else panic("a pass with a job has a window left")
-    (found, window, state.undecoded.get((id, start + window.size)) else [])
-  })
+  next = store.read_state(database.state(), state => next_window(state, job.value))
+  decode_window(job.value, next else panic("a pass with a job has a window left"))
+}
 
-  decoded = capture.decode(bytes + following, bytes.size)
-  heard = decoded.records.map(record => heard_in(id, pass.upload, record))
-  Window { id, pass, end: pass.decoded_bytes + bytes.size, heard, damaged: decoded.damaged }
+// A pass's next window, and the one after it, where its last record may end.
+data Undecoded { pass: Pass, bytes: List<u8>, following: List<u8> }
+
+fn next_window(state: State, id: Str) -> Undecoded? {
+  claim if state.is_valid() {
+    (result is not none) == (state.passes.row(id) is some(pass) and not pass.is_decoded())
+  }
+
+  claim if result is some(next) {
+    state.passes.row(id) == some(next.pass)
+      and state.undecoded.row((id, next.pass.decoded_bytes)) == some(next.bytes)
+      and next.following
+        == (state.undecoded.row((id, next.pass.decoded_bytes + next.bytes.size)) else [])
+  }
+
+  pass = try state.passes.get(id)
+  bytes = try state.undecoded.get((id, pass.decoded_bytes))
+  following = state.undecoded.get((id, pass.decoded_bytes + bytes.size)) else []
+  Undecoded { pass, bytes, following }
+}
+
+fn decode_window(id: Str, next: Undecoded) -> Window {
+  decoded = capture.decode(next.bytes + next.following, next.bytes.size)
+  heard = decoded.records.map(record => heard_in(id, next.pass.upload, record))
+  Window { id, pass: next.pass, heard, damaged: decoded.damaged }
 }
 
 fn heard_in(pass: Str, upload: Upload, record: capture.Record) -> Heard {
@@ -103,6 +144,14 @@ fn save_window(edit state: State, edit tx: Tx, id: Text, window: Window) {
   claim every heard in window.heard { state.ledger.has_recorded(heard.id, heard.reception) }
   claim only_adds(state.ledger, (old state).ledger, window.heard)
 
+  // The pass moves on by just this window, and gets another job unless that was its last.
+  claim state.passes.row(id) is some(saved)
+    and (old state).undecoded.row((id, window.pass.decoded_bytes)) is some(bytes)
+    and saved.decoded_bytes == window.pass.decoded_bytes + bytes.size
+    and saved.damaged_records == window.pass.damaged_records + window.damaged
+  claim (add_job(id: id) called)
+    == (state.passes.row(id)?.decoded_bytes != some(window.pass.upload.capture.blob.size))
+
   var pass = state.passes.get(id) else panic("no pass is ever removed")
   if id != window.id or pass != window.pass { panic("only a pass's own job changes it") }
 
@@ -119,13 +168,15 @@ fn save_window(edit state: State, edit tx: Tx, id: Text, window: Window) {
     state.ledger.hear(heard.id, heard.bytes, heard.reception)
   }
 
-  state.undecoded.remove((id, pass.decoded_bytes))
-  pass.decoded_bytes = window.end
+  key = (id, pass.decoded_bytes)
+  pass.decoded_bytes += state.undecoded.read(key, bytes => bytes.size)
+    else panic("it was just decoded")
+  state.undecoded.remove(key)
   pass.damaged_records += window.damaged
   for satellite in [Int(pass.upload.satellite), any_number] {
     state.revisions.put(satellite, state.revision(satellite) + 1)
   }
 
-  queue_rest(edit tx, id, pass)
+  if not pass.is_decoded() { add_job(edit tx, pass.upload.station, id) }
   state.passes.put(id, pass)
 }

@@ -1,3 +1,4 @@
+import sim
 import tasks
 import server/attachments { fake_file }
 import server/scenarios { TestClient, kill, set_disk_fault, start, wait }
@@ -107,16 +108,35 @@ test "with more busy stations than decodes at once, each gets a window in turn" 
   })
 }
 
-test "a window's bytes are dropped once it has been decoded" {
-  var state = State {}, tx = saved_state.fake_tx("", Moment.epoch())
+// Pass "p" has a whole window to decode, and then one more byte.
+fn state_with_a_pass(edit tx: Tx) -> State {
+  var state = State {}
   state.stations.put(1, Station { name: "Hilltop", operator: "ann" })
   sent = "x".repeat(window_bytes + 1)
   uploaded = Upload { station: 1, satellite: 7, clock_offset: 0, capture: fake_file(sent) }
-  add_pass(edit state, edit tx, "p", Pass { upload: uploaded, uploaded_at: tx.now }, sent)
+  add_pass(edit state, edit tx, "p", uploaded, sent)
+  state
+}
 
-  for (end, left) in [(window_bytes, 1), (sent.size, 0)] {
-    pass = state.passes.get("p") else panic("it was added")
-    save_window(edit state, edit tx, "p", Window { id: "p", pass, end, heard: [], damaged: 0 })
+fn decode_from(state: State) -> Window {
+  decode_window("p", next_window(state, "p") else panic("a window is left"))
+}
+
+test "a window's bytes are dropped once it has been decoded" {
+  var tx = saved_state.fake_tx("", Moment.epoch()), state = state_with_a_pass(edit tx)
+  for left in [1, 0] {
+    save_window(edit state, edit tx, "p", decode_from(state))
     expect state.undecoded.size() == left
   }
+}
+
+test "a window that's saved twice can't make its pass skip the next" {
+  var tx = saved_state.fake_tx("", Moment.epoch()), state = state_with_a_pass(edit tx)
+  window = decode_from(state)
+  save_window(edit state, edit tx, "p", window)
+  sim.allow_panics(1)
+  expect tasks.isolated(() => {
+    var again = copy state, other_tx = saved_state.fake_tx("", Moment.epoch())
+    save_window(edit again, edit other_tx, "p", window)
+  }) fails tasks.StopReport { .. }
 }

@@ -58,6 +58,10 @@ pub PassIndexes is store.Indexes<Text, Pass> {
   }
 }
 
+// A capture is decoded in windows of this size. Other writers wait while one is saved, and it holds
+// about 1,200 frames at most.
+pub const window_bytes = 16 << 10
+
 pub type State {
   pub stations: store.Table<StationNumber, Station, store.InMemory, StationIndexes> = store.Table(),
   pub passes: store.Table<Text, Pass, store.InMemory, PassIndexes> = store.Table(),
@@ -82,7 +86,10 @@ pub fn State.revision(self, satellite: Int) -> Int { @revisions.get(satellite) e
 
 // What's true of all the rows at once. `State.rules` proves that every change keeps it true.
 pub spec fn State.is_valid(self) -> Bool {
-  @ledger.is_fair() and @receptions_belong_to_passes() and @frames_are_under_their_ids()
+  @ledger.is_fair()
+    and @receptions_belong_to_passes()
+    and @frames_are_under_their_ids()
+    and @has_just_the_windows_left()
 }
 
 pub proof fn a_new_state_is_valid() { claim State {}.is_valid() }
@@ -105,6 +112,26 @@ spec fn State.frames_are_under_their_ids(self) -> Bool {
         and ledger.is_frame_id(id, pass.upload.satellite, frame.bytes)
     }
   }
+}
+
+// Each pass has stopped at a window's edge or at its end. From there on, its windows are saved
+// whole, and no others are.
+spec fn State.has_just_the_windows_left(self) -> Bool {
+  every id: Text {
+    if @passes.row(id) is some(pass) and not pass.is_decoded() {
+      pass.decoded_bytes < pass.upload.capture.blob.size and pass.decoded_bytes % window_bytes == 0
+    }
+  }
+    and every key: (Text, Int) {
+      if @passes.row(key.0) is some(pass)
+          and pass.decoded_bytes <= key.1 < pass.upload.capture.blob.size
+          and key.1 % window_bytes == 0 {
+        @undecoded.row(key) is some(window)
+          and window.size == min(window_bytes, pass.upload.capture.blob.size - key.1)
+      } else {
+        @undecoded.row(key) is none
+      }
+    }
 }
 
 // Nobody scores with another station's pass, and no frame is saved twice.
@@ -133,7 +160,7 @@ pub State is saved_state.Stored {
   // A `keeps_rule` is proved for every route and job, as well as checked at each change.
   fn rules(before: State, after: State, edit tx: Tx) {
     // A new table won't compile until it's listed here.
-    State { stations, passes, ledger: _, undecoded: _, revisions: _ } = after
+    State { stations, passes, ledger: _, undecoded, revisions: _ } = after
 
     only_improves = after.ledger.credits_only_improve(before.ledger)
     credits_kept = tx.keeps_rule("a credit moves only to a reception that beats it", only_improves)
@@ -179,6 +206,30 @@ pub State is saved_state.Stored {
     stations_kept = tx.keeps_rule("a pass is from a registered station", from_a_station)
     proved require stations_kept
 
+    moves_forward = passes.all_changes(before.passes, (_, was, now) => match (was, now) {
+      (_, none) => false
+      (none, some(pass)) => pass.decoded_bytes == 0
+      (some(earlier), some(pass)) => pass.decoded_bytes >= earlier.decoded_bytes
+        and pass.damaged_records >= earlier.damaged_records
+    })
+
+    progress_kept =
+      tx.keeps_rule("a pass is decoded from its start, and never goes back", moves_forward)
+    proved require progress_kept
+
+    // These two are proved below, since they rest on rows that a change doesn't read.
+    can_go_on = passes.all_changes(before.passes, (id, _, now) => {
+      now is some(pass) and (pass.is_decoded() or undecoded.has((id, pass.decoded_bytes)))
+    })
+
+    tx.guard_rule("an unfinished pass has its next window", can_go_on)
+
+    stays_until_decoded = undecoded.all_changes(before.undecoded, ((id, start), was, now) => {
+      was is none or (now is none and passes.get(id) is some(pass) and pass.decoded_bytes > start)
+    })
+
+    tx.guard_rule("a window stays as it is until it's decoded", stays_until_decoded)
+
     same_operator = stations.all_changes(before.stations, (_, was, now) => {
       now is some(station) and station.operator == (was?.operator else tx.user_id)
     })
@@ -199,7 +250,7 @@ pub State is saved_state.Stored {
     )
 
     if not tx.skips_proof {
-      proved require if before.is_valid() { after.is_valid() }
+      proved require if before.is_valid() { after.is_valid() and can_go_on and stays_until_decoded }
     }
   }
 }

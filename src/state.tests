@@ -17,7 +17,10 @@ fn sample_state() -> State {
 // Returns the rule that stops `user_id` from making this edit to the sample state, or "" if none
 // does.
 fn broken_rule(user_id: Str, make_edit: fn(edit State)) -> Text {
-  before = sample_state()
+  broken_rule_from(sample_state(), user_id, make_edit)
+}
+
+fn broken_rule_from(before: State, user_id: Str, make_edit: fn(edit State)) -> Text {
   var after = copy before, tx = saved_state.fake_tx(user_id, Moment.epoch())
   make_edit(edit after)
   saved_state.run_rules(before, after, edit tx)
@@ -28,9 +31,11 @@ fn add_station(edit state: State, number: StationNumber, operator: Str) {
   state.stations.put(number, Station { name: "Hilltop", operator })
 }
 
+// The capture is the id, so it has one window, of two bytes.
 fn add_pass(edit state: State, id: Str, station: StationNumber, clock_offset: Offset) {
   upload = Upload { station, satellite: 7, clock_offset, capture: fake_file(id) }
   state.passes.put(id, Pass { upload, uploaded_at: Moment.epoch() })
+  state.undecoded.put((id, 0), copy id.bytes)
 }
 
 fn hear_beacon(edit state: State, at: Corrected, pass: Str = "p1") {
@@ -77,6 +82,41 @@ test "a pass keeps what was uploaded" {
   expect broken_rule("", state => add_pass(edit state, "p9", 1, 0)) == ""
   expect broken_rule("", state => add_pass(edit state, "p1", 1, -5)) == rule
   expect broken_rule("", state => state.passes.remove("p1")) == rule
+}
+
+fn set_progress(edit state: State, id: Str, decoded_bytes: Size, damaged_records: Int = 0) {
+  expect state.passes.update(id, pass => pass = Pass { ..pass, decoded_bytes, damaged_records })
+}
+
+test "a pass is decoded from its start, and never goes back" {
+  rule = "a pass is decoded from its start, and never goes back"
+  var finished = sample_state()
+  set_progress(edit finished, "p1", 2, damaged_records: 1)
+  expect broken_rule_from(finished, "", state => set_progress(edit state, "p1", 0, 1)) == rule
+  expect broken_rule_from(finished, "", state => set_progress(edit state, "p1", 2, 0)) == rule
+  expect broken_rule("", state => {
+    add_pass(edit state, "p9", 1, 0)
+    set_progress(edit state, "p9", 2)
+  }) == rule
+}
+
+test "an unfinished pass has its next window" {
+  rule = "an unfinished pass has its next window"
+  expect broken_rule("", state => set_progress(edit state, "p1", each(1, 3))) == rule
+  expect broken_rule("", state => {
+    add_pass(edit state, "p9", 1, 0)
+    state.undecoded.remove(("p9", 0))
+  }) == rule
+}
+
+test "a window stays as it is until it's decoded" {
+  rule = "a window stays as it is until it's decoded"
+  expect broken_rule("", state => state.undecoded.remove(("p1", 0))) == rule
+  expect broken_rule("", state => state.undecoded.put(("p1", 0), ['x', 'x'])) == rule
+  expect broken_rule("", state => {
+    set_progress(edit state, "p1", 2)
+    state.undecoded.remove(("p1", 0))
+  }) == ""
 }
 
 test "a station stays with the operator who registered it" {

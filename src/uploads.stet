@@ -9,7 +9,7 @@ import ./access
 import ./clock { Offset }
 import ./decoding
 import ./ledger { Satellite }
-import ./state { database, Pass, Upload }
+import ./state { database, Upload }
 
 // That's over a quarter of an hour at 115,200 baud.
 const max_capture_bytes = 16 << 20
@@ -55,13 +55,7 @@ fn receive(caller: SignedIn<Text>, details: Details, body: http.Body) -> Respons
       }
 
       new_id = tx.new_id()
-      decoding.add_pass(
-        edit state,
-        edit tx,
-        new_id,
-        Pass { upload, uploaded_at: tx.now },
-        body.bytes,
-      )
+      decoding.add_pass(edit state, edit tx, new_id, upload, body.bytes)
       (new_id, true)
     },
   )
