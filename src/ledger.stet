@@ -68,6 +68,17 @@ pub spec fn Ledger.is_fair(self) -> Bool {
     }
 }
 
+// Each station's score is the number of frames credited to it, and one with none has no row.
+pub spec fn Ledger.scores_are_exact(self) -> Bool {
+  every station: StationNumber {
+    (@scores.row(station) else 0) == @credits_of(station) and @scores.row(station) != some(0)
+  }
+}
+
+spec fn Ledger.credits_of(self, station: StationNumber) -> Int {
+  @frames.sum(frame => if frame.credit.station == station { 1 } else { 0 })
+}
+
 // The pass that `heard` is from has a saved reception of the frame, and it's no later than `heard`.
 pub spec fn Ledger.has_recorded(self, id: FrameId, heard: Reception) -> Bool {
   @receptions.row((heard.pass, id)) is some(saved) and saved.at <= heard.at
@@ -85,6 +96,7 @@ pub fn Ledger.hear(edit self, id: FrameId, bytes: [u8], heard: Reception) {
   claim @frames.row(id) == (old @frames).row(id) or @frames.row(id)?.bytes == some(bytes)
   claim @frames.differs_only_at(old @frames, id)
   claim if (old self).is_fair() { @is_fair() }
+  claim if (old self).scores_are_exact() { @scores_are_exact() }
 
   // Hearing a frame again, no earlier than before, changes nobody's score.
   claim if (old @frames).row(id) is some(frame) and not heard.beats(frame.credit) {

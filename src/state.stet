@@ -87,6 +87,7 @@ pub fn State.revision(self, satellite: Int) -> Int { @revisions.get(satellite) e
 // What's true of all the rows at once. `State.rules` proves that every change keeps it true.
 pub spec fn State.is_valid(self) -> Bool {
   @ledger.is_fair()
+    and @ledger.scores_are_exact()
     and @receptions_belong_to_passes()
     and @frames_are_under_their_ids()
     and @has_just_the_windows_left()
