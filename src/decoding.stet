@@ -35,13 +35,13 @@ pub fn add_worker(edit router: http.Router<Text>) {
 pub fn add_pass(edit state: State, edit tx: Tx, id: Str, take upload: Upload, bytes: [u8]) {
   require state.stations.has(upload.station), bytes.size == upload.capture.blob.size
   claim state.passes.row(id) == some(Pass { upload: old upload, uploaded_at: (old tx).now })
-  claim holds_windows(state, id, bytes, bytes.size)
+  claim holds_windows(state, id, bytes, 0, bytes.size)
   claim if (old state).is_valid() { state.is_valid() }
   claim (add_job(id: id) called) == (bytes.size > 0)
 
   spec before = state.undecoded
   for index in 0..bytes.size.ceil_div(window_bytes) {
-    invariant holds_windows(state, id, bytes, min(index * window_bytes, bytes.size))
+    invariant holds_windows(state, id, bytes, 0, index * window_bytes)
     invariant every key: (Text, Int) {
       if not (key.0 == id and 0 <= key.1 < index * window_bytes and key.1 % window_bytes == 0) {
         state.undecoded.row(key) == before.row(key)
@@ -57,9 +57,9 @@ pub fn add_pass(edit state: State, edit tx: Tx, id: Str, take upload: Upload, by
   state.passes.insert(id, pass)
 }
 
-// The pass's windows that start before `end` are these bytes, in order.
-spec fn holds_windows(state: State, id: Text, bytes: [u8], end: Int) -> Bool {
-  every start in 0..min(end, bytes.size) {
+// The pass's windows that start in `first..end` are saved, and are those parts of `bytes`.
+spec fn holds_windows(state: State, id: Text, bytes: [u8], first: Size, end: Int) -> Bool {
+  every start in first..min(end, bytes.size) {
     if start % window_bytes == 0 {
       state.undecoded.row((id, start)) is some(window)
         and window == bytes[start..min(start + window_bytes, bytes.size)]
@@ -98,11 +98,14 @@ fn next_window(state: State, id: Str) -> Undecoded? {
     (result is not none) == (state.passes.row(id) is some(pass) and not pass.is_decoded())
   }
 
-  claim if result is some(next) {
-    state.passes.row(id) == some(next.pass)
-      and state.undecoded.row((id, next.pass.decoded_bytes)) == some(next.bytes)
-      and next.following
-        == (state.undecoded.row((id, next.pass.decoded_bytes + next.bytes.size)) else [])
+  claim if result is some(next) { state.passes.row(id) == some(next.pass) }
+  claim every sent: [u8] {
+    if state.is_valid()
+        and result is some(next)
+        and sent.size == next.pass.upload.capture.blob.size
+        and holds_windows(state, id, sent, next.pass.decoded_bytes, sent.size) {
+      next.is_cut_from(sent)
+    }
   }
 
   pass = try state.passes.get(id)
@@ -111,10 +114,85 @@ fn next_window(state: State, id: Str) -> Undecoded? {
   Undecoded { pass, bytes, following }
 }
 
+// These are the windows that `add_pass` cuts from the capture `sent`, where the pass has got to.
+spec fn Undecoded.is_cut_from(self, sent: [u8]) -> Bool {
+  start = @pass.decoded_bytes
+  start < sent.size
+    and @bytes == sent[start..min(start + window_bytes, sent.size)]
+    and @following == sent[start + @bytes.size..min(start + 2 * window_bytes, sent.size)]
+}
+
+// The record starts in this window of the whole capture, wherever it ends.
+spec fn Undecoded.has_record(self, sent: [u8], record: capture.Record) -> Bool {
+  any at in @pass.decoded_bytes..@pass.decoded_bytes + @bytes.size {
+    capture.has_record_at(sent, at, record)
+  }
+}
+
+spec fn Heard.is_of(self, record: capture.Record, upload: Upload) -> Bool {
+  @bytes == record.frame and @reception.at == record.stamp + upload.clock_offset
+}
+
 fn decode_window(id: Str, next: Undecoded) -> Window {
+  claim result.id == id and result.pass == next.pass
+
+  // Each of the window's records is heard, at its corrected time, and nothing else is.
+  claim every sent: [u8] {
+    every record: capture.Record {
+      if next.is_cut_from(sent) and next.has_record(sent, record) {
+        any heard in result.heard { heard.is_of(record, next.pass.upload) }
+      }
+    }
+  }
+
+  claim every sent: [u8] {
+    every heard in result.heard {
+      if next.is_cut_from(sent) {
+        any record: capture.Record {
+          next.has_record(sent, record) and heard.is_of(record, next.pass.upload)
+        }
+      }
+    }
+  }
+
   decoded = capture.decode(next.bytes + next.following, next.bytes.size)
   heard = decoded.records.map(record => heard_in(id, next.pass.upload, record))
+  prove every sent: [u8] {
+    every record: capture.Record {
+      if next.is_cut_from(sent) { next.has_record(sent, record) == decoded.records.has(record) }
+    }
+  } by {
+    window_sees_its_records(next, sent, record)
+  }
+
   Window { id, pass: next.pass, heard, damaged: decoded.damaged }
+}
+
+proof fn window_sees_its_records(next: Undecoded, sent: [u8], record: capture.Record) {
+  claim if next.is_cut_from(sent) {
+    next.has_record(sent, record) == any at in 0..next.bytes.size {
+      capture.has_record_at(next.bytes + next.following, at, record)
+    }
+  }
+
+  if not next.is_cut_from(sent) { return }
+
+  start = next.pass.decoded_bytes
+  end = min(start + 2 * window_bytes, sent.size)
+  prove next.bytes + next.following == sent[start..end]
+  prove every at in start..start + next.bytes.size {
+    capture.has_record_at(sent, at, record)
+      == capture.has_record_at(next.bytes + next.following, at - start, record)
+  } by {
+    capture.lookahead_is_enough(sent, start, end, at, record)
+  }
+
+  prove every at in 0..next.bytes.size {
+    capture.has_record_at(sent, start + at, record)
+      == capture.has_record_at(next.bytes + next.following, at, record)
+  } by {
+    capture.lookahead_is_enough(sent, start, end, start + at, record)
+  }
 }
 
 fn heard_in(pass: Str, upload: Upload, record: capture.Record) -> Heard {
