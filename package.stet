@@ -7,3 +7,7 @@ limits src/main.stet
   // `including` lets an operator link a subfolder to another disk, which they name in MORE_DATA.
   may edit ($DATA or data) including $MORE_DATA
   nobody may use saved_state.Tx.skip_proof
+  // The claims in src/main.stet cover the other ways to revoke a key.
+  nobody may use api_keys.revoke_team_keys
+  // A pass whose job was removed would never be finished.
+  nobody may use jobs.Queue.cancel, jobs.Queue.remove_for

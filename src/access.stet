@@ -7,7 +7,11 @@ import ./credit { StationNumber }
 import ./state { State }
 
 // A station's keys belong to a "team" of server/api_keys that has this id.
-pub fn key_team(station: StationNumber) -> Text { "{station}" }
+pub fn key_team(station: StationNumber) -> Text {
+  claim result.to_int() == some(station)  // So no two stations share one.
+
+  "{station}"
+}
 
 pub fn check_operates(state: State, member: Str, number: StationNumber) {
   claim succeeds == (state.stations.row(number) is some(station) and station.operator == member)
@@ -19,6 +23,12 @@ pub fn check_operates(state: State, member: Str, number: StationNumber) {
 
 // Returns the station whose key the caller signed in with. Fails if it has been revoked since.
 pub fn station_of(all: members.Members, caller: SignedIn<Text>) -> StationNumber {
+  claim if succeeds {
+    any api_keys.team_of(_, asked) returned some(team) {
+      asked == caller and team.to_int() == some(result)
+    }
+  }
+
   team =
     api_keys.team_of(all, caller) else fail error.new(401, "the key has ended", code: "key_ended")
   number = team.to_int() else panic("a key's team is a station's number")

@@ -5,6 +5,7 @@
 import cores
 import settings
 import system
+import server/api_keys
 import server/auth
 import server/config
 import server/http
@@ -18,6 +19,14 @@ import ./leaderboard
 import ./passes
 import ./state { database }
 import ./stations
+
+// These routes' claims say who may do each of these, so no other route may.
+claim never uses decoding.add_pass except [uploads.receive]
+claim never uses api_keys.add except [stations.create_key]
+claim never uses api_keys.list except [stations.list_keys]
+
+// It can replace a key.
+claim never uses api_keys.revoke except [stations.revoke_key, api_keys.add]
 
 fn add_routes(edit router: http.Router<Text>) {
   accounts.add_routes(edit router)

@@ -7,7 +7,7 @@ import server/members
 import server/verbs { Verbs }
 import ./access
 import ./credit { StationNumber }
-import ./state { database, Station, StationName }
+import ./state { database, State, Station, StationName }
 
 pub fn add_routes(edit router: http.Router<Text>) {
   router.write("POST /stations", create)
@@ -50,6 +50,10 @@ fn create_key(
   number: StationNumber,
   new: NewKey,
 ) -> Response {
+  claim before api_keys.create<State>(_, _, _, _, _, _, _, rights, _, _, _, _) {
+    rights is :team(team) and team == access.key_team(number)
+  }
+
   api_keys.create(
     request,
     caller,
@@ -58,6 +62,9 @@ fn create_key(
     database,
     password_grace: 0s,
     (state, tx, key) => {
+      // The key is saved only if this succeeds.
+      claim if succeeds { state.stations.row(number)?.operator == some(tx.user_id) }
+
       access.check_operates(state, tx.user_id, number)
       Created(key).respond()
     },
@@ -65,9 +72,18 @@ fn create_key(
   )
 }
 
+// `member` has been found to operate the station whose keys these are.
+spec fn is_own_team(owner: members.KeyOwner, member: Str) -> Bool {
+  any access.check_operates(_, checked, number) returned _ {
+    checked == member and owner is :team(team) and team == access.key_team(number)
+  }
+}
+
 data KeyList is Json { keys: List<api_keys.Key> }
 
 fn list_keys(caller: SignedIn<Text>, request: Request, number: StationNumber) -> KeyList {
+  claim before api_keys.list(_, owner) { is_own_team(owner, caller.id) }
+
   database.read(request, state => access.check_operates(state, caller.id, number))
   KeyList { keys: api_keys.list(database.members(), :team(access.key_team(number))) }
 }
@@ -79,6 +95,8 @@ fn revoke_key(
   id: Str,
 ) -> Response {
   database.write(request, caller, (state, tx) => {
+    claim before api_keys.revoke(change, owner, _, _) { is_own_team(owner, change.user_id) }
+
     access.check_operates(state, tx.user_id, number)
     api_keys.revoke(edit tx, :team(access.key_team(number)), id)
     http.empty(204)

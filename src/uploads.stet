@@ -36,6 +36,16 @@ data Details is http.Query { satellite: Satellite, clock_offset_us: Offset }
 data Receipt is Json { id: Text }
 
 fn receive(caller: SignedIn<Text>, details: Details, body: http.Body) -> Response {
+  // A pass is saved as it was sent, for the station whose key sent it.
+  claim before decoding.add_pass(_, _, _, upload, bytes) {
+    any access.station_of(_, asked) returned station {
+      asked == caller and station == upload.station
+    }
+      and upload.satellite == details.satellite
+      and upload.clock_offset == details.clock_offset_us
+      and bytes == body.bytes
+  }
+
   station = access.station_of(database.members(), caller)
   quota_owner = access.key_team(station)
   folder = database.upload_folder()
