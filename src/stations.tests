@@ -1,6 +1,7 @@
 import tasks
-import server/scenarios { anonymous, kill, start }
-import ./scenes { issue_key, recorder_with, register, sign_up, with_server }
+import server/scenarios { anonymous, checkpoint, count_writes_containing, kill, start }
+import server/two_worlds
+import ./scenes { issue_key, new_recorder, recorder_with, register, sign_up, upload, with_server }
 
 test "stations are numbered in the order that they register, across a crash" with scenarios {
   with_server(() => {
@@ -63,5 +64,35 @@ test "making a key takes the password, and a key can't manage stations" with sce
     recorder = recorder_with(issue_key(ann, 1))
     expect recorder.get(keys).status() == 401
     expect recorder.post("/stations", `{"name":"Harbor"}`).status() == 401
+  })
+}
+
+test "nobody else can tell whether a station has a key" with scenarios {
+  set_time_limit(5m)
+  two_worlds.run(with_server, worlds => {
+    (ann, bo) = (sign_up("ann"), sign_up("bo"))
+    hilltop = register(ann, "Hilltop")
+    rival = new_recorder(bo)
+    _ = worlds.secretly(
+      owner: ann,
+      outsiders: [bo, rival, anonymous()],
+      () => issue_key(ann, hilltop),
+    )
+    worlds.also_get(["/stations/{hilltop}/keys"])
+  })
+}
+
+test "a key or a password is never saved or logged" with scenarios {
+  with_server(() => {
+    since = checkpoint()
+    ann = sign_up("ann")
+    key = issue_key(ann, register(ann, "Hilltop"))
+    expect upload(recorder_with(key), []).status() == 202
+    expect upload(recorder_with(key), [], satellite: 0).status() == 400
+
+    expect count_writes_containing("Hilltop") > 0  // So the search can find what is saved.
+    for secret in [key.text_at("key"), "ann password", "ann+password"] {
+      expect count_writes_containing(secret) == 0 and since.places_reached(secret).is_empty()
+    }
   })
 }
