@@ -1,9 +1,9 @@
 import sim
 import tasks
 import server/attachments { fake_file }
-import server/scenarios { TestClient, kill, set_disk_fault, start, wait }
+import server/scenarios { TestClient, anonymous, kill, set_disk_fault, start, wait }
 import ./recorder { record, recording }
-import ./scenes { is_decoded, new_recorder, sign_up, upload, with_server }
+import ./scenes { is_decoded, new_recorder, scores, sign_up, upload, with_server }
 import ./state { Station }
 
 // Frames of about 1,000 bytes that all differ, so sixteen or so fill a window.
@@ -50,6 +50,20 @@ test "a long capture is finished after a crash in the middle of decoding" with s
     start([])
     _ = scenes.decoded(ann, reply)
     expect ann.get(path).int_at("frames") == 200 and ann.get(path).int_at("damaged_records") == 0
+  })
+}
+
+test "credits count, and open pages are told, before a pass is finished" with scenarios {
+  with_server(() => {
+    ann = sign_up("ann")
+    recorder = new_recorder(ann)
+    set_disk_fault(:slow(2s))
+    id = upload(recorder, long_capture(200)).text_at("id")
+    pages = [anonymous().stream("/leaderboard/live"), ann.stream("/passes/{id}/live")]
+    for page in pages { expect page.read_for(4s).size > 1 }  // The first is sent as it opens.
+
+    expect scores(anonymous().get("/leaderboard")) is [(1, credits)] and 0 < credits < 200
+    expect not is_decoded(ann, id)
   })
 }
 

@@ -28,6 +28,15 @@ test "a station needs an operator and a name" with scenarios {
   })
 }
 
+test "an operator's 101st station is refused, and uses up no number" with scenarios {
+  with_server(() => {
+    ann = sign_up("ann")
+    for number in 1..=100 { expect register(ann, "Hilltop") == number }
+    expect ann.post("/stations", `{"name":"Harbor"}`).status() == 409
+    expect register(sign_up("bo"), "Harbor") == 101
+  })
+}
+
 test "an operator's list has only their own stations" with scenarios {
   with_server(() => {
     (ann, bo) = (sign_up("ann"), sign_up("bo"))

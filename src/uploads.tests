@@ -1,5 +1,5 @@
 import tasks
-import server/scenarios { anonymous, power_loss, start, wait }
+import server/scenarios { TestClient, anonymous, power_loss, start, wait }
 import ./recorder { recording }
 import ./scenes { issue_key, new_recorder, recorder_with, register, sign_up, upload, with_server }
 
@@ -84,16 +84,29 @@ test "a capture over 16 MiB is refused" with scenarios {
   })
 }
 
+// Sends just the head of an upload of 120,000 bytes, on the connection "link". Each write waits for
+// a reply, which comes only after the last.
+fn begin_upload(operator: TestClient) {
+  key = issue_key(operator, register(operator, "Hilltop")).text_at("key")
+  head = "POST /passes?satellite=7&clock_offset_us=0 HTTP/1.1\r\nhost: localhost\r\n"
+    + "authorization: Bearer {key}\r\ncontent-length: 120000\r\n\r\n"
+  _ = scenarios.write("link", head, 30s)
+}
+
 test "an upload may trickle in for an hour" with scenarios {
   with_server(() => {
-    ann = sign_up("ann")
-    key = issue_key(ann, register(ann, "Hilltop")).text_at("key")
-    head = "POST /passes?satellite=7&clock_offset_us=0 HTTP/1.1\r\nhost: localhost\r\n"
-      + "authorization: Bearer {key}\r\ncontent-length: 120000\r\n\r\n"
-
-    // Each write waits 30 s for a reply, which comes only after the last.
-    _ = scenarios.write("link", head, 30s)
+    begin_upload(sign_up("ann"))
     for _ in 0..119 { _ = scenarios.write("link", "x".repeat(1_000), 30s) }
     expect scenarios.write("link", "x".repeat(1_000), 30s)[0].status() == 202
+  })
+}
+
+test "an upload that goes silent for a minute is dropped, and saves no pass" with scenarios {
+  with_server(() => {
+    ann = sign_up("ann")
+    begin_upload(ann)
+    expect scenarios.write("link", "x".repeat(1_000), 55s)[0].end is :gave_up
+    expect scenarios.write("link", "", 10s)[0].status() == 408
+    expect ann.get("/passes").int_at("passes.size") == 0
   })
 }
