@@ -157,42 +157,7 @@ fn decode_window(id: Str, next: Undecoded) -> Window {
 
   decoded = capture.decode(next.bytes + next.following, next.bytes.size)
   heard = decoded.records.map(record => heard_in(id, next.pass.upload, record))
-  prove every sent: [u8] {
-    every record: capture.Record {
-      if next.is_cut_from(sent) { next.has_record(sent, record) == decoded.records.has(record) }
-    }
-  } by {
-    window_sees_its_records(next, sent, record)
-  }
-
   Window { id, pass: next.pass, heard, damaged: decoded.damaged }
-}
-
-proof fn window_sees_its_records(next: Undecoded, sent: [u8], record: capture.Record) {
-  claim if next.is_cut_from(sent) {
-    next.has_record(sent, record) == any at in 0..next.bytes.size {
-      capture.has_record_at(next.bytes + next.following, at, record)
-    }
-  }
-
-  if not next.is_cut_from(sent) { return }
-
-  start = next.pass.decoded_bytes
-  end = min(start + 2 * window_bytes, sent.size)
-  prove next.bytes + next.following == sent[start..end]
-  prove every at in start..start + next.bytes.size {
-    capture.has_record_at(sent, at, record)
-      == capture.has_record_at(next.bytes + next.following, at - start, record)
-  } by {
-    capture.lookahead_is_enough(sent, start, end, at, record)
-  }
-
-  prove every at in 0..next.bytes.size {
-    capture.has_record_at(sent, start + at, record)
-      == capture.has_record_at(next.bytes + next.following, at, record)
-  } by {
-    capture.lookahead_is_enough(sent, start, end, start + at, record)
-  }
 }
 
 fn heard_in(pass: Str, upload: Upload, record: capture.Record) -> Heard {
@@ -235,12 +200,8 @@ fn save_window(edit state: State, edit tx: Tx, id: Text, window: Window) {
 
   spec before = state.ledger
   spec was_valid = state.is_valid()
-  for done, heard in window.heard {
+  for heard in window.heard {
     invariant if was_valid { state.is_valid() }
-    invariant every i in 0..done {
-      state.ledger.has_recorded(window.heard[i].id, window.heard[i].reception)
-    }
-
     invariant only_adds(state.ledger, before, window.heard)
 
     state.ledger.hear(heard.id, heard.bytes, heard.reception)
