@@ -20,6 +20,7 @@
 - An upload is a repeat if its station, satellite, offset and bytes all match an earlier one. The same capture with another offset is a new pass, which can move credits earlier but not later.
 - If one station hears a frame at the same time in two passes, the pass that's decoded first keeps the credit.
 - A pass lists a frame once, at the earliest time that it heard it.
+- Busy stations take turns, 16 KiB of capture at a time. More passes earn a station no more turns, but each of an operator's stations has its own.
 - Credits count as they're decoded, before their pass is finished.
 - Stations with equal credits share a rank, and are listed by number. One with none isn't listed.
 - Nothing deletes an operator, a station, a pass or a frame. A station may store 64 GiB in a million captures.

@@ -56,15 +56,45 @@ Empty records, and anything before the first `C0`, are ignored. Any other record
 
 ## What's proved, and what's tested
 
-These are proved, taking the store library at its word. The first three cover every route and job.
+The proofs take the server library at its word about storing rows, running jobs and signing callers in.
+
+### Proved for every route and job
 
 - Each saved frame has one credit, which is one of its saved receptions. None of the others is earlier, or as early from a lower station number.
-- A credit never disappears, and moves only to an earlier time, or at the same time to a lower station number.
-- A station's score changes by exactly the credits that it gains and loses.
-- Recording a reception gives it the credit if it's the first or beats the holder, and otherwise changes no credit or score, so a repeat counts nothing twice. Swapping two receptions changes neither the winning station nor its time.
-- A corrected time is exactly the stamp plus the offset, and can't overflow.
+- A credit never disappears, and moves only to an earlier time, or at the same time to a lower station number. Nor does a pass's reception of a frame disappear or get later.
+- A station's score is the number of frames credited to it.
+- Each reception belongs to a saved pass, and has that pass's station.
+- No two saved frames have the same satellite and bytes.
+- A pass is decoded from its start, and never goes back. The 16 KiB windows that it has left stay saved, unchanged, until they're decoded, and no others are kept.
 - A station's operator never changes, and nor does what a pass's recorder sent.
 
-The store also checks at every change that credits only improve, that no new reception beats its credit, and that scores add up.
+Those that speak of all the rows (`State.is_valid`) are proved of an empty store, and to be kept by every change. Nothing goes back over the rows that an earlier build saved.
 
-The rest is only tested: finding a capture's records and passing each one on to be credited, telling frames apart (by SHA-256), who may upload or manage keys, finishing an acknowledged upload after crashes and disk faults, stations taking turns, and what the routes and live events show. test/run.stet sends the built server a 16 MiB capture of a million frames, and kills it partway through decoding.
+### Proved of each step, from upload to credit
+
+- An upload is saved for the station whose key the library found, with the satellite, offset and bytes that were sent. No other route calls the function that adds a pass.
+- Its windows are exactly those bytes. Saving the upload, or a window, adds a job just when there's more to decode. That the job names its pass is only tested.
+- Decoding a window finds every whole record that starts in it, even one that ends in the next, whatever damage is around it. It makes none up, and no bytes can crash or hang the code that finds them.
+- Each record becomes a reception of its frame, at exactly its stamp plus the offset, which can't overflow.
+- Saving a window records all of its receptions and no others, and moves the pass on by just that window. A pass keeps its earliest reception of each frame.
+- Recording a reception gives it the credit if it's the first or beats the holder, and otherwise changes no credit or score, so a repeat counts nothing twice. Swapping two receptions changes neither the winning station nor its time.
+- A station's keys are listed or revoked only for its operator, and the change that makes one fails for anyone else.
+
+That each step is handed the last one's answer, and that a valid request is accepted at all, is only tested.
+
+### Checked as it runs
+
+The store refuses a change that takes an operator past 100 stations. It also checks the rows that each change edits against most of the rules in the first list.
+
+The proofs rest on these checks, which panic and save nothing if they fail: that an upload's station is registered, that its file is as long as its bytes, and that a pass hasn't moved on since its window was read.
+
+### Only tested
+
+- What the routes and live events show, including ranks, paging and the count of damaged records. src/model.tests uploads drawn captures, and compares the frames, credits and ranks with a plain model's.
+- That the same bytes from two satellites are two frames.
+- That a repeated upload gets its earlier pass, and that a revoked key stops working, even partway through an upload.
+- That an acknowledged upload is finished after crashes and disk faults. The gate tries a sample of the possible faults, and `stet test --for` tries more. test/run.stet sends the built server a 16 MiB capture of a million frames, and kills it partway through decoding.
+- That stations take turns, even with more of them busy than there are decodes at once.
+- That nobody else can tell whether a station has a key, and that keys and passwords aren't saved or logged.
+
+Two different frames are assumed never to have the same SHA-256. Nothing tests a station's quota of 64 GiB and a million captures.
