@@ -91,6 +91,19 @@ test "nobody else can tell whether a station has a key" with scenarios {
   })
 }
 
+test "a stranger's refusal doesn't show that a station has all of its keys" with scenarios {
+  with_server(() => {
+    (ann, bo) = (sign_up("ann"), sign_up("bo"))
+    hilltop = register(ann, "Hilltop")
+    with_no_keys = issue_key(bo, hilltop)
+    for _ in 0..100 { expect issue_key(ann, hilltop).status() == 201 }
+    expect issue_key(ann, hilltop).status() == 409
+
+    with_all_keys = issue_key(bo, hilltop)
+    expect with_all_keys.status() == 403 and with_all_keys.body == with_no_keys.body
+  })
+}
+
 test "a key or a password is never saved or logged" with scenarios {
   with_server(() => {
     since = checkpoint()
