@@ -50,8 +50,9 @@ fn create_key(
   number: StationNumber,
   new: NewKey,
 ) -> Response {
-  claim before api_keys.create<State>(_, _, _, _, _, _, _, rights, _, _, _, _) {
-    rights is :team(team) and team == access.key_team(number)
+  // The library's refusals depend on the station's keys, so it's only asked for their operator.
+  claim before api_keys.create<State>(_, asker, _, _, _, _, _, rights, _, _, _, _) {
+    rights is :team(team) and team == access.key_team(number) and is_own_team(:team(team), asker.id)
   }
 
   api_keys.create(
