@@ -55,6 +55,7 @@ fn create_key(
     rights is :team(team) and team == access.key_team(number) and is_own_team(:team(team), asker.id)
   }
 
+  database.read(request, state => access.check_operates(state, caller.id, number))
   api_keys.create(
     request,
     caller,
