@@ -29,6 +29,9 @@ claim never uses api_keys.list except [stations.list_keys]
 claim never uses api_keys.revoke except [stations.revoke_key, api_keys.add]
 
 fn add_routes(edit router: http.Router<Text>) {
+  // A large body may take hours to arrive, so no route may hold one in memory as it does.
+  claim before http.Router.with(_, options, _) { options.max_body is none or options.stream_body }
+
   accounts.add_routes(edit router)
   stations.add_routes(edit router)
   uploads.add_routes(edit router)
