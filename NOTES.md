@@ -24,4 +24,4 @@
 - Credits count as they're decoded, before their pass is finished.
 - Stations with equal credits share a rank, and are listed by number. One with none isn't listed.
 - Nothing deletes an operator, a station, a pass or a frame. A station may store 64 GiB in a million captures.
-- An upload may take hours. It's dropped after a minute of silence, or if it's trickling in while the server is full.
+- An upload may take hours. It's dropped after a minute of silence, or if it's under 16 KB a second while the server has no room for more requests. One that's cut off by a shutdown or a revoked key may get 504, and is safe to send again.

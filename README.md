@@ -6,7 +6,7 @@ Amateur ground stations upload their recordings of satellite passes. The service
 
     stet build && tmp/main
 
-It listens on `HOST` and `PORT` (127.0.0.1:8080), and keeps its data in the folder `DATA` (data/). Once it's deployed, set `HOSTS` to the names that it answers to.
+It listens on `HOST` and `PORT` (127.0.0.1:8080), and keeps its data in the folder `DATA` (data/). Once it's deployed, set `HOSTS` to the names that it answers to. Give it at least 256 MiB of memory, and 1.4 KB more for each pass that it will keep.
 
 Join, register a station, and make a key for its recorder. TOKEN, KEY and PASS stand for the `token`, `key` and `id` in the replies.
 
@@ -72,8 +72,9 @@ Those that speak of all the rows (`State.is_valid`) are proved of an empty store
 
 ### Proved of each step, from upload to credit
 
-- An upload is saved for the station whose key the library found, with the satellite, offset and bytes that were sent. No other route calls the function that adds a pass.
-- Its windows are exactly those bytes. Saving the upload, or a window, adds a job just when there's more to decode. That the job names its pass is only tested.
+- An upload is saved for the station whose key the library found, with the satellite and offset that were sent. No other route calls the function that adds a pass.
+- Its windows are exactly the bytes that are saved with it. That those are the bytes that were sent is only tested.
+- Saving the upload, or a window, adds a job just when there's more to decode. That the job names its pass is only tested.
 - Decoding a window finds every whole record that starts in it, even one that ends in the next, whatever damage is around it. It makes none up, and no bytes can crash or hang the code that finds them.
 - Each record becomes a reception of its frame, at exactly its stamp plus the offset, which can't overflow.
 - Saving a window records all of its receptions and no others, and moves the pass on by just that window. A pass keeps its earliest reception of each frame.
@@ -94,6 +95,7 @@ The proofs rest on these checks, which panic and save nothing if they fail: that
 - That the same bytes from two satellites are two frames.
 - That a repeated upload gets its earlier pass, and that a revoked key stops working, even partway through an upload.
 - That an acknowledged upload is finished after crashes and disk faults. The gate tries a sample of the possible faults, and `stet test --for` tries more. test/run.stet sends the built server a 16 MiB capture of a million frames, and kills it partway through decoding.
+- That slow uploads don't crowd each other out. test/slow_links.stet sends 20 of the largest at once to a server that has less memory than that.
 - That stations take turns, even with more of them busy than there are decodes at once.
 - That nobody else can tell whether a station has a key, and that keys and passwords aren't saved or logged.
 

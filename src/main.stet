@@ -21,7 +21,8 @@ import ./state { database }
 import ./stations
 
 // These routes' claims say who may do each of these, so no other route may.
-claim never uses decoding.add_pass except [uploads.receive]
+claim never uses decoding.add_pass except [uploads.save]
+claim never uses uploads.save except [uploads.receive]
 claim never uses api_keys.add except [stations.create_key]
 claim never uses api_keys.list except [stations.list_keys]
 

@@ -1,9 +1,11 @@
 // Recorders upload raw captures, and operators download them.
 import error
+import file_changes
 import json { Json }
 import server/attachments
 import server/http { Request, Response, SignedIn }
 import server/rules
+import server/slots
 import server/verbs { Verbs }
 import ./access
 import ./clock { Offset }
@@ -13,6 +15,9 @@ import ./state { database, Upload }
 
 // That's over a quarter of an hour at 115,200 baud.
 const max_capture_bytes = 16 << 20
+
+// More of an upload than this waits on disk for the rest to arrive.
+const max_held_bytes = 16 << 10
 
 // Captures are never deleted, so this has to last a busy station for years.
 pub const station_quota = attachments.Options {
@@ -24,10 +29,11 @@ pub fn add_routes(edit router: http.Router<Text>) {
   from_recorders = http.Options {
     caller_kinds: ["team_key"],
     max_body: max_capture_bytes,
+    stream_body: true,
     cpu: 2s,  // to hash and save the largest capture
   }
 
-  router.with(from_recorders, group => group.write("POST /passes", receive))
+  router.with(from_recorders, group => group.write_stream("POST /passes", receive))
   router.stream("GET /passes/:id/capture", download)
 }
 
@@ -35,7 +41,29 @@ pub fn add_routes(edit router: http.Router<Text>) {
 data Details is http.Query { satellite: Satellite, clock_offset_us: Offset }
 data Receipt is Json { id: Text }
 
-fn receive(caller: SignedIn<Text>, details: Details, body: http.Body) -> Response {
+fn receive(caller: SignedIn<Text>, edit out: http.Stream, request: Request, details: Details) {
+  claim before save(by, given, _) { by == caller and given == details }
+
+  reply = file_changes.spool_with(database.upload_folder().path, max_held_bytes, spool => {
+    out.each_chunk(request, chunk => spool.add(chunk))
+
+    // Saving a capture takes several times its size in memory, so large ones take turns.
+    slots.run_when_free_by_size("uploads", spool.size, max_capture_bytes, forever, () => {
+      save(caller, details, read_back(edit spool))
+    })
+  })
+
+  out.send(reply else fail error.unavailable("the upload was canceled"))
+}
+
+fn read_back(edit spool: file_changes.Spool) -> List<u8> {
+  var bytes = List<u8>(), at: Size = 0
+  bytes.reserve(spool.size)
+  while spool.next(edit at) is some(chunk) { bytes.extend(chunk) }
+  bytes
+}
+
+fn save(caller: SignedIn<Text>, details: Details, sent: [u8]) -> Response {
   // A pass is saved as it was sent, for the station whose key sent it.
   claim before decoding.add_pass(_, _, _, upload, bytes) {
     any access.station_of(_, asked) returned station {
@@ -43,7 +71,7 @@ fn receive(caller: SignedIn<Text>, details: Details, body: http.Body) -> Respons
     }
       and upload.satellite == details.satellite
       and upload.clock_offset == details.clock_offset_us
-      and bytes == body.bytes
+      and bytes == sent
   }
 
   station = access.station_of(database.members(), caller)
@@ -53,7 +81,7 @@ fn receive(caller: SignedIn<Text>, details: Details, body: http.Body) -> Respons
     rules.caller(caller),
     quota_owner,
     folder,
-    [body.bytes],
+    [sent],
     database,
     (state, tx, files) => {
       Details { satellite, clock_offset_us } = details
@@ -65,7 +93,7 @@ fn receive(caller: SignedIn<Text>, details: Details, body: http.Body) -> Respons
       }
 
       new_id = tx.new_id()
-      decoding.add_pass(edit state, edit tx, new_id, upload, body.bytes)
+      decoding.add_pass(edit state, edit tx, new_id, upload, sent)
       (new_id, true)
     },
   )

@@ -110,3 +110,18 @@ test "an upload that goes silent for a minute is dropped, and saves no pass" wit
     expect ann.get("/passes").int_at("passes.size") == 0
   })
 }
+
+test "a long upload is refused by a full disk, and saved byte for byte once there's room"
+    with scenarios {
+  with_server(() => {
+    ann = sign_up("ann")
+    (recorder, sent) = (new_recorder(ann), List.filled_by(300_000, i => u8(i % 251)))
+    scenarios.set_disk_fault(:full)
+    expect upload(recorder, sent).status() == 507
+    scenarios.set_disk_fault(:ok)
+    expect ann.get("/passes").int_at("passes.size") == 0
+
+    id = upload(recorder.with_slow_body(10s), sent).text_at("id")
+    expect ann.get("/passes/{id}/capture").bytes() == sent
+  })
+}
