@@ -45,6 +45,19 @@ test "the same bytes from two satellites are two frames" {
   expect frame_id(7, "beacon") != frame_id(8, "beacon")
 }
 
+test "every byte of a frame, and its size, tell it from another" {
+  longest = List.filled(4_096, u8(0))
+  var ids = Set<FrameId>()
+  for at in 0..longest.size {
+    var changed = copy longest
+    changed[at] = 1
+    ids.add(frame_id(7, changed))
+    ids.add(frame_id(7, longest[..at + 1]))
+  }
+
+  expect ids.size == 2 * longest.size
+}
+
 // The rest break each rule on purpose, which `hear` never does.
 const first = Event { frame: 1, station: 2, pass: 1, at: 2 }
 

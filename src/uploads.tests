@@ -41,6 +41,18 @@ test "another station, satellite, offset or capture makes another pass" with sce
   })
 }
 
+test "a capture that differs in just one byte isn't taken for a repeat" with scenarios {
+  with_server(() => {
+    (recorder, first) = (new_recorder(sign_up("ann")), List.filled(40_000, u8(0)))
+    expect upload(recorder, first).status() == 202
+    for at in [0, first.size / 2, first.size - 1] {
+      var changed = copy first
+      changed[at] = 1
+      expect upload(recorder, changed).status() == 202
+    }
+  })
+}
+
 test "an upload needs a satellite and a whole offset, both in range" with scenarios {
   with_server(() => {
     recorder = new_recorder(sign_up("ann"))
