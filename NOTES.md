@@ -5,7 +5,10 @@
 2. **What a raw capture is.** The spec gives no format. Here it's the receiver's demodulated bytes, as stamped and checksummed records, and not audio or I/Q samples.
 3. **What makes a frame unique.** Here it's the satellite and the frame's bytes. So a beacon that never changes is one frame, however many passes repeat it.
 4. **What a pass is.** Here it's one station's recording, so two stations under the same overflight have a pass each, and share frames.
-5. **Whether stations can be trusted.** Anyone may join, and a station's stamps and offset are taken at its word. A wrong or dishonest offset can win credits, and since a credit never moves to a later time, nothing takes them back.
+5. **Whether stations can be trusted.** Anyone may join, and a station's stamps and offset are taken at its word. A wrong or dishonest offset can win credits, and since a credit never moves to a later time, nothing takes them back. A newcomer can download any capture, upload it with an offset of -2^52, and hold all of its credits for good. The alternatives are to approve stations, to refuse times far from the upload's, or to let someone strike out a pass.
+6. **How much one operator may store.** Quotas are per station, anyone may have 100 stations, and nothing is deleted. So one account can fill the server, and everyone's uploads are then refused until it's given more room. Each pass takes about 700 bytes of memory, so 290,000 empty uploads filled 256 MiB in 95 s. Decoded frames, which can take 15 times their capture's space on disk, and uploads that are still arriving count toward no quota. The alternatives are to approve operators, or to give each a quota.
+7. **Whether turns are per station or per operator.** Here they're per station, as the spec says. With one operator's 100 stations all busy, another's 700 KB capture took 94 s to decode, where it takes 0.1 s alone.
+8. **An upload that isn't a raw capture.** Any bytes are accepted and kept. So a recorder that compresses its capture gets 202, and a pass with no frames, and one that sends a form loses its last record. Only the pass's counts show it. The alternative is to refuse those with 415.
 
 ## What must always hold
 1. Each unique frame is credited to exactly one reception: the one with the earliest corrected time, and of equal times, the lower station number.

@@ -44,7 +44,7 @@ The lists of passes and frames, and the leaderboard, take `limit` (50, up to 200
 
 ## The capture format
 
-A capture is a run of records. Each begins with the byte `C0`, and ends at the next `C0` or the end of the capture. Inside it, `C0` is written as `DB DC` and `DB` as `DB DD`, as in SLIP and KISS. Numbers are big-endian.
+A capture is sent as the request's whole body, and not compressed or in a form. It's a run of records. Each begins with the byte `C0`, and ends at the next `C0` or the end of the capture. Inside it, `C0` is written as `DB DC` and `DB` as `DB DD`, as in SLIP and KISS. Numbers are big-endian.
 
 | Bytes, before escaping | Field |
 |-|-|
@@ -79,7 +79,7 @@ Those that speak of all the rows (`State.is_valid`) are proved of an empty store
 - Each record becomes a reception of its frame, at exactly its stamp plus the offset, which can't overflow.
 - Saving a window records all of its receptions and no others, and moves the pass on by just that window. A pass keeps its earliest reception of each frame.
 - Recording a reception gives it the credit if it's the first or beats the holder, and otherwise changes no credit or score, so a repeat counts nothing twice. Swapping two receptions changes neither the winning station nor its time.
-- A station's keys are listed or revoked only for its operator, and the change that makes one fails for anyone else.
+- A station's keys are made, listed or revoked only for its operator. Anyone else is refused before the keys are looked at.
 
 That each step is handed the last one's answer, and that a valid request is accepted at all, is only tested.
 
@@ -92,8 +92,10 @@ The proofs rest on these checks, which panic and save nothing if they fail: that
 ### Only tested
 
 - What the routes and live events show, including ranks, paging and the count of damaged records. src/model.tests uploads drawn captures, and compares the frames, credits and ranks with a plain model's.
-- That the same bytes from two satellites are two frames.
-- That a repeated upload gets its earlier pass, and that a revoked key stops working, even partway through an upload.
+- That different frames are kept apart, even if they differ only in one byte or in their satellite. The proofs use the code's own frame ids, so they'd hold even if two frames were merged.
+- That a repeated upload gets its earlier pass, and no other upload is taken for a repeat.
+- That a pass's download is the capture that was sent.
+- That a revoked key stops working, even partway through an upload.
 - That an acknowledged upload is finished after crashes and disk faults. The gate tries a sample of the possible faults, and `stet test --for` tries more. test/run.stet sends the built server a 16 MiB capture of a million frames, and kills it partway through decoding.
 - That slow uploads don't crowd each other out. test/slow_links.stet sends 20 of the largest at once to a server that has less memory than that.
 - That stations take turns, even with more of them busy than there are decodes at once.
