@@ -8,6 +8,8 @@ Amateur ground stations upload their recordings of satellite passes. The service
 
 It listens on `HOST` and `PORT` (127.0.0.1:8080), and keeps its data in the folder `DATA` (data/). Once it's deployed, set `HOSTS` to the names that it answers to. Give it at least 256 MiB of memory, and 1.4 KB more for each pass that it will keep.
 
+**Stations are taken at their word.** Anyone may join, and nothing checks a station's stamps or offset. A newcomer can download any capture, upload it with an early offset, and hold its credits for good.
+
 Join, register a station, and make a key for its recorder. TOKEN, KEY and PASS stand for the `token`, `key` and `id` in the replies.
 
     curl 127.0.0.1:8080/join --json '{"name": "ann", "password": "a long password"}'
