@@ -20,3 +20,6 @@ pub fn record(stamp: u64, frame: [u8]) -> List<u8> {
 pub fn recording(heard: [(Int, Str)]) -> List<u8> {
   heard.flat_map(((stamp, frame)) => record(u64(stamp), frame))
 }
+
+// A small capture with nothing wrong with it.
+pub fn three_frames() -> List<u8> { recording([(1_000, "one"), (2_000, "two"), (3_000, "three")]) }

@@ -1,0 +1,1 @@
+// Notices an upload that isn't a raw capture.
