@@ -1,6 +1,7 @@
 import gzip
+import random { Rng }
 import server/scenarios { anonymous }
-import ./recorder { three_frames }
+import ./recorder { recording, three_frames }
 import ./scenes { decoded, new_recorder, sign_up, upload, with_server }
 
 // What `curl -F capture=@file` sends, with the boundary "x".
@@ -47,6 +48,65 @@ test "a raw capture is accepted as curl sends it, even if it starts much like gz
       expect reply.status() == 202
       pass = ann.get("/passes/{decoded(ann, reply)}")
       expect pass.int_at("frames") == 3 and pass.int_at("damaged_records") == 0
+    }
+  })
+}
+
+const raw_types: List<Text> = ["", "application/octet-stream", "text/plain", "x-multipart/raw"]
+const form_types: List<Text> = ["multipart/form-data", "multipart/mixed", "multipart/x-new"]
+const parameters: List<Text> = ["", ";boundary=x", "; boundary=x", `; was="multipart/mixed"`]
+const no_codings: List<Text> = ["", "identity", "identity, identity"]
+const codings: List<Text> = ["gzip", "br", "deflate", "zstd", "identity, x-new", "x-new,identity"]
+
+// Noise before the first record, which is ignored. None of it is all of gzip's first bytes.
+const noises: List<List<u8>> = [[], [0x1f], [0x1f, 0x8b], [0x1f, 0x8b, 9], [0, 0x1f, 0x8b, 8]]
+
+// One of these, with some of its letters in upper case.
+fn spelling(edit rng: Rng, words: [Text]) -> Text {
+  var spelled = Text()
+  for char in words[rng.below(words.size)].chars {
+    spelled.push_char(if rng.chance(0.3) { char.upper_ascii() } else { char })
+  }
+
+  spelled
+}
+
+test "however a capture is sent, all its frames are kept, or it's refused" (seed: u32)
+    with scenarios {
+  set_time_limit(2m)
+  with_server(() => {
+    ann = sign_up("ann")
+    recorder = new_recorder(ann)
+    var rng = random.new(seed), passes = 0, frames = 0
+    for round in 0..6 {
+      // Some captures are long enough to wait on disk.
+      heard = List.filled_by(rng.below(7), i => (i, "{round}.{i}".pad_end(rng.between(1, 4_096))))
+      var body =
+        noises[rng.below(noises.size)] + recording(heard.map(((at, frame)) => (at, frame[..])))
+
+      (is_gzipped, is_form, is_encoded) = (rng.chance(0.2), rng.chance(0.2), rng.chance(0.2))
+      if is_gzipped { body = gzip.compress(body) }
+      if is_form { body = in_form(body) }
+      if is_encoded { body.reverse() }  // Any coding will do, since the server undoes none.
+
+      var media_type = spelling(edit rng, if is_form { form_types } else { raw_types })
+      if not media_type.is_empty() { media_type += spelling(edit rng, parameters) }
+      coding = spelling(edit rng, if is_encoded { codings } else { no_codings })
+      sender =
+        recorder.with_header("content-type", media_type).with_header("content-encoding", coding)
+
+      reply = upload(sender, body, offset: round)
+      if is_gzipped or is_form or is_encoded {
+        expect reply.status() == 415 and reply.text_at("error") == "not_a_raw_capture"
+      } else {
+        pass = ann.get("/passes/{decoded(ann, reply)}")
+        expect pass.int_at("frames") == heard.size and pass.int_at("damaged_records") == 0
+        passes += 1
+        frames += heard.size
+      }
+
+      expect ann.get("/passes").int_at("passes.size") == passes
+      expect anonymous().get("/leaderboard").int_at("frames") == frames
     }
   })
 }
