@@ -2,7 +2,6 @@
 
 ## Open questions
 1. **How much one operator may store.** Quotas are per station, anyone may have 100 stations, and nothing is deleted. So one account can fill the server, and everyone's uploads are then refused until it's given more room. Each pass takes about 700 bytes of memory, so 290,000 empty uploads filled 256 MiB in 95 s. Decoded frames, which can take 15 times their capture's space on disk, and uploads that are still arriving count toward no quota. The alternatives are to approve operators, or to give each a quota.
-2. **An upload that isn't a raw capture.** Any bytes are accepted and kept. So a recorder that compresses its capture gets 202, and a pass with no frames, and one that sends a form loses its last record. Only the pass's counts show it. The alternative is to refuse those with 415.
 
 ## What must always hold
 1. Each unique frame is credited to exactly one reception: the one with the earliest corrected time, and of equal times, the lower station number.
@@ -12,6 +11,7 @@
 5. An upload that was acknowledged gets decoded, even after a crash, and another station's backlog doesn't hold it up.
 6. Only my station's keys can upload as my station, and only I can make or revoke them.
 7. A pass is saved with exactly the bytes that my recorder sent.
+8. A refused upload changes no pass, credit or score.
 
 ## Other rules
 - A late upload that ties goes to the lower station. The credit moves, and its time stays the same.
@@ -20,6 +20,7 @@
 - A pass is one station's recording, so two stations under the same overflight have a pass each, and share frames.
 - Stations are numbered from 1 in the order that they register. An operator may have 100.
 - An upload is a repeat if its station, satellite, offset and bytes all match an earlier one. The same capture with another offset is a new pass, which can move credits earlier but not later.
+- A wrapped capture is refused even if it repeats a pass that's already saved. A Content-Encoding is read as a list, in any letter case, so one that's empty or only says `identity` is accepted.
 - If one station hears a frame at the same time in two passes, the pass that's decoded first keeps the credit.
 - A pass lists a frame once, at the earliest time that it heard it.
 - Busy stations take turns, 16 KiB of capture at a time. Turns are per station: more passes earn a station no more of them, but each of an operator's stations has its own.

@@ -46,7 +46,9 @@ The lists of passes and frames, and the leaderboard, take `limit` (50, up to 200
 
 ## The capture format
 
-A capture is sent as the request's whole body, and not compressed or in a form. It's a run of records. Each begins with the byte `C0`, and ends at the next `C0` or the end of the capture. Inside it, `C0` is written as `DB DC` and `DB` as `DB DD`, as in SLIP and KISS. Numbers are big-endian.
+A capture is sent as the request's whole body, and not compressed or in a form. An upload gets 415 `not_a_raw_capture`, and saves nothing, if its Content-Type is `multipart/` anything, if it has a Content-Encoding other than `identity`, or if it begins with gzip's bytes, `1F 8B 08`. Other wrappings, such as zip, tar or base64, aren't noticed. They get 202, and some or all of their frames may be lost.
+
+A capture is a run of records. Each begins with the byte `C0`, and ends at the next `C0` or the end of the capture. Inside it, `C0` is written as `DB DC` and `DB` as `DB DD`, as in SLIP and KISS. Numbers are big-endian.
 
 | Bytes, before escaping | Field |
 |-|-|
@@ -96,6 +98,7 @@ The proofs rest on these checks, which panic and save nothing if they fail: that
 - What the routes and live events show, including ranks, paging and the count of damaged records. src/model.tests uploads drawn captures, and compares the frames, credits and ranks with a plain model's.
 - That different frames are kept apart, even if they differ only in one byte or in their satellite. The proofs use the code's own frame ids, so they'd hold even if two frames were merged.
 - That a repeated upload gets its earlier pass, and no other upload is taken for a repeat.
+- That a capture in a form, encoded or gzipped is refused, and no other is taken for one.
 - That a pass's download is the capture that was sent.
 - That a revoked key stops working, even partway through an upload.
 - That an acknowledged upload is finished after crashes and disk faults. The gate tries a sample of the possible faults, and `stet test --for` tries more. test/run.stet sends the built server a 16 MiB capture of a million frames, and kills it partway through decoding.

@@ -22,4 +22,6 @@ pub fn recording(heard: [(Int, Str)]) -> List<u8> {
 }
 
 // A small capture with nothing wrong with it.
-pub fn three_frames() -> List<u8> { recording([(1_000, "one"), (2_000, "two"), (3_000, "three")]) }
+pub fn three_frames() -> List<u8> {
+  recording([(1_000, "one"), (2_000, "two"), (3_000, "three")])
+}

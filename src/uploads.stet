@@ -12,6 +12,7 @@ import ./clock { Offset }
 import ./decoding
 import ./ledger { Satellite }
 import ./state { database, Upload }
+import ./wrapping
 
 // That's over a quarter of an hour at 115,200 baud.
 const max_capture_bytes = 16 << 20
@@ -44,12 +45,15 @@ data Receipt is Json { id: Text }
 fn receive(caller: SignedIn<Text>, edit out: http.Stream, request: Request, details: Details) {
   claim before save(by, given, _) { by == caller and given == details }
 
+  wrapping.check_headers(request)
   reply = file_changes.spool_with(database.upload_folder().path, max_held_bytes, spool => {
     out.each_chunk(request, chunk => spool.add(chunk))
 
     // Saving a capture takes several times its size in memory, so large ones take turns.
     slots.run_when_free_by_size("uploads", spool.size, max_capture_bytes, forever, () => {
-      save(caller, details, read_back(edit spool))
+      sent = read_back(edit spool)
+      wrapping.check_body(sent)
+      save(caller, details, sent)
     })
   })
 

@@ -2,7 +2,7 @@ import gzip
 import random { Rng }
 import server/scenarios { anonymous }
 import ./recorder { recording, three_frames }
-import ./scenes { decoded, new_recorder, sign_up, upload, with_server }
+import ./scenes { decoded, issue_key, new_recorder, register, sign_up, upload, with_server }
 
 // What `curl -F capture=@file` sends, with the boundary "x".
 fn in_form(capture: [u8]) -> List<u8> {
@@ -109,4 +109,31 @@ test "however a capture is sent, all its frames are kept, or it's refused" (seed
       expect anonymous().get("/leaderboard").int_at("frames") == frames
     }
   })
+}
+
+// Uploads a raw capture with just these header lines, and returns the response's status.
+fn status_with(lines: [u8]) -> Int {
+  ann = sign_up("ann")
+  key = issue_key(ann, register(ann, "Hilltop")).text_at("key")
+  head = "POST /passes?satellite=7&clock_offset_us=0 HTTP/1.1\r\nhost: localhost\r\n"
+    + "authorization: Bearer {key}\r\ncontent-length: {three_frames().size}\r\n"
+  response = scenarios.write_bytes("link", concat([head, lines, "\r\n\r\n", three_frames()]), 5s)
+  response.bytes()[9..12].parse_digits(10) else panic("a response starts with its status")
+}
+
+test "a header that's repeated, empty or not UTF-8 is refused only if it names a wrapping"
+    with scenarios {
+  cases: List<(List<u8>, Int)> = [
+    (concat(["Content-Type: text/plain\r\nContent-Type: text/plain"]), 202),
+    (concat(["Content-Type: text/plain\r\nContent-Type: Multipart/Mixed"]), 415),
+    (concat(["Content-Type: text/plain; name=", [0xe9]]), 202),
+    (concat(["Content-Type: multipart/mixed; name=", [0xe9]]), 415),
+    (concat(["Content-Encoding: identity\r\nContent-Encoding: identity"]), 202),
+    (concat(["Content-Encoding: identity\r\nContent-Encoding: gzip"]), 415),
+    (concat(["Content-Encoding:"]), 202),
+    (concat(["Content-Encoding: ", [0xe9]]), 415),
+  ]
+
+  (lines, status) = each(cases)
+  with_server(() => expect status_with(lines) == status)
 }
