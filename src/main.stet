@@ -13,6 +13,7 @@ import server/members
 import server/saved_state
 import server/saved_state_disk
 import ./accounts
+import ./allowance
 import ./uploads
 import ./decoding
 import ./leaderboard
@@ -55,8 +56,10 @@ fn main() {
 
   // Check the settings first, since opening the data may upgrade it, and that can't be undone.
   http_config.validate(host)
+  allowed = allowance.from_settings()
   store_options = saved_state.Options { files: uploads.station_quota }
-  with saved_state.Store = saved_state_disk.open(database, store_options) {
+  with settings.Given = settings.give(allowed),
+      saved_state.Store = saved_state_disk.open(database, store_options) {
     cores.each(config.core_count(port), _ => {
       http.serve(
         host,

@@ -5,7 +5,9 @@ import ./main
 
 pub fn with_server(scene: fn()) { with_settings([], scene) }
 
-pub fn with_settings(settings: [Str], scene: fn()) { scenarios.run(main.main, settings: settings, scene) }
+pub fn with_settings(settings: [Str], scene: fn()) {
+  scenarios.run(main.main, settings: settings, scene)
+}
 
 pub fn sign_up(name: Str) -> TestClient {
   as_user(name).with_login(anonymous().post("/join", "name={name}&password={name}+password", :form))

@@ -1,7 +1,9 @@
 // The stored data, and the rules that every change to it has to pass.
+import settings
 import server/attachments
 import server/saved_state { Tx }
 import server/store
+import ./allowance { Allowance, Day, Usage }
 import ./clock { Offset }
 import ./credit { StationNumber }
 import ./ledger { FrameId, Ledger, Satellite }
@@ -74,6 +76,9 @@ pub type State {
   // Rises whenever part of a satellite's pass is decoded, which is how open pages find out. The row
   // for `any_number` counts every satellite.
   pub revisions: store.Table<Int, Int> = store.Table(),
+
+  // By operator and day. Earlier days are kept, so that a clock that's set back renews nothing.
+  pub usage: store.Table<(Text, Day), Usage> = store.Table(),
 }
 
 pub State is store.Tables
@@ -83,6 +88,31 @@ pub fn State.station_name(self, number: StationNumber) -> Text {
 }
 
 pub fn State.revision(self, satellite: Int) -> Int { @revisions.get(satellite) else 0 }
+
+// The row of `usage` that a station's pass counts toward, if it's saved at this time.
+pub fn State.usage_key(self, station: StationNumber, at: Moment) -> (Text, Day) {
+  // `State.rules` also asks this of a pass with no station, which it then refuses.
+  (@stations.get(station)?.operator else "", allowance.day_of(at))
+}
+
+fn State.usage_follows_passes(self, before: State) -> Bool {
+  @passes.totals_match(
+    before.passes,
+    key: pass => @usage_key(pass.upload.station, pass.uploaded_at),
+    amount: _ => 1,
+    totals: @usage,
+    totals_before: before.usage,
+    total: used => used.passes,
+  )
+    and @passes.totals_match(
+      before.passes,
+      key: pass => @usage_key(pass.upload.station, pass.uploaded_at),
+      amount: pass => pass.upload.capture.blob.size,
+      totals: @usage,
+      totals_before: before.usage,
+      total: used => used.bytes,
+    )
+}
 
 // What's true of all the rows at once. `State.rules` proves that every change keeps it true.
 pub spec fn State.is_valid(self) -> Bool {
@@ -161,7 +191,7 @@ pub State is saved_state.Stored {
   // A `keeps_rule` is proved for every route and job, as well as checked at each change.
   fn rules(before: State, after: State, edit tx: Tx) {
     // A new table won't compile until it's listed here.
-    State { stations, passes, ledger: _, undecoded, revisions: _ } = after
+    State { stations, passes, ledger: _, undecoded, revisions: _, usage } = after
 
     only_improves = after.ledger.credits_only_improve(before.ledger)
     credits_kept = tx.keeps_rule("a credit moves only to a reception that beats it", only_improves)
@@ -198,6 +228,13 @@ pub State is saved_state.Stored {
 
     uploads_kept = tx.keeps_rule("a pass keeps what was uploaded", same_upload)
     proved require uploads_kept
+
+    dated_when_saved = passes.all_changes(before.passes, (_, was, now) => {
+      now is some(pass) and pass.uploaded_at == (was?.uploaded_at else tx.now)
+    })
+
+    dates_kept = tx.keeps_rule("a pass keeps the time that it was saved", dated_when_saved)
+    proved require dates_kept
 
     from_a_station = passes.all_new_values(
       before.passes,
@@ -249,6 +286,19 @@ pub State is saved_state.Stored {
       within_limit,
       message: "You have too many stations.",
     )
+
+    // Together, these keep the passes that an operator saves in a day within the allowance.
+    is_counted = after.usage_follows_passes(before)
+    usage_kept = tx.keeps_rule("a pass counts toward its operator's day, and no other", is_counted)
+    proved require usage_kept
+
+    allowed = settings.Given<Allowance>.get()
+    is_allowed = usage.all_changes(before.usage, (_, _, now) => {
+      now is some(used) and used.passes <= allowed.passes and used.bytes <= allowed.bytes
+    })
+
+    allowance_kept = tx.keeps_rule("an operator stays within the daily allowance", is_allowed)
+    proved require allowance_kept
 
     if not tx.skips_proof {
       proved require if before.is_valid() { after.is_valid() and can_go_on and stays_until_decoded }

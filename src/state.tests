@@ -5,6 +5,8 @@ import server/attachments { fake_file }
 import ./clock { Corrected }
 import ./credit { Reception }
 
+with settings.Given = settings.give(Allowance { passes: 3, bytes: 10 })
+
 // Ann has station 1, which heard a beacon at time 5 in pass "p1".
 fn sample_state() -> State {
   var state = State {}
@@ -31,11 +33,14 @@ fn add_station(edit state: State, number: StationNumber, operator: Str) {
   state.stations.put(number, Station { name: "Hilltop", operator })
 }
 
-// The capture is the id, so it has one window, of two bytes.
+// The capture is the id, so it has one window, which for "p1" is two bytes.
 fn add_pass(edit state: State, id: Str, station: StationNumber, clock_offset: Offset) {
   upload = Upload { station, satellite: 7, clock_offset, capture: fake_file(id) }
   state.passes.put(id, Pass { upload, uploaded_at: Moment.epoch() })
   state.undecoded.put((id, 0), copy id.bytes)
+  key = state.usage_key(station, Moment.epoch())
+  used = state.usage.get(key) else Usage {}
+  state.usage.put(key, Usage { passes: used.passes + 1, bytes: used.bytes + id.size })
 }
 
 fn hear_beacon(edit state: State, at: Corrected, pass: Str = "p1") {
@@ -82,6 +87,14 @@ test "a pass keeps what was uploaded" {
   expect broken_rule("", state => add_pass(edit state, "p9", 1, 0)) == ""
   expect broken_rule("", state => add_pass(edit state, "p1", 1, -5)) == rule
   expect broken_rule("", state => state.passes.remove("p1")) == rule
+}
+
+test "a pass keeps the time that it was saved" {
+  id = each("p1", "p9")
+  expect broken_rule("", state => {
+    add_pass(edit state, "p9", 1, 0)
+    expect state.passes.update(id, pass => pass.uploaded_at += 24h)
+  }) == "a pass keeps the time that it was saved"
 }
 
 fn set_progress(edit state: State, id: Str, decoded_bytes: Size, damaged_records: Int = 0) {
@@ -131,4 +144,26 @@ test "an operator has at most 100 stations" {
   expect broken_rule("cy", state => for n in 101..=200 { add_station(edit state, n, "cy") }) == ""
   expect broken_rule("cy", state => for n in 101..=201 { add_station(edit state, n, "cy") })
     == "You have too many stations."
+}
+
+test "a pass counts toward its operator's day, and no other" {
+  rule = "a pass counts toward its operator's day, and no other"
+  expect broken_rule("", state => state.usage.remove(("ann", 0))) == rule
+  expect broken_rule("", state => state.usage.put(("bo", 0), Usage { passes: 1 })) == rule
+  expect broken_rule("", state => state.usage.put(("ann", 1), Usage { bytes: 1 })) == rule
+
+  (passes, bytes) = (each(1, 2, 3), each(2, 4, 5))
+  expect broken_rule("", state => {
+    add_pass(edit state, "p9", 1, 0)
+    state.usage.put(("ann", 0), Usage { passes, bytes })
+  }) == if (passes, bytes) == (2, 4) { "" } else { rule }
+}
+
+test "an operator stays within the daily allowance" {
+  rule = "an operator stays within the daily allowance"
+  expect broken_rule("", state => for id in ["a", "b"] { add_pass(edit state, id, 1, 0) }) == ""
+  expect broken_rule("", state => for id in ["a", "b", "c"] { add_pass(edit state, id, 1, 0) })
+    == rule
+  expect broken_rule("", state => add_pass(edit state, "12345678", 1, 0)) == ""
+  expect broken_rule("", state => add_pass(edit state, "123456789", 1, 0)) == rule
 }

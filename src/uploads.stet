@@ -8,10 +8,11 @@ import server/rules
 import server/slots
 import server/verbs { Verbs }
 import ./access
+import ./allowance { Usage }
 import ./clock { Offset }
 import ./decoding
 import ./ledger { Satellite }
-import ./state { database, Upload }
+import ./state { database, State, Upload }
 import ./wrapping
 
 // That's over a quarter of an hour at 115,200 baud.
@@ -96,6 +97,7 @@ fn save(caller: SignedIn<Text>, details: Details, sent: [u8]) -> Response {
         return (earlier, false)
       }
 
+      spend_allowance(edit state, upload, tx.now)
       new_id = tx.new_id()
       decoding.add_pass(edit state, edit tx, new_id, upload, sent)
       (new_id, true)
@@ -103,6 +105,15 @@ fn save(caller: SignedIn<Text>, details: Details, sent: [u8]) -> Response {
   )
 
   http.json_of(if is_new { 202 } else { 200 }, Receipt { id })
+}
+
+fn spend_allowance(edit state: State, upload: Upload, now: Moment) {
+  key = state.usage_key(upload.station, now)
+  used = state.usage.get(key) else Usage {}
+  state.usage.put(key, Usage {
+    passes: used.passes + 1,
+    bytes: used.bytes + upload.capture.blob.size,
+  })
 }
 
 fn download(_: SignedIn<Text>, edit out: http.Stream, request: Request, id: Str) {
