@@ -1,7 +1,7 @@
 # Notes
 
 ## Open questions
-1. **How much one operator may store.** Quotas are per station, anyone may have 100 stations, and nothing is deleted. So one account can fill the server, and everyone's uploads are then refused until it's given more room. Each pass takes about 700 bytes of memory, so 290,000 empty uploads filled 256 MiB in 95 s. Decoded frames, which can take 15 times their capture's space on disk, and uploads that are still arriving count toward no quota. The alternatives are to approve operators, or to give each a quota.
+None.
 
 ## What must always hold
 1. Each unique frame is credited to exactly one reception: the one with the earliest corrected time, and of equal times, the lower station number.
@@ -12,6 +12,7 @@
 6. Only my station's keys can upload as my station, and only I can make or revoke them.
 7. A pass is saved with exactly the bytes that my recorder sent.
 8. A refused upload changes no pass, credit or score.
+9. My new passes in one UTC day never exceed my allowance, even when my stations upload at once, and nobody else's uploads use it.
 
 ## Other rules
 - A late upload that ties goes to the lower station. The credit moves, and its time stays the same.
@@ -27,4 +28,6 @@
 - Credits count as they're decoded, before their pass is finished.
 - Stations with equal credits share a rank, and are listed by number. One with none isn't listed.
 - Nothing deletes an operator, a station, a pass or a frame. A station may store 64 GiB in a million captures.
+- Passes that were saved before there was a daily allowance don't count toward it.
+- If the allowance is lowered, what's been used that day still counts. An operator who is then past either limit can save no new pass, even an empty one.
 - An upload may take hours. It's dropped after a minute of silence, or if it's under 16 KB a second while the server has no room for more requests. One that's cut off by a shutdown or a revoked key may get 504, and is safe to send again.

@@ -44,6 +44,14 @@ Upload a capture of one frame from a clock that's 1.5 ms fast, and see who holds
 
 The lists of passes and frames, and the leaderboard, take `limit` (50, up to 200) and `from`, which is the last page's `next`. `satellite` is a NORAD catalog number. Times that end in `_us` are microseconds, and `heard_at_us` counts from 1970 (UTC). `clock_offset_us` is *added* to the station's stamps, and is at most 2^52 either way.
 
+## The daily allowance
+
+Each operator may save 5,000 new passes a day, and 4 GiB of their captures, over all of their stations together. The settings `PASSES_PER_DAY` and `BYTES_PER_DAY` change those, and the server won't start if either isn't a whole number of at least 1. The day is the server's UTC day when the pass is saved, and a restart doesn't renew it.
+
+An upload that would go past either limit saves nothing. It gets 429 `daily_limit`, with a Retry-After of the seconds until the next UTC midnight. Repeats and refused uploads use none of the allowance, and a repeat gets its 200 even when that's spent.
+
+Joining is open, so the allowance doesn't stop someone with many accounts. Nor does it count uploads that are still arriving, or decoded frames, which can take 15 times their capture's space on disk.
+
 ## The capture format
 
 A capture is sent as the request's whole body, and not compressed or in a form. An upload gets 415 `not_a_raw_capture`, and saves nothing, if its Content-Type is `multipart/` anything, if it has a Content-Encoding other than `identity`, or if it begins with gzip's bytes, `1F 8B 08`. Other wrappings, such as zip, tar or base64, aren't noticed. They get 202, and some or all of their frames may be lost.

@@ -1,3 +1,4 @@
+import system { FakeEnv }
 import tasks
 import time
 import server/scenarios { Reply, TestClient, anonymous, checkpoint, move_clock, power_loss, start }
@@ -86,10 +87,20 @@ test "stations that upload at once get no more than the allowance between them" 
 
 test "the server doesn't start with an allowance that isn't a whole number of at least 1"
     with scenarios {
-  (name, value) = (each("PASSES_PER_DAY", "BYTES_PER_DAY"), each("0", "many", "-1", "1.5", ""))
+  (name, value) = (each("PASSES_PER_DAY", "BYTES_PER_DAY"), each("0", "many", "-1", "1.5"))
   scenarios.run(main.main, autostart: false, settings: ["{name}={value}"], () => {
     server = scenarios.start_command("")
     expect server.wait_for_exit(10s) == 2
     expect server.stderr().contains(name)
   })
+}
+
+// A scene can't try this, since there "NAME=" unsets the variable.
+test "an empty setting is refused too" with Env = FakeEnv.new() {
+  Env.vars[each("PASSES_PER_DAY", "BYTES_PER_DAY")] = ""
+  expect from_settings() fails settings.Invalid { .. }
+}
+
+test "with no settings, the allowance is 5,000 passes and 4 GiB" with Env = FakeEnv.new() {
+  expect from_settings() == Allowance { passes: 5_000, bytes: 4_294_967_296 }
 }

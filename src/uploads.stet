@@ -2,13 +2,14 @@
 import error
 import file_changes
 import json { Json }
+import settings
 import server/attachments
 import server/http { Request, Response, SignedIn }
 import server/rules
 import server/slots
 import server/verbs { Verbs }
 import ./access
-import ./allowance { Usage }
+import ./allowance { Allowance, Usage }
 import ./clock { Offset }
 import ./decoding
 import ./ledger { Satellite }
@@ -110,10 +111,9 @@ fn save(caller: SignedIn<Text>, details: Details, sent: [u8]) -> Response {
 fn spend_allowance(edit state: State, upload: Upload, now: Moment) {
   key = state.usage_key(upload.station, now)
   used = state.usage.get(key) else Usage {}
-  state.usage.put(key, Usage {
-    passes: used.passes + 1,
-    bytes: used.bytes + upload.capture.blob.size,
-  })
+  allowed = settings.Given<Allowance>.get()
+  spent = allowed.add_pass(used, upload.capture.blob.size) else fail allowance.over_limit(now)
+  state.usage.put(key, spent)
 }
 
 fn download(_: SignedIn<Text>, edit out: http.Stream, request: Request, id: Str) {
