@@ -30,4 +30,5 @@ None.
 - Nothing deletes an operator, a station, a pass or a frame. A station may store 64 GiB in a million captures.
 - Passes that were saved before there was a daily allowance don't count toward it.
 - If the allowance is lowered, what's been used that day still counts. An operator who is then past either limit can save no new pass, even an empty one.
+- If the server's clock is set back by up to a minute, the day doesn't go back with it. If it's set further back, an earlier day has what was left of its allowance.
 - An upload may take hours. It's dropped after a minute of silence, or if it's under 16 KB a second while the server has no room for more requests. One that's cut off by a shutdown or a revoked key may get 504, and is safe to send again.

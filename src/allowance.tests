@@ -1,7 +1,10 @@
+import random
 import system { FakeEnv }
 import tasks
 import time
-import server/scenarios { Reply, TestClient, anonymous, checkpoint, move_clock, power_loss, start }
+import server/scenarios {
+  Reply, TestClient, anonymous, checkpoint, count_files_containing, move_clock, power_loss, start,
+}
 import ./main
 import ./recorder { recording, three_frames }
 import ./scenes { decoded, new_recorder, scores, sign_up, upload, with_settings }
@@ -103,4 +106,82 @@ test "an empty setting is refused too" with Env = FakeEnv.new() {
 
 test "with no settings, the allowance is 5,000 passes and 4 GiB" with Env = FakeEnv.new() {
   expect from_settings() == Allowance { passes: 5_000, bytes: 4_294_967_296 }
+}
+
+// The model is a list of these, one for each upload that got 202.
+data Saved { id: Text, station: Int, offset: Int, bytes: Size, day: Int }
+
+fn operator_of(station: Int) -> Str {
+  if station == 3 { "bob" } else { "ann" }
+}
+
+// Times of day, and the seconds from each to midnight, rounded up. They're over a minute apart, and
+// the test after this one sets the clock back by less.
+const times: List<(Text, Text)> = [
+  ("00:00:00", "86400"),
+  ("11:59:59.4", "43201"),
+  ("23:58:59.4", "61"),
+]
+
+test "uploads are accepted or refused as a plain model says, even if the clock goes back" (
+  seed: u32,
+) with scenarios {
+  set_time_limit(2m)
+  with_settings(["PASSES_PER_DAY=3", "BYTES_PER_DAY=4"], () => {
+    ann = sign_up("ann")
+    (one, two, three) = three_stations(ann)
+    var rng = random.new(seed), saved = List<Saved>(), max_passes = 3, max_bytes = 4
+    for _ in 0..24 {
+      if rng.chance(0.1) {
+        (max_passes, max_bytes) = (rng.between(1, 4), rng.between(1, 6))
+        power_loss()
+        start(["PASSES_PER_DAY={max_passes}", "BYTES_PER_DAY={max_bytes}"])
+      }
+
+      day = rng.between(2, 3)
+      (time_of_day, seconds_left) = times[rng.below(times.size)]
+      set_clock("2027-03-0{day}T{time_of_day}Z")
+
+      (station, offset, bytes) = (rng.between(1, 3), rng.below(2), rng.below(4))
+      reply = upload([one, two, three][station - 1], zeros(bytes), offset)
+      today =
+        saved.filter(pass => pass.day == day and operator_of(pass.station) == operator_of(station))
+      earlier = saved.first_where(
+        pass => (pass.station, pass.offset, pass.bytes) == (station, offset, bytes)
+      )?.id
+      if earlier is some(id) {
+        expect reply.status() == 200 and reply.text_at("id") == id
+      } else if today.size + 1 > max_passes or today.sum(pass => pass.bytes) + bytes > max_bytes {
+        expect is_over_limit(reply) and reply.header("retry-after") == seconds_left
+      } else {
+        expect reply.status() == 202
+        saved.push(Saved { id: reply.text_at("id"), station, offset, bytes, day })
+      }
+
+      expect ann.get("/passes").int_at("passes.size") == saved.size
+    }
+  })
+}
+
+test "a clock that slips back over midnight doesn't bring back the day before" with scenarios {
+  with_settings(["PASSES_PER_DAY=1"], () => {
+    recorder = new_recorder(sign_up("ann"))
+    set_clock("2027-03-01T23:59:59.4Z")
+    expect upload(recorder, zeros(1)).status() == 202
+    expect upload(recorder, zeros(2)).header("retry-after") == "1"
+
+    set_clock("2027-03-02T00:00:00Z")
+    expect upload(recorder, zeros(2)).status() == 202
+    set_clock("2027-03-01T23:59:59.4Z")
+    expect upload(recorder, zeros(3)).header("retry-after") == "86400"
+  })
+}
+
+test "a refused upload leaves no file behind" with scenarios {
+  with_settings(["PASSES_PER_DAY=1"], () => {
+    recorder = new_recorder(sign_up("ann"))
+    expect upload(recorder, "kept".repeat(10_000)).status() == 202
+    expect is_over_limit(upload(recorder, "refused".repeat(10_000)))
+    expect count_files_containing("keptkept") > 0 and count_files_containing("refusedrefused") == 0
+  })
 }
