@@ -107,6 +107,7 @@ The proofs rest on these checks, which panic and save nothing if they fail: that
 - That different frames are kept apart, even if they differ only in one byte or in their satellite. The proofs use the code's own frame ids, so they'd hold even if two frames were merged.
 - That a repeated upload gets its earlier pass, and no other upload is taken for a repeat.
 - That a capture in a form, encoded or gzipped is refused, and no other is taken for one.
+- That each station has its own quota, of captures and of bytes. The test lowers it from a million captures and 64 GiB.
 - That a pass's download is the capture that was sent.
 - That a revoked key stops working, even partway through an upload.
 - That an acknowledged upload is finished after crashes and disk faults. The gate tries a sample of the possible faults, and `stet test --for` tries more. test/run.stet sends the built server a 16 MiB capture of a million frames, and kills it partway through decoding.
@@ -114,4 +115,4 @@ The proofs rest on these checks, which panic and save nothing if they fail: that
 - That stations take turns, even with more of them busy than there are decodes at once.
 - That nobody else can tell whether a station has a key, and that keys and passwords aren't saved or logged.
 
-Two different frames are assumed never to have the same SHA-256. Nothing tests a station's quota of 64 GiB and a million captures.
+Two different frames are assumed never to have the same SHA-256.

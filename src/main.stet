@@ -6,6 +6,7 @@ import cores
 import settings
 import system
 import server/api_keys
+import server/attachments
 import server/auth
 import server/config
 import server/http
@@ -47,8 +48,10 @@ fn sign_in(request: http.SignInRequest) -> auth.SignIn<Text> {
   members.identify_caller(request, database.members())
 }
 
+fn main() { serve(uploads.station_quota) }
+
 // HOSTS lists the names that the server answers to, and DATA is the folder for its data.
-fn main() {
+fn serve(station_quota: attachments.Options) {
   system.private_file_modes()  // so that this machine's other users can't read what it saves
   host = settings.host("HOST") else "127.0.0.1"
   port = settings.port("PORT") else 8080
@@ -57,7 +60,7 @@ fn main() {
   // Check the settings first, since opening the data may upgrade it, and that can't be undone.
   http_config.validate(host)
   allowed = allowance.from_settings()
-  store_options = saved_state.Options { files: uploads.station_quota }
+  store_options = saved_state.Options { files: station_quota }
   with settings.Given = settings.give(allowed),
       saved_state.Store = saved_state_disk.open(database, store_options) {
     cores.each(config.core_count(port), _ => {

@@ -1,9 +1,8 @@
-// These tests find every route by themselves, including any that's added later.
 import server/access_test { Customer }
 import server/request_search
 import server/scenarios { anonymous, as_user }
 import ./recorder { recording }
-import ./scenes { issue_key, recorder_with, register, sign_up, upload, with_server }
+import ./scenes { issue_key, new_recorder, recorder_with, register, sign_up, upload, with_server }
 
 fn set_up_operator(name: Str) -> Customer {
   operator = sign_up(name)
@@ -17,6 +16,7 @@ fn set_up_operator(name: Str) -> Customer {
   }
 }
 
+// This test and the next find every route by themselves, including any that's added later.
 test "each route keeps operators apart" with scenarios {
   set_time_limit(5m)
   pooled: List<access_test.Exception> = [:shared("GET /passes/*"), :shared("GET /leaderboard/*")]
@@ -25,4 +25,31 @@ test "each route keeps operators apart" with scenarios {
 
 test "no sequence of requests breaks a rule" (seed: request_search.Seed) with scenarios {
   request_search.run(with_server, seed, set_up_operator)
+}
+
+fn serve_with_small_quota() -> u8 {
+  serve(attachments.Options { max_bytes_per_owner: 100, max_files_per_owner: 2 }) catch _ {
+    return 1
+  }
+
+  0
+}
+
+test "a station that has used up its quota leaves the others theirs" with scenarios {
+  // The third capture goes past either the number of captures, or their bytes.
+  (size, status) = each((1, 507), (50, 403))
+
+  // Ann's allowance has no pass to spare for the one that's refused.
+  scenarios.run(serve_with_small_quota, settings: ["PASSES_PER_DAY=3"], () => {
+    ann = sign_up("ann")
+    (one, two, three) = (new_recorder(ann), new_recorder(ann), new_recorder(sign_up("bob")))
+    expect upload(one, "a".repeat(size)).status() == 202
+    expect upload(one, "b".repeat(size)).status() == 202
+    expect upload(one, "c".repeat(size)).status() == status
+    expect ann.get("/passes").int_at("passes.size") == 2
+    expect upload(one, "b".repeat(size)).status() == 200
+
+    expect upload(two, "a".repeat(size)).status() == 202
+    expect upload(three, "a".repeat(size)).status() == 202
+  })
 }
