@@ -31,4 +31,4 @@ None.
 - Passes that were saved before there was a daily allowance don't count toward it.
 - If the allowance is lowered, what's been used that day still counts. An operator who is then past either limit can save no new pass, even an empty one.
 - If the server's clock is set back by up to a minute, the day doesn't go back with it. If it's set further back, an earlier day has what was left of its allowance.
-- An upload may take hours. It's dropped after a minute of silence, or if it's under 16 KB a second while the server has no room for more requests. One that's cut off by a shutdown or a revoked key may get 504, and is safe to send again.
+- An upload may take hours. It's dropped after a minute of silence, or if it's under 16 KB a second while the server has no room for more requests. One that's cut off by a shutdown or a revoked key may get 504, and one that's damaged as it waits on disk gets 503. Either is safe to send again.

@@ -68,7 +68,7 @@ Empty records, and anything before the first `C0`, are ignored. Any other record
 
 ## What's proved, and what's tested
 
-The proofs take the server library at its word about storing rows, running jobs and signing callers in.
+The proofs take the server library at its word about reading requests, storing rows and files, running jobs and signing callers in.
 
 ### Proved for every route and job
 
@@ -85,7 +85,8 @@ Those that speak of all the rows (`State.is_valid`) are proved of an empty store
 ### Proved of each step, from upload to credit
 
 - An upload is saved for the station whose key the library found, with the satellite and offset that were sent. No other route calls the function that adds a pass.
-- Its windows are exactly the bytes that are saved with it. That those are the bytes that were sent is only tested.
+- It's saved with the bytes that were sent, all of them and in order: what's saved has their length and their SHA-256. The prover can't see through the file where an upload waits, so this rests on a check that's made on every upload (below).
+- Its windows are exactly those bytes, and so is what the library is given to keep as its capture.
 - Saving the upload, or a window, adds a job just when there's more to decode. That the job names its pass is only tested.
 - Decoding a window finds every whole record that starts in it, even one that ends in the next, whatever damage is around it. It makes none up, and no bytes can crash or hang the code that finds them.
 - Each record becomes a reception of its frame, at exactly its stamp plus the offset, which can't overflow.
@@ -99,7 +100,9 @@ That each step is handed the last one's answer, and that a valid request is acce
 
 The store refuses a change that takes an operator past 100 stations. It also checks the rows that each change edits against most of the rules in the first list.
 
-The proofs rest on these checks, which panic and save nothing if they fail: that an upload's station is registered, that its file is as long as its bytes, and that a pass hasn't moved on since its window was read.
+An upload is hashed as it arrives, and again when it's read back from disk. If the two differ, it gets 503 and saves nothing.
+
+The proofs also rest on these checks, which panic and save nothing if they fail: that an upload's station is registered, that its file is as long as its bytes, and that a pass hasn't moved on since its window was read.
 
 ### Only tested
 
@@ -115,4 +118,4 @@ The proofs rest on these checks, which panic and save nothing if they fail: that
 - That stations take turns, even with more of them busy than there are decodes at once.
 - That nobody else can tell whether a station has a key, and that keys and passwords aren't saved or logged.
 
-Two different frames are assumed never to have the same SHA-256.
+Two different frames, or captures, are assumed never to have the same SHA-256.

@@ -3,6 +3,7 @@ import error
 import file_changes
 import json { Json }
 import settings
+import sha256
 import server/attachments
 import server/http { Request, Response, SignedIn }
 import server/rules
@@ -47,13 +48,20 @@ data Receipt is Json { id: Text }
 fn receive(caller: SignedIn<Text>, edit out: http.Stream, request: Request, details: Details) {
   claim before save(by, given, _) { by == caller and given == details }
 
+  // The prover can't see through the spool's file, so this rests on the check in `read_back`.
+  claim before save(_, _, sent) {
+    last http.Stream.next_chunk returned none
+      and sent.size == body_so_far().size
+      and sha256.sha256_of(sent) == sha256.sha256_of(body_so_far())
+  }
+
   wrapping.check_headers(request)
   reply = file_changes.spool_with(database.upload_folder().path, max_held_bytes, spool => {
-    out.each_chunk(request, chunk => spool.add(chunk))
+    digest = spool_body(edit out, request, edit spool)
 
     // Saving a capture takes several times its size in memory, so large ones take turns.
     slots.run_when_free_by_size("uploads", spool.size, max_capture_bytes, forever, () => {
-      sent = read_back(edit spool)
+      sent = read_back(edit spool, digest)
       wrapping.check_body(sent)
       save(caller, details, sent)
     })
@@ -62,10 +70,54 @@ fn receive(caller: SignedIn<Text>, edit out: http.Stream, request: Request, deta
   out.send(reply else fail error.unavailable("the upload was canceled"))
 }
 
-fn read_back(edit spool: file_changes.Spool) -> List<u8> {
+// The chunks of the request's body that have arrived, in order.
+spec fn body_so_far() -> [u8] {
+  http.Stream.next_chunk.calls.flat_map(call => if call.result is some(some(chunk)) {
+    chunk
+  } else {
+    []
+  })
+}
+
+data Digest { size: Size, sha256: [u8; 32] }
+
+spec fn Digest.is_of(self, bytes: [u8]) -> Bool {
+  @size == bytes.size and @sha256 == sha256.sha256_of(bytes)
+}
+
+// Adds the whole body to the spool, and returns its digest as it arrived.
+fn spool_body(edit out: http.Stream, request: Request, edit spool: file_changes.Spool) -> Digest {
+  claim if succeeds {
+    last http.Stream.next_chunk returned none and result.is_of(body_so_far())
+  }
+
+  var size: Size = 0, hash = sha256.Sha256.new()
+  spec var arrived: [u8] = []
+  while out.next_chunk(request) is some(chunk) {
+    invariant arrived == body_so_far() and size == arrived.size and hash.has_input(arrived)
+
+    spool.add(chunk)
+    size += chunk.size
+    spec before = hash
+    hash.add(chunk)
+    proof hash.add_appends_input(before, arrived, chunk)
+    spec arrived = arrived + chunk
+  }
+
+  proof hash.digest_matches_spec(arrived)
+  Digest { size, sha256: hash.digest() }
+}
+
+fn read_back(edit spool: file_changes.Spool, arrived: Digest) -> List<u8> {
+  claim if succeeds { arrived.is_of(result) }
+
   var bytes = List<u8>(), at: Size = 0
   bytes.reserve(spool.size)
   while spool.next(edit at) is some(chunk) { bytes.extend(chunk) }
+  if arrived != (Digest { size: bytes.size, sha256: sha256.sha256(bytes) }) {
+    fail error.unavailable("an upload changed as it waited on disk")
+  }
+
   bytes
 }
 
@@ -80,6 +132,11 @@ fn save(caller: SignedIn<Text>, details: Details, sent: [u8]) -> Response {
       and bytes == sent
   }
 
+  // Its attachment, which is what operators download, is made from those bytes too.
+  claim before attachments.create_many<State, (Text, Bool)>(_, _, _, contents, _, _) {
+    contents.size == 1 and contents[0] == sent
+  }
+
   station = access.station_of(database.members(), caller)
   quota_owner = access.key_team(station)
   folder = database.upload_folder()
@@ -90,6 +147,8 @@ fn save(caller: SignedIn<Text>, details: Details, sent: [u8]) -> Response {
     [sent],
     database,
     (state, tx, files) => {
+      claim before decoding.add_pass(_, _, _, upload, _) { files.first() == some(upload.capture) }
+
       Details { satellite, clock_offset_us } = details
       upload = Upload { station, satellite, clock_offset: clock_offset_us, capture: files[0] }
 

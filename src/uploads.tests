@@ -137,3 +137,30 @@ test "a long upload is refused by a full disk, and saved byte for byte once ther
     expect ann.get("/passes/{id}/capture").bytes() == sent
   })
 }
+
+test "an upload that's damaged as it waits on disk saves nothing, and can be sent again"
+    with scenarios {
+  with_server(() => {
+    ann = sign_up("ann")
+    (recorder, sent) = (new_recorder(ann), List.filled(1_000_000, u8('x')))
+    (damaged, _) = tasks.all(
+      () => upload(recorder.with_slow_body(10s), sent),
+      () => {
+        wait(8s)
+        scenarios.main_host().edit_disk(disk => {
+          // The file has no name, so it's found by what it holds.
+          for name in disk.files.keys() {
+            edit bytes = disk.files.get(name) else continue
+            if bytes.starts_with("xxxx") { bytes[bytes.size / 2] = 'y' }
+          }
+        })
+      },
+    )
+
+    expect damaged.status() == 503
+    expect ann.get("/passes").int_at("passes.size") == 0
+
+    id = upload(recorder, sent).text_at("id")
+    expect ann.get("/passes/{id}/capture").bytes() == sent
+  })
+}
