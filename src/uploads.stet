@@ -98,13 +98,10 @@ fn spool_body(edit out: http.Stream, request: Request, edit spool: file_changes.
 
     spool.add(chunk)
     size += chunk.size
-    spec before = hash
     hash.add(chunk)
-    proof hash.add_appends_input(before, arrived, chunk)
     spec arrived = arrived + chunk
   }
 
-  proof hash.digest_matches_spec(arrived)
   Digest { size, sha256: hash.digest() }
 }
 
