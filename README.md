@@ -33,7 +33,7 @@ Upload a capture of one frame from a clock that's 1.5 ms fast, and see who holds
 | `POST /stations`, `GET /stations` | operator | Registers a station by `name`, or lists their own |
 | `POST`, `GET /stations/:number/keys` | its operator | Makes a recorder's key from `label` and `password`, or lists the keys |
 | `DELETE /stations/:number/keys/:id` | its operator | Revokes a key |
-| `POST /passes?satellite=&clock_offset_us=` | recorder | Uploads a capture of up to 16 MiB. Returns the pass's `id` with 202, or with 200 if it's a repeat |
+| `POST /passes?satellite=&clock_offset_us=` | recorder | Uploads a capture of up to 16 MiB. Returns the pass's `id` with 202, or with 200 if it's a repeat. It gets 415 if it's wrapped, and 429 past the daily allowance |
 | `GET /passes?satellite=&station=` | operator | Lists passes, latest upload first. Both filters are optional |
 | `GET /passes/:id` | operator | Shows a pass, whose `status` is `decoding` or `decoded` |
 | `GET /passes/:id/frames` | operator | Lists its frames in the order heard, each with who holds its `credit` |
@@ -78,7 +78,8 @@ The proofs take the server library at its word about reading requests, storing r
 - Each reception belongs to a saved pass, and has that pass's station.
 - No two saved frames have the same satellite and bytes.
 - A pass is decoded from its start, and never goes back. The 16 KiB windows that it has left stay saved, unchanged, until they're decoded, and no others are kept.
-- A station's operator never changes, and nor does what a pass's recorder sent.
+- A station's operator never changes, and nor does what a pass's recorder sent, or the time that it was saved.
+- No change takes an operator's new passes in a UTC day, or their bytes, past the allowance. Each pass counts toward its station's operator and the day that it was saved, and nothing else counts.
 
 Those that speak of all the rows (`State.is_valid`) are proved of an empty store, and to be kept by every change. Nothing goes back over the rows that an earlier build saved.
 
@@ -110,6 +111,8 @@ The proofs also rest on these checks, which panic and save nothing if they fail:
 - That different frames are kept apart, even if they differ only in one byte or in their satellite. The proofs use the code's own frame ids, so they'd hold even if two frames were merged.
 - That a repeated upload gets its earlier pass, and no other upload is taken for a repeat.
 - That a capture in a form, encoded or gzipped is refused, and no other is taken for one.
+- That the allowance is what the settings say, that an upload within it is accepted, and that one past it gets 429 and the right Retry-After. src/allowance.tests compares drawn uploads with a plain model.
+- That a refused upload changes no pass, credit or score.
 - That each station has its own quota, of captures and of bytes. The test lowers it from a million captures and 64 GiB.
 - That a pass's download is the capture that was sent.
 - That a revoked key stops working, even partway through an upload.

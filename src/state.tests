@@ -159,6 +159,15 @@ test "a pass counts toward its operator's day, and no other" {
   }) == if (passes, bytes) == (2, 4) { "" } else { rule }
 }
 
+test "a pass from before the allowance can be decoded, though it was never counted" {
+  var before = sample_state()
+  before.usage.remove(("ann", 0))
+  expect broken_rule_from(before, "", state => {
+    set_progress(edit state, "p1", 2)
+    state.undecoded.remove(("p1", 0))
+  }) == ""
+}
+
 test "an operator stays within the daily allowance" {
   rule = "an operator stays within the daily allowance"
   expect broken_rule("", state => for id in ["a", "b"] { add_pass(edit state, id, 1, 0) }) == ""
