@@ -72,10 +72,8 @@ fn receive(caller: SignedIn<Text>, edit out: http.Stream, request: Request, deta
 
 // The chunks of the request's body that have arrived, in order.
 spec fn body_so_far() -> [u8] {
-  http.Stream.next_chunk.calls.flat_map(call => if call.result is some(some(chunk)) {
-    chunk
-  } else {
-    []
+  http.Stream.next_chunk.calls.flat_map(call => {
+    if call.result is some(some(chunk)) { chunk } else { [] }
   })
 }
 
@@ -92,14 +90,12 @@ fn spool_body(edit out: http.Stream, request: Request, edit spool: file_changes.
   }
 
   var size: Size = 0, hash = sha256.Sha256.new()
-  spec var arrived: [u8] = []
   while out.next_chunk(request) is some(chunk) {
-    invariant arrived == body_so_far() and size == arrived.size and hash.has_input(arrived)
+    invariant size == body_so_far().size and hash.has_input(body_so_far())
 
     spool.add(chunk)
     size += chunk.size
     hash.add(chunk)
-    spec arrived = arrived + chunk
   }
 
   Digest { size, sha256: hash.digest() }
