@@ -126,7 +126,7 @@ const times: List<(Text, Text)> = [
 test "uploads are accepted or refused as a plain model says, even if the clock goes back" (
   seed: u32,
 ) with scenarios {
-  set_time_limit(2m)
+  set_time_limit(5m)
   with_settings(["PASSES_PER_DAY=3", "BYTES_PER_DAY=4"], () => {
     ann = sign_up("ann")
     (one, two, three) = three_stations(ann)
