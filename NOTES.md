@@ -5,14 +5,18 @@ None.
 
 ## What must always hold
 1. Each unique frame is credited to exactly one reception: the one with the earliest corrected time, and of equal times, the lower station number.
-2. A late upload never takes my credit with a later time, and never makes a credit disappear.
+2. A late upload never takes my credit with a later time, and never makes a credit disappear. Only withdrawing the pass that holds it may move it later, or end it.
 3. A corrected time is my station's time plus its offset, to the microsecond, and never overflows.
 4. No frame is counted twice, even if its capture is uploaded or decoded twice. My score is the number of frames credited to me.
-5. An upload that was acknowledged gets decoded, even after a crash, and another station's backlog doesn't hold it up.
-6. Only my station's keys can upload as my station, and only I can make or revoke them.
-7. A pass is saved with exactly the bytes that my recorder sent.
-8. A refused upload changes no pass, credit or score.
-9. My new passes in one UTC day never exceed my allowance, even when my stations upload at once, and nobody else's uploads use it.
+5. An upload that was acknowledged gets decoded, even after a crash, unless it's withdrawn. Another station's backlog, of decoding or withdrawing, doesn't hold it up.
+6. Only my station's keys can upload as my station, and only I can make or revoke them. Only my own correction adds a pass to my station without a key.
+7. A pass is saved with exactly the bytes that my recorder sent, and so is its correction.
+8. A refused upload, withdrawal or correction changes no pass, credit or score.
+9. My new passes in one UTC day, including corrections, never exceed my allowance, even when my stations upload at once, and nobody else's uploads use it.
+10. Once the work finishes, even across crashes, every frame's credited station and time, and every score, is as if the withdrawn passes had never been uploaded.
+11. Only I or a steward can withdraw my pass, and only I can correct it.
+12. A correction happens whole or not at all.
+13. A withdrawn pass stays withdrawn, and keeps its first `withdrawal`.
 
 ## Other rules
 - A late upload that ties goes to the lower station. The credit moves, and its time stays the same.
@@ -22,12 +26,17 @@ None.
 - Stations are numbered from 1 in the order that they register. An operator may have 100.
 - An upload is a repeat if its station, satellite, offset and bytes all match an earlier one. The same capture with another offset is a new pass, which can move credits earlier but not later.
 - A wrapped capture is refused even if it repeats a pass that's already saved. A Content-Encoding is read as a list, in any letter case, so one that's empty or only says `identity` is accepted.
-- If one station hears a frame at the same time in two passes, the pass that's decoded first keeps the credit.
+- If one station hears a frame at the same time in two passes, the pass that's decoded first keeps the credit, even if the other is listed first among the frame's receptions.
 - A pass lists a frame once, at the earliest time that it heard it.
-- Busy stations take turns, 16 KiB of capture at a time. Turns are per station: more passes earn a station no more of them, but each of an operator's stations has its own.
+- Busy stations take turns, each of which decodes 16 KiB of capture or withdraws 1,000 receptions. Turns are per station: more passes earn a station no more of them, but each of an operator's stations has its own.
 - Credits count as they're decoded, before their pass is finished.
 - Stations with equal credits share a rank, and are listed by number. One with none isn't listed.
-- Nothing deletes an operator, a station, a pass or a frame. A station may store 64 GiB in a million captures.
+- While a pass is `withdrawing`, the receptions that it has left are still listed, and can hold or be handed a credit. One that has no frames is `withdrawn` at once.
+- A withdrawn pass keeps the count of damaged records that it had when its decoding stopped.
+- A correction's `reason` goes in the old pass's `withdrawal`, unless that already has one. A correction that gets 200 doesn't change the `corrects` of the pass that it names.
+- A bad field gets its 400 before a pass is looked for, so before any 404 or 403.
+- STEWARDS is read when the server starts. Spaces around a name, and empty names, are ignored. A name that has a comma can't be listed.
+- Nothing deletes an operator, a station or a pass. A station may store 64 GiB in a million captures, and each correction stores its capture again.
 - Passes that were saved before there was a daily allowance don't count toward it.
 - If the allowance is lowered, what's been used that day still counts. An operator who is then past either limit can save no new pass, even an empty one.
 - If the server's clock is set back by up to a minute, the day doesn't go back with it. If it's set further back, an earlier day has what was left of its allowance.
