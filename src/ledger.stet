@@ -28,6 +28,11 @@ pub ReceptionIndexes is store.Indexes<(Text, FrameId), Reception> {
   }
 }
 
+// A frame, and then a reception's time, station and pass. A later pass has a greater id.
+pub type Place = (FrameId, Corrected, StationNumber, Text)
+
+fn place_of(id: FrameId, heard: Reception) -> Place { (id, heard.at, heard.station, heard.pass) }
+
 pub data ScoreIndexes { rank: store.Index<(Int, Int)> }
 
 // Walked in reverse, this gives the highest score first, and of equal ones, the lower station.
@@ -41,6 +46,10 @@ pub type Ledger {
   // Each pass's earliest reception of each frame.
   pub readonly receptions: store.Table<(Text, FrameId), Reception, store.OnDisk, ReceptionIndexes> =
     store.Table(),
+
+  // The same receptions by frame, in the order that they're in line for its credit. It's a table
+  // and not an index, since a proof can't tell which row comes first in an index on disk.
+  pub readonly places: store.Table<Place, (), store.OnDisk> = store.Table(),
 
   // How many credits each station holds. One that holds none has no row.
   pub readonly scores: store.Table<StationNumber, Int, store.InMemory, ScoreIndexes> =
@@ -106,7 +115,9 @@ pub fn Ledger.hear(edit self, id: FrameId, bytes: [u8], heard: Reception) {
   key = (heard.pass, id)
   earlier = @receptions.get(key)
   if earlier is none or (earlier is some(known) and heard.beats(known)) {
+    if earlier is some(later) { @places.remove(place_of(id, later)) }
     @receptions.put(key, heard)
+    @places.put(place_of(id, heard), ())
   }
 
   holder = @frames.get(id)?.credit

@@ -19,7 +19,11 @@ fn set_up_operator(name: Str) -> Customer {
 // This test and the next find every route by themselves, including any that's added later.
 test "each route keeps operators apart" with scenarios {
   set_time_limit(5m)
-  pooled: List<access_test.Exception> = [:shared("GET /passes/*"), :shared("GET /leaderboard/*")]
+  pooled: List<access_test.Exception> = [
+    :shared("GET /passes/*"),
+    :shared("GET /frames/*"),
+    :shared("GET /leaderboard/*"),
+  ]
   access_test.run(with_server, set_up_operator, pooled)
 }
 

@@ -15,6 +15,7 @@ pub fn add_routes(edit router: http.Router<Text>) {
   router.read("GET /passes/:id", show)
   router.read("GET /passes/:id/frames", list_frames)
   router.stream("GET /passes/:id/live", watch)
+  router.read("GET /frames/:id/receptions", list_receptions)
 }
 
 type Status = decoding | decoded
@@ -66,24 +67,23 @@ fn list(_: SignedIn<Text>, request: Request, filter: Filter, wanted: Paging) -> 
   })
 }
 
-data CreditView is Json { station: Int, station_name: Text, pass: Text, heard_at_us: Int }
+data ReceptionView is Json { station: Int, station_name: Text, pass: Text, heard_at_us: Int }
+
+fn reception_view(state: State, heard: Reception) -> ReceptionView {
+  Reception { at, station, pass } = heard
+  ReceptionView { station, station_name: state.station_name(station), pass, heard_at_us: at }
+}
 
 // `heard_at_us` is this pass's corrected time, and `credit` may be another pass's.
-data FrameView is Json { id: Text, hex: Text, heard_at_us: Int, credit: CreditView }
+data FrameView is Json { id: Text, hex: Text, heard_at_us: Int, credit: ReceptionView }
 
 fn frame_view(state: State, id: FrameId, heard: Reception) -> FrameView {
   frame = state.ledger.frames.get(id) else panic("a reception is saved with its frame")
-  Reception { at, station, pass } = frame.credit
   FrameView {
     id: codec.hex(id),
     hex: codec.hex(frame.bytes),
     heard_at_us: heard.at,
-    credit: CreditView {
-      station,
-      station_name: state.station_name(station),
-      pass,
-      heard_at_us: at,
-    },
+    credit: reception_view(state, frame.credit),
   }
 }
 
@@ -99,6 +99,31 @@ fn list_frames(_: SignedIn<Text>, request: Request, id: Str, wanted: Paging) -> 
       rows.page(wanted.from, wanted.limit, ((_, frame), heard) => frame_view(state, frame, heard))
     FrameList { frames: page.items, next: page.next }
   })
+}
+
+data ReceptionList { receptions: List<ReceptionView>, next: Text? }
+ReceptionList is Json { writes_null = true }
+
+// The earliest comes first, then the lower station, and then the earlier upload.
+fn list_receptions(_: SignedIn<Text>, request: Request, id: Str, wanted: Paging) -> ReceptionList {
+  frame = error.found(parse_frame_id(id))
+  database.read(request, state => {
+    if not state.ledger.frames.has(frame) { fail error.not_found() }
+    rows = state.ledger.places.all().under(frame)
+    page = rows.page(wanted.from, wanted.limit, ((_, at, station, pass), _) => {
+      reception_view(state, Reception { at, station, pass })
+    })
+
+    ReceptionList { receptions: page.items, next: page.next }
+  })
+}
+
+fn parse_frame_id(hex: Str) -> FrameId? {
+  bytes = try codec.from_hex(hex)
+  var id: FrameId = [0; 32]
+  if bytes.size != id.size { return none }
+  for at, byte in bytes { id[at] = byte }
+  id
 }
 
 // Tells a page to read the pass again. Any pass of the same satellite may take one of its credits.

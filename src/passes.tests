@@ -105,3 +105,31 @@ test "a pass's open page is told when another pass takes its credit" with scenar
     expect ann.stream("/passes/nothing/live").response.status() == 404
   })
 }
+
+test "a frame lists each pass that heard it, by time, then station, then upload" with scenarios {
+  with_server(() => {
+    ann = sign_up("ann")
+    (one, two) = (new_recorder(ann), new_recorder(ann))
+    tied_higher = decoded(ann, upload(two, recording([(5, "a")])))
+    tied_first = decoded(ann, upload(one, recording([(5, "a"), (6, "b")])))
+    tied_second = decoded(ann, upload(one, recording([(4, "a")]), offset: 1))
+    earliest = decoded(ann, upload(two, recording([(20, "a"), (3, "a")]), offset: -10))
+    _ = decoded(ann, upload(one, recording([(1, "a")]), satellite: 8))
+
+    path = "/frames/{ann.get("/passes/{earliest}/frames").text_at("frames.0.id")}/receptions"
+    bo = sign_up("bo")
+    page = bo.get("{path}?limit=3")
+    expect column(page, "receptions", "pass") == [earliest, tied_first, tied_second]
+    expect column(page, "receptions", "heard_at_us") == ["-7", "5", "5"]
+
+    rest = bo.get("{path}?from={page.text_at("next")}")
+    expect column(rest, "receptions", "pass") == [tied_higher] and rest.json_at("next") == "null"
+    expect rest.int_at("receptions.0.station") == 2
+    expect rest.text_at("receptions.0.station_name") == "Hilltop"
+
+    expect anonymous().get(path).status() == 401 and one.get(path).status() == 401
+    for id in ["nothing", "00", "00".repeat(32), "00".repeat(33)] {
+      expect bo.get("/frames/{id}/receptions").status() == 404
+    }
+  })
+}
