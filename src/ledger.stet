@@ -1,4 +1,4 @@
-// Every unique frame, who heard it, and who holds its credit. Only `Ledger.hear` changes these.
+// Every unique frame, who heard it, and who holds its credit. Only this module changes these.
 import sha256
 import server/store
 import ./clock { Corrected }
@@ -128,6 +128,13 @@ pub fn Ledger.hear(edit self, id: FrameId, bytes: [u8], heard: Reception) {
   if holder is some(loser) { @add_to_score(loser.station, -1) }
   @add_to_score(winner.station, 1)
 }
+
+// Puts a reception in line for its frame, if it was saved before there were places.
+pub fn Ledger.place(edit self, pass: Str, id: FrameId) {
+  if @receptions.get((pass, id)) is some(heard) { @places.put(place_of(id, heard), ()) }
+}
+
+pub fn Ledger.is_all_placed(self) -> Bool { @places.size() == @receptions.size() }
 
 fn Ledger.add_to_score(edit self, station: StationNumber, change: Int) {
   score = (@scores.get(station) else 0) + change

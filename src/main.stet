@@ -21,6 +21,7 @@ import ./leaderboard
 import ./passes
 import ./state { database }
 import ./stations
+import ./upgrading
 
 // These routes' claims say who may do each of these, so no other route may.
 claim never uses decoding.add_pass except [uploads.save]
@@ -63,6 +64,7 @@ fn serve(station_quota: attachments.Options) {
   store_options = saved_state.Options { files: station_quota }
   with settings.Given = settings.give(allowed),
       saved_state.Store = saved_state_disk.open(database, store_options) {
+    upgrading.place_older_receptions()
     cores.each(config.core_count(port), _ => {
       http.serve(
         host,

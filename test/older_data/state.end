@@ -1,0 +1,2 @@
+
+3308144217 21244 28 2 9734

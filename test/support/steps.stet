@@ -1,0 +1,90 @@
+// Steps that the scripts share. run.stet says how those are run.
+import crc
+import exec
+import json { Json }
+import settings
+import tasks
+import web
+
+data Joined is Json { token: Text }
+data Registered is Json { number: Int }
+data Issued is Json { key: Text }
+pub data Receipt is Json { id: Text }
+pub data Pass is Json { status: Text, frames: Int, damaged_records: Int }
+pub data Standing is Json { station: Int, credits: Int }
+pub data Leaderboard is Json { frames: Int, stations: List<Standing> }
+
+pub const max_capture_bytes = 16 << 20
+
+fn url() -> Url { settings.url("URL") else panic("URL isn't set") }
+
+// Starts the server, and waits until it says that it's ready.
+pub fn start() -> exec.Child {
+  program = settings.program("PROGRAM") else panic("PROGRAM isn't set")
+  options = exec.Start { output: :pipe, error: :inherit, overrides: exec.any_environment() }
+  :started(server) = exec.start(program, options) else panic("the server didn't start")
+  if Exec.stream(server, :output)?.next() is none { panic("the server didn't start") }
+  server
+}
+
+pub fn stop(server: exec.Child) {
+  if exec.stop(server, :term, 10s) is not :exited(0) { panic("the server didn't stop cleanly") }
+}
+
+fn client_with(token: Text) -> web.Client {
+  web.Client { site: web.site(url()), auth: web.bearer_from_secret(copy token, url()) }
+}
+
+fn credentials(name: Str) -> Text {
+  json.object().put("name", name).put("password", "a long password").finish()
+}
+
+pub fn join(name: Str) -> web.Client {
+  client_with(
+    web.Client { site: web.site(url()) }.post_json<Joined>("/join", credentials(name)).token
+  )
+}
+
+pub fn log_in(name: Str) -> web.Client {
+  client_with(
+    web.Client { site: web.site(url()) }.post_json<Joined>("/login", credentials(name)).token
+  )
+}
+
+pub fn new_recorder(operator: web.Client) -> web.Client {
+  number = operator.post_json<Registered>("/stations", `{"name":"Hilltop"}`).number
+  wanted = `{"label":"shed","password":"a long password"}`
+  client_with(operator.post_json<Issued>("/stations/{number}/keys", wanted).key)
+}
+
+pub fn record(stamp: Int, frame: [u8]) -> List<u8> {
+  var plain = concat([u64(stamp).be_bytes(), frame])
+  plain.put_be32(crc.crc32(0, plain))
+  concat([[0xc0], plain.replace([0xdb], [0xdb, 0xdd]).replace([0xc0], [0xdb, 0xdc])])
+}
+
+// Frame n is the three bytes of n, and is stamped n.
+pub fn capture_of(count: Int) -> List<u8> {
+  var capture = List<u8>()
+  for n in 0..count { capture.extend(record(n, u32(n).be_bytes()[1..])) }
+  capture
+}
+
+pub fn upload(recorder: web.Client, capture: [u8], offset: Int) -> Text {
+  body = web.Body.bytes("application/octet-stream", capture)
+  json.decode<Receipt>(recorder.post("/passes?satellite=7&clock_offset_us={offset}", body).body).id
+}
+
+pub fn wait_for(operator: web.Client, id: Str, is_ready: fn(Pass) -> Bool) -> Pass {
+  for _ in 0..3_000 {
+    pass = operator.get_json<Pass>("/passes/{id}")
+    if is_ready(pass) { return pass }
+    _ = tasks.sleep(100ms)
+  }
+
+  panic("the pass wasn't ready in five minutes")
+}
+
+pub fn decoded(operator: web.Client, id: Str) -> Pass {
+  wait_for(operator, id, pass => pass.status == "decoded")
+}
