@@ -29,9 +29,13 @@ pub ReceptionIndexes is store.Indexes<(Text, FrameId), Reception> {
 }
 
 // A frame, and then a reception's time, station and pass. A later pass has a greater id.
-pub type Place = (FrameId, Corrected, StationNumber, Text)
+type Place = (FrameId, Corrected, StationNumber, Text)
 
 fn place_of(id: FrameId, heard: Reception) -> Place { (id, heard.at, heard.station, heard.pass) }
+
+fn reception_at(place: Place) -> Reception {
+  Reception { at: place.1, station: place.2, pass: place.3 }
+}
 
 pub data ScoreIndexes { rank: store.Index<(Int, Int)> }
 
@@ -47,9 +51,10 @@ pub type Ledger {
   pub readonly receptions: store.Table<(Text, FrameId), Reception, store.OnDisk, ReceptionIndexes> =
     store.Table(),
 
-  // The same receptions by frame, in the order that they're in line for its credit. It's a table
-  // and not an index, since a proof can't tell which row comes first in an index on disk.
-  pub readonly places: store.Table<Place, (), store.OnDisk> = store.Table(),
+  // The receptions that don't hold their frame's credit, in the order that they're in line for it.
+  // An index of all the receptions would slow the decoding of every new frame, and a proof couldn't
+  // tell which of its rows comes first.
+  pub readonly runners_up: store.Table<Place, (), store.OnDisk> = store.Table(),
 
   // How many credits each station holds. One that holds none has no row.
   pub readonly scores: store.Table<StationNumber, Int, store.InMemory, ScoreIndexes> =
@@ -114,14 +119,17 @@ pub fn Ledger.hear(edit self, id: FrameId, bytes: [u8], heard: Reception) {
 
   key = (heard.pass, id)
   earlier = @receptions.get(key)
-  if earlier is none or (earlier is some(known) and heard.beats(known)) {
-    if earlier is some(later) { @places.remove(place_of(id, later)) }
-    @receptions.put(key, heard)
-    @places.put(place_of(id, heard), ())
-  }
-
   holder = @frames.get(id)?.credit
   winner = credit.award(holder, heard)
+  if earlier is none or (earlier is some(known) and heard.beats(known)) {
+    @receptions.put(key, heard)
+    if holder is some(held) {
+      @runners_up.put(place_of(id, if winner == held { heard } else { held }), ())
+    }
+
+    if earlier is some(replaced) { @runners_up.remove(place_of(id, replaced)) }
+  }
+
   if some(winner) == holder { return }
 
   @frames.put(id, Frame { bytes, credit: winner })
@@ -129,12 +137,28 @@ pub fn Ledger.hear(edit self, id: FrameId, bytes: [u8], heard: Reception) {
   @add_to_score(winner.station, 1)
 }
 
-// Puts a reception in line for its frame, if it was saved before there were places.
-pub fn Ledger.place(edit self, pass: Str, id: FrameId) {
-  if @receptions.get((pass, id)) is some(heard) { @places.put(place_of(id, heard), ()) }
+// Returns up to `limit` of a frame's receptions in the order of their places, starting after
+// `last`. Returns none if the frame isn't in the pool.
+pub fn Ledger.receptions_of(self, id: FrameId, last: Reception?, limit: Size) -> List<Reception>? {
+  start = last.map(heard => place_of(id, heard))
+  credited = place_of(id, try @frames.read(id, frame => frame.credit))
+  var places = @runners_up.all().under(id).after(start).limit(limit).keys()
+  if start is none or (start is some(passed) and passed < credited) { places.push(credited) }
+
+  // The credit needn't be first, if its station tied with itself in an earlier upload.
+  places.sort()
+  places.first_items(limit).map(reception_at)
 }
 
-pub fn Ledger.is_all_placed(self) -> Bool { @places.size() == @receptions.size() }
+// Puts a reception in line for its frame's credit, if it was saved before there were runners-up.
+pub fn Ledger.place(edit self, pass: Str, id: FrameId) {
+  heard = @receptions.get((pass, id)) else return
+  if @frames.get(id)?.credit != some(heard) { @runners_up.put(place_of(id, heard), ()) }
+}
+
+pub fn Ledger.is_all_placed(self) -> Bool {
+  @runners_up.size() == @receptions.size() - @frames.size()
+}
 
 fn Ledger.add_to_score(edit self, station: StationNumber, change: Int) {
   score = (@scores.get(station) else 0) + change

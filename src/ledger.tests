@@ -41,6 +41,41 @@ test "credits and scores match a plain model, in any order and with repeats" (ev
   }
 }
 
+// Reads them one at a time, as the smallest pages would.
+fn all_receptions(ledger: Ledger, id: FrameId) -> List<Reception> {
+  var found = List<Reception>()
+  while ledger.receptions_of(id, found.last(), 1) is some([next]) { found.push(next) }
+  found
+}
+
+test "a frame's receptions are each pass's earliest, by time, station and pass" (
+  events: List<Event>,
+) {
+  ledger = ledger_after(events)
+  expect ledger.is_all_placed()
+  for event in events {
+    heard = events.filter(other => other.frame == event.frame).map(other => other.reception())
+    var expected = List<Reception>()
+    for it in heard.sorted_by(it => (it.at, it.station, it.pass[..])) {
+      if not expected.any(earlier => earlier.pass == it.pass) { expected.push(it) }
+    }
+
+    expect all_receptions(ledger, event.id()) == expected
+  }
+}
+
+test "a ledger that was saved with no runners-up gets the same ones" (events: List<Event>) {
+  ledger = ledger_after(events)
+  var older = copy ledger
+  older.runners_up.clear()
+  for (pass, id) in older.receptions.all().keys() {
+    expect older.is_all_placed() == (older.runners_up.size() == ledger.runners_up.size())
+    older.place(pass, id)
+  }
+
+  expect older.runners_up.all().keys() == ledger.runners_up.all().keys()
+}
+
 test "the same bytes from two satellites are two frames" {
   expect frame_id(7, "beacon") != frame_id(8, "beacon")
 }

@@ -5,6 +5,7 @@ import json { Json }
 import server/http { Request, SignedIn }
 import server/updates
 import server/verbs { Verbs }
+import ./clock { Corrected }
 import ./credit { Reception, StationNumber }
 import ./ledger { FrameId, Satellite }
 import ./paging { Paging }
@@ -108,14 +109,25 @@ ReceptionList is Json { writes_null = true }
 fn list_receptions(_: SignedIn<Text>, request: Request, id: Str, wanted: Paging) -> ReceptionList {
   frame = error.found(parse_frame_id(id))
   database.read(request, state => {
-    if not state.ledger.frames.has(frame) { fail error.not_found() }
-    rows = state.ledger.places.all().under(frame)
-    page = rows.page(wanted.from, wanted.limit, ((_, at, station, pass), _) => {
-      reception_view(state, Reception { at, station, pass })
-    })
-
-    ReceptionList { receptions: page.items, next: page.next }
+    last = parse_cursor(id, wanted.from)
+    heard = error.found(state.ledger.receptions_of(frame, last, wanted.limit + 1))
+    ReceptionList {
+      receptions: heard.first_items(wanted.limit).map(it => reception_view(state, it)),
+      next: if heard.size > wanted.limit { cursor(id, heard[wanted.limit - 1]) } else { none },
+    }
   })
+}
+
+fn cursor(frame: Str, last: Reception) -> Text { "{frame}.{last.at}.{last.station}.{last.pass}" }
+
+// As in the store's own pages, anything that isn't this list's cursor gets its first page.
+fn parse_cursor(frame: Str, from: Str) -> Reception? {
+  [at, station, pass] = (try from.strip_prefix("{frame}.")).split('.').list() else return none
+  Reception {
+    at: try Corrected.of(try at.to_int()),
+    station: try StationNumber.of(try station.to_int()),
+    pass,
+  }
 }
 
 fn parse_frame_id(hex: Str) -> FrameId? {

@@ -127,6 +127,7 @@ test "a frame lists each pass that heard it, by time, then station, then upload"
     expect rest.int_at("receptions.0.station") == 2
     expect rest.text_at("receptions.0.station_name") == "Hilltop"
 
+    expect bo.get("{path}?limit=3&from=nonsense").body == page.body
     expect anonymous().get(path).status() == 401 and one.get(path).status() == 401
     for id in ["nothing", "00", "00".repeat(32), "00".repeat(33)] {
       expect bo.get("/frames/{id}/receptions").status() == 404
