@@ -137,6 +137,34 @@ pub fn Ledger.hear(edit self, id: FrameId, bytes: [u8], heard: Reception) {
   @add_to_score(winner.station, 1)
 }
 
+// Removes a pass's reception of a frame, if it has one. If that held the credit, this hands it to
+// the first runner-up, and returns that. With no runner-up, the frame leaves the pool.
+pub fn Ledger.forget(edit self, pass: Str, id: FrameId) -> Reception? {
+  heard = try @receptions.get((pass, id))
+  @receptions.remove((pass, id))
+  frame = @frames.get(id) else panic("a reception is saved with its frame")
+  if frame.credit.pass != pass {
+    @runners_up.remove(place_of(id, heard))
+    return none
+  }
+
+  @add_to_score(frame.credit.station, -1)
+  heir = @first_runner_up(id) else {
+    @frames.remove(id)
+    return none
+  }
+
+  @runners_up.remove(place_of(id, heir))
+  @frames.put(id, Frame { ..frame, credit: heir })
+  @add_to_score(heir.station, 1)
+  heir
+}
+
+fn Ledger.first_runner_up(self, id: FrameId) -> Reception? {
+  var line = @runners_up.all().under(id)
+  reception_at((try line.next()).key())
+}
+
 // Returns up to `limit` of a frame's receptions in the order of their places, starting after
 // `last`. Returns none if the frame isn't in the pool.
 pub fn Ledger.receptions_of(self, id: FrameId, last: Reception?, limit: Size) -> List<Reception>? {

@@ -76,6 +76,45 @@ test "a ledger that was saved with no runners-up gets the same ones" (events: Li
   expect older.runners_up.all().keys() == ledger.runners_up.all().keys()
 }
 
+fn standings(ledger: Ledger) -> List<(FrameId, Int, Int)> {
+  ledger.frames.all()
+    .map(row => (row.key(), Int(row.value().credit.at), Int(row.value().credit.station)))
+}
+
+test "forgetting some passes leaves the ledger as if they had never been heard" (
+  earlier: List<Event>,
+  later: List<Event>,
+  gone: List<Event>,
+) {
+  passes = gone.first_items(3).map(event => event.reception().pass)
+  var ledger = ledger_after(earlier), kept = List<Event>()
+  for event in earlier {
+    pass = event.reception().pass
+    if passes.has(pass) { _ = ledger.forget(pass, event.id()) } else { kept.push(event) }
+  }
+
+  for event in later { ledger.hear(event.id(), "{event.frame}", event.reception()) }
+  expected = ledger_after(kept + later)
+  expect standings(ledger) == standings(expected)
+  expect ledger.scores.all().to_list() == expected.scores.all().to_list()
+  for event in earlier + later {
+    expect all_receptions(ledger, event.id()) == all_receptions(expected, event.id())
+  }
+}
+
+test "a forgotten credit goes to the earliest, then the lower station, then the earlier pass" {
+  holder = Event { frame: 1, station: 3, pass: 1, at: 1 }
+  heir = Event { frame: 1, station: 2, pass: 1, at: 2 }
+  others: List<Event> = [
+    Event { ..heir, pass: 2 },
+    Event { ..heir, station: 3, pass: 2 },
+    Event { ..heir, station: 1, at: 3 },
+  ]
+  var ledger = ledger_after(others + [heir, holder])
+  expect ledger.forget(holder.reception().pass, holder.id()) == some(heir.reception())
+  expect ledger.frames.get(holder.id()) == some(Frame { bytes: ['1'], credit: heir.reception() })
+}
+
 test "the same bytes from two satellites are two frames" {
   expect frame_id(7, "beacon") != frame_id(8, "beacon")
 }
