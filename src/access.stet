@@ -21,6 +21,10 @@ pub fn check_operates(state: State, member: Str, number: StationNumber) {
   }
 }
 
+pub fn not_your_pass() -> error.Error {
+  error.forbidden("that's another operator's pass", code: "not_your_pass")
+}
+
 // Returns the station whose key the caller signed in with. Fails if it has been revoked since.
 pub fn station_of(all: members.Members, caller: SignedIn<Text>) -> StationNumber {
   claim if succeeds {

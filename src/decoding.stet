@@ -1,8 +1,9 @@
-// Decodes passes in the background, one window of a capture at a time.
+// Decodes passes in the background, one window of a capture at a time, and undoes that for a pass
+// that's withdrawn.
 //
-// A pass that isn't finished has one job, which is saved with its upload or with its last window.
-// So a restart loses none, which it would in server/work_queue. Stations take turns by the window,
-// so neither a backlog nor one long capture holds up the others.
+// A pass that isn't finished has one job, which is saved with its upload, its withdrawal or its
+// last turn. So a restart loses none, which it would in server/work_queue. Stations take turns, so
+// neither a backlog nor one long capture holds up the others.
 import server/http
 import server/jobs
 import server/saved_state { Tx }
@@ -11,11 +12,14 @@ import ./capture
 import ./clock
 import ./credit { Reception, StationNumber }
 import ./ledger { FrameId, Ledger }
-import ./state { any_number, database, Pass, State, Upload, window_bytes }
+import ./state { database, Pass, State, Upload, window_bytes, Withdrawal }
 
 expect window_bytes >= capture.lookahead_bytes  // so a record never reaches past the next window
 
 const decodes_at_once = 4
+
+// That's about as many as a window can hold.
+const forgotten_per_turn = 1_000
 
 // Each job is a pass's id.
 data Decodes {}
@@ -28,7 +32,7 @@ pub fn add_worker(edit router: http.Router<Text>) {
     max_concurrent_per_owner: 1,
   }
 
-  router.background(() => Decodes {}.run(database, :exact, decode_next, save_window, options))
+  router.background(() => Decodes {}.run(database, :exact, decode_next, save_turn, options))
 }
 
 // Saves a new pass, along with the work of decoding its capture's bytes.
@@ -85,9 +89,16 @@ spec fn Heard.is_from(self, pass: Str, upload: Upload) -> Bool {
 type Window { id: Text, pass: Pass, heard: List<Heard>, damaged: Size }
   claim every heard in @heard { heard.is_from(@id, @pass.upload) }
 
-fn decode_next(job: jobs.Job<Text>) -> Window {
+// Returns none if the pass has no window left, which means that it's been withdrawn.
+fn decode_next(job: jobs.Job<Text>) -> Window? {
   next = store.read_state(database.state(), state => next_window(state, job.value))
-  decode_window(job.value, next else panic("a pass with a job has a window left"))
+  decode_window(job.value, try next)
+}
+
+fn save_turn(edit state: State, edit tx: Tx, id: Text, window: Window?) {
+  // It may have been withdrawn while its window was being decoded.
+  if state.is_withdrawn(id) { return forget_receptions(edit state, edit tx, id) }
+  save_window(edit state, edit tx, id, window else panic("a pass with a job has a window left"))
 }
 
 // A pass's next window, and the one after it, where its last record may end.
@@ -95,7 +106,7 @@ data Undecoded { pass: Pass, bytes: List<u8>, following: List<u8> }
 
 fn next_window(state: State, id: Str) -> Undecoded? {
   claim if state.is_valid() {
-    (result is not none) == (state.passes.row(id) is some(pass) and not pass.is_decoded())
+    (result is not none) == (state.passes.row(id) is some(pass) and pass.is_decoding())
   }
 
   claim if result is some(next) { state.passes.row(id) == some(next.pass) }
@@ -212,10 +223,31 @@ fn save_window(edit state: State, edit tx: Tx, id: Text, window: Window) {
     else panic("it was just decoded")
   state.undecoded.remove(key)
   pass.damaged_records += window.damaged
-  for satellite in [Int(pass.upload.satellite), any_number] {
-    state.revisions.put(satellite, state.revision(satellite) + 1)
-  }
+  state.announce(pass.upload.satellite)
 
   if not pass.is_decoded() { add_job(edit tx, pass.upload.station, id) }
   state.passes.put(id, pass)
+}
+
+// Stops a pass's decoding, and saves the work of forgetting what it heard.
+pub fn withdraw_pass(edit state: State, edit tx: Tx, id: Str, take withdrawal: Withdrawal) {
+  var pass = state.passes.get(id) else panic("no pass is ever removed")
+
+  // One that's decoding has its job already.
+  if pass.is_decoded() { add_job(edit tx, pass.upload.station, id) }
+  for key in state.undecoded.keys_in(:under(id)) { state.undecoded.remove(key) }
+  pass.withdrawal = withdrawal
+  state.announce(pass.upload.satellite)
+  state.passes.put(id, pass)
+}
+
+// One turn of a withdrawn pass's job.
+fn forget_receptions(edit state: State, edit tx: Tx, id: Str) {
+  upload = state.passes.get(id)?.upload else panic("no pass is ever removed")
+  for (_, frame) in state.ledger.receptions.all().under(id).limit(forgotten_per_turn).keys() {
+    _ = state.ledger.forget(id, frame)
+  }
+
+  state.announce(upload.satellite)
+  if state.ledger.receptions.count_under(id) > 0 { add_job(edit tx, upload.station, id) }
 }

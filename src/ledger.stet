@@ -195,25 +195,27 @@ fn Ledger.add_to_score(edit self, station: StationNumber, change: Int) {
 
 // These say whether a change from `before` to this ledger is allowed. `State.rules` asks each.
 
-pub fn Ledger.credits_only_improve(self, before: Ledger) -> Bool {
+pub fn Ledger.credits_only_improve(self, before: Ledger, is_withdrawn: fn(Str) -> Bool) -> Bool {
   @frames.all_changes(before.frames, (_, was, now) => match (was, now) {
     (none, _) => true
-    (some(_), none) => false
-    (some(old_frame), some(frame)) => frame.credit.beats(old_frame.credit)
+    (some(old_frame), none) => is_withdrawn(old_frame.credit.pass)
+    (some(old_frame), some(frame)) =>
+      frame.credit.beats(old_frame.credit) or is_withdrawn(old_frame.credit.pass)
   })
 }
 
-pub fn Ledger.receptions_only_improve(self, before: Ledger) -> Bool {
-  @receptions.all_changes(before.receptions, (_, was, now) => match (was, now) {
+pub fn Ledger.receptions_only_improve(self, before: Ledger, is_withdrawn: fn(Str) -> Bool) -> Bool {
+  @receptions.all_changes(before.receptions, ((pass, _), was, now) => match (was, now) {
     (none, _) => true
-    (some(_), none) => false
+    (some(_), none) => is_withdrawn(pass)
     (some(old_heard), some(heard)) => heard.beats(old_heard)
   })
 }
 
 pub fn Ledger.no_reception_beats_its_credit(self, before: Ledger) -> Bool {
   @receptions.all_changes(before.receptions, ((_, id), _, now) => {
-    now is some(heard) and @frames.get(id) is some(frame) and not heard.beats(frame.credit)
+    now is none
+      or (now is some(heard) and @frames.get(id) is some(frame) and not heard.beats(frame.credit))
   })
 }
 

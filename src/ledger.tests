@@ -147,13 +147,13 @@ fn with_credit(at: Corrected, station: StationNumber) -> Ledger {
 
 test "a credit can't get later, go to a higher station in a tie, or disappear" {
   before = ledger_after([first])
-  expect with_credit(at: 1, station: 3).credits_only_improve(before)
-  expect not with_credit(at: 3, station: 1).credits_only_improve(before)
-  expect not with_credit(at: 2, station: 3).credits_only_improve(before)
+  expect with_credit(at: 1, station: 3).credits_only_improve(before, _ => false)
+  expect not with_credit(at: 3, station: 1).credits_only_improve(before, _ => false)
+  expect not with_credit(at: 2, station: 3).credits_only_improve(before, _ => false)
 
   var emptied = copy before
   emptied.frames.remove(first.id())
-  expect not emptied.credits_only_improve(before)
+  expect not emptied.credits_only_improve(before, _ => false)
 }
 
 test "a pass's reception can't get later or disappear" {
@@ -161,13 +161,26 @@ test "a pass's reception can't get later or disappear" {
   key = (first.reception().pass, first.id())
   var after = copy before
   after.receptions.put(key, Event { ..first, at: 1 }.reception())
-  expect after.receptions_only_improve(before)
+  expect after.receptions_only_improve(before, _ => false)
 
   after.receptions.put(key, Event { ..first, at: 3 }.reception())
-  expect not after.receptions_only_improve(before)
+  expect not after.receptions_only_improve(before, _ => false)
 
   after.receptions.remove(key)
-  expect not after.receptions_only_improve(before)
+  expect not after.receptions_only_improve(before, _ => false)
+}
+
+test "only its own pass's withdrawal lets a credit get later or end, or a reception go" {
+  before = ledger_after([first])
+  var emptied = copy before
+  _ = emptied.forget(first.reception().pass, first.id())
+
+  withdrawn = each(first.reception().pass, "late")
+  is_allowed = withdrawn != "late"
+  expect with_credit(at: 3, station: 1).credits_only_improve(before, pass => pass == withdrawn)
+    == is_allowed
+  expect emptied.credits_only_improve(before, pass => pass == withdrawn) == is_allowed
+  expect emptied.receptions_only_improve(before, pass => pass == withdrawn) == is_allowed
 }
 
 test "an earlier reception can't be saved without its credit" {

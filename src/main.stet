@@ -22,6 +22,7 @@ import ./passes
 import ./state { database }
 import ./stations
 import ./upgrading
+import ./withdrawals
 
 // These routes' claims say who may do each of these, so no other route may.
 claim never uses decoding.add_pass except [uploads.save]
@@ -40,6 +41,7 @@ fn add_routes(edit router: http.Router<Text>) {
   stations.add_routes(edit router)
   uploads.add_routes(edit router)
   passes.add_routes(edit router)
+  withdrawals.add_routes(edit router)
   leaderboard.add_routes(edit router)
   decoding.add_worker(edit router)
   router.health("/healthz", () => true)

@@ -9,7 +9,7 @@ import ./clock { Corrected }
 import ./credit { Reception, StationNumber }
 import ./ledger { FrameId, Satellite }
 import ./paging { Paging }
-import ./state { any_number, database, Pass, State }
+import ./state { any_number, database, Pass, State, Withdrawal }
 
 pub fn add_routes(edit router: http.Router<Text>) {
   router.read("GET /passes", list)
@@ -19,9 +19,17 @@ pub fn add_routes(edit router: http.Router<Text>) {
   router.read("GET /frames/:id/receptions", list_receptions)
 }
 
-type Status = decoding | decoded
+pub type Status = decoding | decoded | withdrawing | withdrawn
 
-data PassView is Json {
+fn status_of(state: State, id: Str, pass: Pass) -> Status {
+  if pass.withdrawal is none {
+    return if pass.is_decoded() { :decoded } else { :decoding }
+  }
+
+  if state.ledger.receptions.count_under(id) > 0 { :withdrawing } else { :withdrawn }
+}
+
+pub data PassView {
   id: Text,
   station: Int,
   satellite: Int,
@@ -31,9 +39,12 @@ data PassView is Json {
   status: Status,
   frames: Int,
   damaged_records: Int,
+  withdrawal: Withdrawal?,
 }
 
-fn pass_view(state: State, id: Str, pass: Pass) -> PassView {
+pub PassView is Json { writes_null = true }
+
+pub fn pass_view(state: State, id: Str, pass: Pass) -> PassView {
   PassView {
     id,
     station: pass.upload.station,
@@ -41,9 +52,10 @@ fn pass_view(state: State, id: Str, pass: Pass) -> PassView {
     clock_offset_us: pass.upload.clock_offset,
     uploaded_at: pass.uploaded_at,
     capture_bytes: pass.upload.capture.blob.size,
-    status: if pass.is_decoded() { :decoded } else { :decoding },
+    status: status_of(state, id, pass),
     frames: state.ledger.receptions.count_under(id),
     damaged_records: pass.damaged_records,
+    withdrawal: pass.withdrawal,
   }
 }
 

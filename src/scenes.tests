@@ -44,7 +44,7 @@ pub fn upload(recorder: TestClient, capture: [u8], offset: Int = 0, satellite: I
 }
 
 pub fn is_decoded(operator: TestClient, pass: Str) -> Bool {
-  operator.get("/passes/{pass}").text_at("status") == "decoded"
+  status_of(operator, pass) == "decoded"
 }
 
 // Waits until the pass in this reply to an upload has been decoded, and returns its id.
@@ -58,5 +58,21 @@ pub fn decoded(operator: TestClient, uploaded: Reply) -> Text {
 pub fn scores(board: Reply) -> List<(Int, Int)> {
   List.filled_by(board.int_at("stations.size"), i => {
     (board.int_at("stations.{i}.station"), board.int_at("stations.{i}.credits"))
+  })
+}
+
+pub fn status_of(operator: TestClient, pass: Str) -> Text {
+  operator.get("/passes/{pass}").text_at("status")
+}
+
+pub fn withdraw(operator: TestClient, pass: Str, reason: Str = "typo") -> Reply {
+  operator.post("/passes/{pass}/withdraw", json.object().put("reason", reason).finish())
+}
+
+// Waits until no pass is being decoded or withdrawn.
+pub fn settle(operator: TestClient) {
+  expect becomes_true(15m, () => {
+    listed = operator.get("/passes?limit=200")
+    not listed.contains(`"status":"decoding"`) and not listed.contains(`"status":"withdrawing"`)
   })
 }

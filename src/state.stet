@@ -36,24 +36,38 @@ pub fn Upload.fingerprint(self) -> Fingerprint {
   (@station, @satellite, @clock_offset, @capture.sha256)
 }
 
+pub type Reason = Text where not it.is_blank() and it.char_count() <= 200
+
+// `by` is the name of the operator who asked for it.
+pub data Withdrawal { by: Text, at: Moment, reason: Reason }
+
 // One station's recording of a satellite's pass.
 pub data Pass {
   upload: Upload,
   uploaded_at: Moment,
   decoded_bytes: Size = 0,
   damaged_records: Int = 0,
+  withdrawal: Withdrawal? = none,
 }
 
 pub fn Pass.is_decoded(self) -> Bool { @decoded_bytes == @upload.capture.blob.size }
 
-// `filter` is a satellite and a station, where `any_number` stands for all of them.
-pub data PassIndexes { fingerprint: store.Index<Fingerprint>, filter: store.Index<(Int, Int)> }
+pub fn Pass.is_decoding(self) -> Bool { @withdrawal is none and not @is_decoded() }
+
+// A pass's fingerprint is in `fingerprint` until it's withdrawn, and then in `withdrawn`. `filter`
+// is a satellite and a station, where `any_number` stands for all of them.
+pub data PassIndexes {
+  fingerprint: store.Index<Fingerprint>,
+  withdrawn: store.Index<Fingerprint>,
+  filter: store.Index<(Int, Int)>,
+}
 
 pub const any_number = 0
 
 pub PassIndexes is store.Indexes<Text, Pass> {
   fn add_keys(edit self, _id: Text, pass: Pass) {
-    @fingerprint.add_unique(pass.upload.fingerprint())
+    key = pass.upload.fingerprint()
+    if pass.withdrawal is none { @fingerprint.add_unique(key) } else { @withdrawn.add(key) }
     for satellite in [Int(pass.upload.satellite), any_number] {
       for station in [Int(pass.upload.station), any_number] { @filter.add((satellite, station)) }
     }
@@ -73,8 +87,8 @@ pub type State {
   // attachment is the copy that's kept.
   pub undecoded: store.Table<(Text, Int), List<u8>, store.OnDisk> = store.Table(),
 
-  // Rises whenever part of a satellite's pass is decoded, which is how open pages find out. The row
-  // for `any_number` counts every satellite.
+  // Rises whenever part of a satellite's pass is decoded or withdrawn, which is how open pages find
+  // out. The row for `any_number` counts every satellite.
   pub revisions: store.Table<Int, Int> = store.Table(),
 
   // By operator and day. Earlier days are kept, so that a clock that's set back renews nothing.
@@ -88,6 +102,19 @@ pub fn State.station_name(self, number: StationNumber) -> Text {
 }
 
 pub fn State.revision(self, satellite: Int) -> Int { @revisions.get(satellite) else 0 }
+
+pub fn State.announce(edit self, satellite: Satellite) {
+  for key in [Int(satellite), any_number] { @revisions.put(key, @revision(key) + 1) }
+}
+
+pub fn State.operates(self, member: Str, pass: Pass) -> Bool {
+  @stations.get(pass.upload.station) is some(station) and station.operator == member
+}
+
+// It has a `withdrawal`, though it may still have receptions to give up.
+pub fn State.is_withdrawn(self, id: Str) -> Bool {
+  @passes.read(id, pass => pass.withdrawal is not none) == some(true)
+}
 
 // The row of `usage` that a station's pass counts toward, if it's saved at this time.
 pub fn State.usage_key(self, station: StationNumber, at: Moment) -> (Text, Day) {
@@ -146,7 +173,7 @@ spec fn State.frames_are_under_their_ids(self) -> Bool {
 }
 
 // Each pass has stopped at a window's edge or at its end. From there on, its windows are saved
-// whole, and no others are.
+// whole unless it's withdrawn, and no others are.
 spec fn State.has_just_the_windows_left(self) -> Bool {
   every id: Text {
     if @passes.row(id) is some(pass) and not pass.is_decoded() {
@@ -155,6 +182,7 @@ spec fn State.has_just_the_windows_left(self) -> Bool {
   }
     and every key: (Text, Int) {
       if @passes.row(key.0) is some(pass)
+          and pass.withdrawal is none
           and pass.decoded_bytes <= key.1 < pass.upload.capture.blob.size
           and key.1 % window_bytes == 0 {
         @undecoded.row(key) is some(window)
@@ -193,11 +221,12 @@ pub State is saved_state.Stored {
     // A new table won't compile until it's listed here.
     State { stations, passes, ledger: _, undecoded, revisions: _, usage } = after
 
-    only_improves = after.ledger.credits_only_improve(before.ledger)
+    // These two let a withdrawn pass give up its own credits and receptions.
+    only_improves = after.ledger.credits_only_improve(before.ledger, id => after.is_withdrawn(id))
     credits_kept = tx.keeps_rule("a credit moves only to a reception that beats it", only_improves)
     proved require credits_kept
 
-    none_lost = after.ledger.receptions_only_improve(before.ledger)
+    none_lost = after.ledger.receptions_only_improve(before.ledger, id => after.is_withdrawn(id))
     receptions_kept = tx.keeps_rule("a pass keeps its earliest reception of a frame", none_lost)
     proved require receptions_kept
 
@@ -212,9 +241,8 @@ pub State is saved_state.Stored {
     from_its_pass = after.ledger.receptions.all_changes(
       before.ledger.receptions,
       ((id, _), _, now) => {
-        now is some(heard)
-          and heard.pass == id
-          and passes.read(id, pass => pass.upload.station) == some(heard.station)
+        heard = now else return true
+        heard.pass == id and passes.read(id, pass => pass.upload.station) == some(heard.station)
       },
     )
 
@@ -255,15 +283,33 @@ pub State is saved_state.Stored {
       tx.keeps_rule("a pass is decoded from its start, and never goes back", moves_forward)
     proved require progress_kept
 
+    by_right = passes.all_changes(before.passes, (_, was, now) => {
+      now is some(pass) and (pass.withdrawal == was?.withdrawal or after.operates(tx.user_id, pass))
+    })
+
+    rights_kept = tx.keeps_rule("only its operator withdraws a pass", by_right)
+    proved require rights_kept
+
+    is_final = passes.all_old_rows(before.passes, pass => pass.withdrawal is none)
+      and after.ledger.receptions.all_changes(before.ledger.receptions, ((id, _), _, now) => {
+        now is none or not after.is_withdrawn(id)
+      })
+
+    withdrawals_kept = tx.keeps_rule("a withdrawn pass stays as it is, and hears no more", is_final)
+    proved require withdrawals_kept
+
     // These two are proved below, since they rest on rows that a change doesn't read.
     can_go_on = passes.all_changes(before.passes, (id, _, now) => {
-      now is some(pass) and (pass.is_decoded() or undecoded.has((id, pass.decoded_bytes)))
+      now is some(pass) and (not pass.is_decoding() or undecoded.has((id, pass.decoded_bytes)))
     })
 
     tx.guard_rule("an unfinished pass has its next window", can_go_on)
 
     stays_until_decoded = undecoded.all_changes(before.undecoded, ((id, start), was, now) => {
-      was is none or (now is none and passes.get(id) is some(pass) and pass.decoded_bytes > start)
+      was is none
+        or (now is none
+          and passes.get(id) is some(pass)
+          and (pass.decoded_bytes > start or pass.withdrawal is not none))
     })
 
     tx.guard_rule("a window stays as it is until it's decoded", stays_until_decoded)

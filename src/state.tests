@@ -132,6 +132,39 @@ test "a window stays as it is until it's decoded" {
   }) == ""
 }
 
+fn withdraw_pass(edit state: State, id: Str, reason: Reason = "typo") {
+  withdrawal = Withdrawal { by: "someone", at: Moment.epoch(), reason }
+  expect state.passes.update(id, pass => pass.withdrawal = withdrawal)
+  state.undecoded.remove((id, 0))
+}
+
+fn forget_beacon(edit state: State) { _ = state.ledger.forget("p1", ledger.frame_id(7, "beacon")) }
+
+test "only a withdrawn pass gives up its credit" {
+  var before = sample_state()
+  add_pass(edit before, "p2", 1, 0)
+  withdrawn = each("p1", "p2")
+  withdraw_pass(edit before, withdrawn)
+  expect broken_rule_from(before, "", state => forget_beacon(edit state))
+    == if withdrawn == "p1" { "" } else { "a credit moves only to a reception that beats it" }
+}
+
+test "only its operator withdraws a pass" {
+  expect broken_rule("ann", state => withdraw_pass(edit state, "p1")) == ""
+  expect broken_rule(each("bo", ""), state => withdraw_pass(edit state, "p1"))
+    == "only its operator withdraws a pass"
+}
+
+test "a withdrawn pass stays as it is, and hears no more" {
+  rule = "a withdrawn pass stays as it is, and hears no more"
+  var before = sample_state()
+  withdraw_pass(edit before, "p1")
+  expect broken_rule_from(before, "ann", state => withdraw_pass(edit state, "p1", "again")) == rule
+  expect broken_rule_from(before, "ann", state => add_pass(edit state, "p1", 1, 0)) == rule
+  expect broken_rule_from(before, "ann", state => set_progress(edit state, "p1", 2)) == rule
+  expect broken_rule_from(before, "ann", state => hear_beacon(edit state, 4)) == rule
+}
+
 test "a station stays with the operator who registered it" {
   rule = "a station stays with the operator who registered it"
   expect broken_rule("bo", state => add_station(edit state, 9, "bo")) == ""

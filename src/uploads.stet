@@ -146,9 +146,7 @@ fn save(caller: SignedIn<Text>, details: Details, sent: [u8]) -> Response {
       upload = Upload { station, satellite, clock_offset: clock_offset_us, capture: files[0] }
 
       // A recorder that got no reply sends its capture again.
-      if state.passes.find(it => it.fingerprint, upload.fingerprint()) is some((earlier, _)) {
-        return (earlier, false)
-      }
+      if latest_match(state, upload) is some(earlier) { return (earlier, false) }
 
       spend_allowance(edit state, upload, tx.now)
       new_id = tx.new_id()
@@ -158,6 +156,13 @@ fn save(caller: SignedIn<Text>, details: Details, sent: [u8]) -> Response {
   )
 
   http.json_of(if is_new { 202 } else { 200 }, Receipt { id })
+}
+
+// A pass is only added while all that match it are withdrawn, so one that isn't is the latest.
+fn latest_match(state: State, upload: Upload) -> Text? {
+  key = upload.fingerprint()
+  if state.passes.find(it => it.fingerprint, key) is some((id, _)) { return id }
+  state.passes.all_with_key(it => it.withdrawn, key).reversed().limit(1).keys().first()
 }
 
 fn spend_allowance(edit state: State, upload: Upload, now: Moment) {

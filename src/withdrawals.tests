@@ -1,0 +1,75 @@
+import time
+import server/scenarios { anonymous, checkpoint }
+import ./rivals { capture_c, Rivals, satellite, with_c, with_rivals, without_c }
+import ./scenes { scores, settle, upload }
+
+test "a withdrawn pass gives its credits back, and stays listed" with scenarios {
+  with_rivals([], rivals => {
+    Rivals { cy, three, a, c, .. } = rivals
+    expect rivals.credits() == with_c
+    w = cy.get("/passes/{c}/frames").text_at("frames.3.id")
+    pages = [anonymous().stream("/leaderboard/live"), cy.stream("/passes/{a}/live")]
+    for page in pages { expect page.read_for(2s).size == 1 }
+
+    asked_at = Moment.from_ms(checkpoint().at)
+    reply = scenes.withdraw(cy, c, "typo")
+    expect reply.status() == 202 and reply.text_at("id") == c
+    expect reply.text_at("status") == "withdrawing"
+    settle(cy)
+
+    expect rivals.credits() == without_c
+    board = anonymous().get("/leaderboard")
+    expect board.int_at("frames") == 3 and scores(board) == [(2, 2), (1, 1)]
+    expect cy.get("/frames/{w}/receptions").status() == 404
+    for page in pages { expect not page.read_for(2s).is_empty() }
+
+    shown = cy.get("/passes/{c}")
+    expect shown.text_at("status") == "withdrawn" and shown.int_at("frames") == 0
+    expect shown.text_at("withdrawal.by") == "cy" and shown.text_at("withdrawal.reason") == "typo"
+    expect time.parse(shown.text_at("withdrawal.at")) is some(at) and 0s <= at - asked_at < 1s
+    expect cy.get("/passes/{a}").json_at("withdrawal") == "null"
+    expect cy.get("/passes/{c}/capture").bytes() == capture_c()
+
+    again = scenes.withdraw(cy, c, "again")
+    expect again.status() == 200 and again.body == shown.body
+
+    repeat = upload(three, capture_c(), -5_000, satellite)
+    expect repeat.status() == 200 and repeat.text_at("id") == c
+    settle(cy)
+    expect rivals.credits() == without_c and cy.get("/passes").int_at("passes.size") == 3
+  })
+}
+
+test "a refused withdrawal changes nothing" with scenarios {
+  with_rivals([], rivals => {
+    Rivals { bob, cy, three, c, .. } = rivals
+    before = cy.get("/passes").body
+    refused = scenes.withdraw(bob, c)
+    expect refused.status() == 403 and refused.text_at("error") == "not_your_pass"
+    for stranger in [three, anonymous()] { expect scenes.withdraw(stranger, c).status() == 401 }
+    for reason in ["", " \t\u{3000}", "x".repeat(201)] {
+      expect scenes.withdraw(cy, c, reason).status() == 400
+    }
+
+    expect cy.post("/passes/{c}/withdraw", `{}`).status() == 400
+    expect scenes.withdraw(cy, "nothing").status() == 404
+    expect cy.get("/passes").body == before and rivals.credits() == with_c
+
+    // The limit is in characters. Asking again is still only for those who may ask.
+    expect scenes.withdraw(cy, c, "é".repeat(200)).status() == 202
+    expect scenes.withdraw(bob, c).status() == 403
+  })
+}
+
+test "a withdrawal uses none of the allowance, and refunds none" with scenarios {
+  with_rivals(["PASSES_PER_DAY=2"], rivals => {
+    Rivals { cy, three, c, .. } = rivals
+    expect scenes.withdraw(cy, c).status() == 202
+    empty = upload(three, [])
+    expect empty.status() == 202
+
+    reply = scenes.withdraw(cy, empty.text_at("id"))
+    expect reply.status() == 202 and reply.text_at("status") == "withdrawn"
+    expect upload(three, "more").status() == 429
+  })
+}
