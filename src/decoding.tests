@@ -1,9 +1,11 @@
 import sim
 import tasks
 import server/attachments { fake_file }
-import server/scenarios { TestClient, anonymous, kill, set_disk_fault, start, wait }
+import server/scenarios { TestClient, anonymous, consistently, kill, set_disk_fault, start, wait }
 import ./recorder { record, recording }
-import ./scenes { is_decoded, new_recorder, scores, sign_up, upload, with_server }
+import ./scenes {
+  is_decoded, new_recorder, scores, settle, sign_up, status_of, upload, with_server, withdraw,
+}
 import ./state { Station }
 
 // Frames of about 1,000 bytes that all differ, so sixteen or so fill a window.
@@ -153,4 +155,82 @@ test "a window that's saved twice can't make its pass skip the next" {
     var again = copy state, other_tx = saved_state.fake_tx("", Moment.epoch())
     save_window(edit again, edit other_tx, "p", window)
   }) fails tasks.StopReport { .. }
+}
+
+test "a pass that's withdrawn as it decodes goes no further, even after a crash" with scenarios {
+  with_server(() => {
+    ann = sign_up("ann")
+    recorder = new_recorder(ann)
+    set_disk_fault(:slow(1s))
+    id = upload(recorder, long_capture(200)).text_at("id")
+    wait(4s)
+    reply = withdraw(ann, id)
+    expect reply.text_at("status") == "withdrawing" and 0 < reply.int_at("frames") < 200
+
+    if each(true, false) {
+      kill()
+      set_disk_fault(:ok)
+      start([])
+    }
+
+    expect consistently(
+      20s,
+      () => ann.get("/passes/{id}").int_at("frames") <= reply.int_at("frames"),
+    )
+    expect status_of(ann, id) == "withdrawn"
+    expect anonymous().get("/leaderboard").body == `{"frames":0,"stations":[],"next":null}`
+  })
+}
+
+test "a window that was decoded before its pass was withdrawn isn't saved" {
+  var tx = saved_state.fake_tx("", Moment.epoch()), state = State {}
+  state.stations.put(1, Station { name: "Hilltop", operator: "ann" })
+  sent = recording([(1, "a")])
+  capture = fake_file("x".repeat(sent.size))
+  add_pass(
+    edit state,
+    edit tx,
+    "p",
+    Upload { station: 1, satellite: 7, clock_offset: 0, capture },
+    sent,
+  )
+  window = decode_from(state)
+  withdraw_pass(edit state, edit tx, "p", Withdrawal {
+    by: "ann",
+    at: Moment.epoch(),
+    reason: "typo",
+  })
+
+  save_turn(edit state, edit tx, "p", window)
+  expect window.heard.size == 1 and state.ledger.frames.size() == 0 and state.undecoded.size() == 0
+}
+
+test "a long withdrawal holds up no other station, and its scores always add up" with scenarios {
+  set_time_limit(2m)
+  with_server(() => {
+    ann = sign_up("ann")
+    (busy, rival, quiet) = (new_recorder(ann), new_recorder(ann), new_recorder(ann))
+    frames = 10 * forgotten_per_turn + 1
+    sent = List.filled_by(frames, i => record(u64(i), "{i}"))
+    id = scenes.decoded(ann, upload(busy, sent.join("")))
+    _ = scenes.decoded(ann, upload(rival, sent[..300].join(""), offset: 1))
+
+    set_disk_fault(:slow(1s))
+    expect withdraw(ann, id).status() == 202
+    _ = scenes.decoded(ann, upload(quiet, recording([(1, "a")])))
+    expect status_of(ann, id) == "withdrawing"
+
+    // Each turn is announced.
+    live = anonymous().stream("/leaderboard/live")
+    expect live.read_for(3s).size > 1
+    board = anonymous().get("/leaderboard")
+    expect scores(board).sum(((_, credits)) => credits) == board.int_at("frames") < frames
+    expect status_of(ann, id) == "withdrawing"
+
+    kill()
+    set_disk_fault(:ok)
+    start([])
+    settle(ann)
+    expect scores(anonymous().get("/leaderboard")) == [(2, 300), (3, 1)]
+  })
 }
