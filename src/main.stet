@@ -21,6 +21,7 @@ import ./leaderboard
 import ./passes
 import ./state { database }
 import ./stations
+import ./stewards
 import ./upgrading
 import ./withdrawals
 
@@ -66,17 +67,19 @@ fn serve(station_quota: attachments.Options) {
   store_options = saved_state.Options { files: station_quota }
   with settings.Given = settings.give(allowed),
       saved_state.Store = saved_state_disk.open(database, store_options) {
-    upgrading.place_older_receptions()
-    cores.each(config.core_count(port), _ => {
-      http.serve(
-        host,
-        port,
-        http_config,
-        sign_in,
-        http.coded_errors,
-        add_routes,
-        store: database.upkeep(),
-      )
-    })
+    with settings.Given = settings.give(stewards.from_settings(database.members())) {
+      upgrading.place_older_receptions()
+      cores.each(config.core_count(port), _ => {
+        http.serve(
+          host,
+          port,
+          http_config,
+          sign_in,
+          http.coded_errors,
+          add_routes,
+          store: database.upkeep(),
+        )
+      })
+    }
   }
 }

@@ -7,6 +7,7 @@ import ./allowance { Allowance, Day, Usage }
 import ./clock { Offset }
 import ./credit { StationNumber }
 import ./ledger { FrameId, Ledger, Satellite }
+import ./stewards { Stewards }
 
 pub type StationName = Text where not it.is_blank() and it.char_count() <= 80
 
@@ -109,6 +110,10 @@ pub fn State.announce(edit self, satellite: Satellite) {
 
 pub fn State.operates(self, member: Str, pass: Pass) -> Bool {
   @stations.get(pass.upload.station) is some(station) and station.operator == member
+}
+
+pub fn State.may_withdraw(self, member: Str, pass: Pass) -> Bool {
+  @operates(member, pass) or settings.Given<Stewards>.get().ids.has(member)
 }
 
 // It has a `withdrawal`, though it may still have receptions to give up.
@@ -284,10 +289,11 @@ pub State is saved_state.Stored {
     proved require progress_kept
 
     by_right = passes.all_changes(before.passes, (_, was, now) => {
-      now is some(pass) and (pass.withdrawal == was?.withdrawal or after.operates(tx.user_id, pass))
+      now is some(pass)
+        and (pass.withdrawal == was?.withdrawal or after.may_withdraw(tx.user_id, pass))
     })
 
-    rights_kept = tx.keeps_rule("only its operator withdraws a pass", by_right)
+    rights_kept = tx.keeps_rule("only its operator or a steward withdraws a pass", by_right)
     proved require rights_kept
 
     is_final = passes.all_old_rows(before.passes, pass => pass.withdrawal is none)

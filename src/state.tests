@@ -6,6 +6,7 @@ import ./clock { Corrected }
 import ./credit { Reception }
 
 with settings.Given = settings.give(Allowance { passes: 3, bytes: 10 })
+with settings.Given = settings.give(Stewards { ids: ["sue"] })
 
 // Ann has station 1, which heard a beacon at time 5 in pass "p1".
 fn sample_state() -> State {
@@ -149,10 +150,10 @@ test "only a withdrawn pass gives up its credit" {
     == if withdrawn == "p1" { "" } else { "a credit moves only to a reception that beats it" }
 }
 
-test "only its operator withdraws a pass" {
-  expect broken_rule("ann", state => withdraw_pass(edit state, "p1")) == ""
+test "only its operator or a steward withdraws a pass" {
+  expect broken_rule(each("ann", "sue"), state => withdraw_pass(edit state, "p1")) == ""
   expect broken_rule(each("bo", ""), state => withdraw_pass(edit state, "p1"))
-    == "only its operator withdraws a pass"
+    == "only its operator or a steward withdraws a pass"
 }
 
 test "a withdrawn pass stays as it is, and hears no more" {

@@ -23,7 +23,7 @@ fn withdraw(
 ) -> Response {
   database.write(request, caller, (state, tx) => {
     pass = error.found(state.passes.get(id))
-    if not state.operates(tx.user_id, pass) { fail access.not_your_pass() }
+    if not state.may_withdraw(tx.user_id, pass) { fail access.not_your_pass() }
 
     status: u16 = if withdraw_once(edit state, edit tx, id, asked.reason) { 202 } else { 200 }
     http.json_of(status, passes.pass_view(state, id, error.found(state.passes.get(id))))

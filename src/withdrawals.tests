@@ -1,11 +1,13 @@
+import tasks
 import time
-import server/scenarios { anonymous, checkpoint }
+import server/scenarios { anonymous, checkpoint, set_disk_fault }
+import ./recorder { recording }
 import ./rivals { capture_c, Rivals, satellite, with_c, with_rivals, without_c }
 import ./scenes { scores, settle, upload }
 
 test "a withdrawn pass gives its credits back, and stays listed" with scenarios {
   with_rivals([], rivals => {
-    Rivals { cy, three, a, c, .. } = rivals
+    Rivals { cy, sue, three, a, c, .. } = rivals
     expect rivals.credits() == with_c
     w = cy.get("/passes/{c}/frames").text_at("frames.3.id")
     pages = [anonymous().stream("/leaderboard/live"), cy.stream("/passes/{a}/live")]
@@ -30,7 +32,7 @@ test "a withdrawn pass gives its credits back, and stays listed" with scenarios 
     expect cy.get("/passes/{a}").json_at("withdrawal") == "null"
     expect cy.get("/passes/{c}/capture").bytes() == capture_c()
 
-    again = scenes.withdraw(cy, c, "again")
+    again = scenes.withdraw(sue, c, "again")
     expect again.status() == 200 and again.body == shown.body
 
     repeat = upload(three, capture_c(), -5_000, satellite)
@@ -71,5 +73,35 @@ test "a withdrawal uses none of the allowance, and refunds none" with scenarios 
     reply = scenes.withdraw(cy, empty.text_at("id"))
     expect reply.status() == 202 and reply.text_at("status") == "withdrawn"
     expect upload(three, "more").status() == 429
+  })
+}
+
+test "a steward can empty the pool, and a frame that's heard again has its old id" with scenarios {
+  with_rivals([], rivals => {
+    Rivals { sue, one, a, b, c, .. } = rivals
+    w = sue.get("/passes/{c}/frames").text_at("frames.3.id")
+    set_disk_fault(:slow(100ms))
+    replies = simulate(only: [], () => tasks.map([c, a, b], pass => scenes.withdraw(sue, pass)))
+    for reply in replies {
+      expect reply.status() == 202 and reply.text_at("withdrawal.by") == "sue"
+    }
+
+    settle(sue)
+    expect anonymous().get("/leaderboard").body == `{"frames":0,"stations":[],"next":null}`
+
+    id = scenes.decoded(sue, upload(one, recording([(20_000, "w")]), 0, satellite))
+    expect rivals.credits() == ["w@20000 by 1"]
+    expect sue.get("/passes/{id}/frames").text_at("frames.0.id") == w
+  })
+}
+
+test "of two who withdraw a pass at once, one gets 202 and is named" with scenarios {
+  with_rivals([], rivals => {
+    Rivals { cy, sue, c, .. } = rivals
+    replies = simulate(only: [], () => tasks.map([cy, sue], asker => scenes.withdraw(asker, c)))
+    expect replies.map(reply => reply.status()).sorted() == [200, 202]
+    for reply in replies {
+      expect reply.text_at("withdrawal.by") == if replies[0].status() == 202 { "cy" } else { "sue" }
+    }
   })
 }
