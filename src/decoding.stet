@@ -36,9 +36,17 @@ pub fn add_worker(edit router: http.Router<Text>) {
 }
 
 // Saves a new pass, along with the work of decoding its capture's bytes.
-pub fn add_pass(edit state: State, edit tx: Tx, id: Str, take upload: Upload, bytes: [u8]) {
+pub fn add_pass(
+  edit state: State,
+  edit tx: Tx,
+  id: Str,
+  take upload: Upload,
+  bytes: [u8],
+  take corrects: Text? = none,
+) {
   require state.stations.has(upload.station), bytes.size == upload.capture.blob.size
-  claim state.passes.row(id) == some(Pass { upload: old upload, uploaded_at: (old tx).now })
+  claim state.passes.row(id)
+    == some(Pass { upload: old upload, uploaded_at: (old tx).now, corrects: old corrects })
   claim holds_windows(state, id, bytes, 0, bytes.size)
   claim if (old state).is_valid() { state.is_valid() }
   claim (add_job(id: id) called) == (bytes.size > 0)
@@ -56,7 +64,7 @@ pub fn add_pass(edit state: State, edit tx: Tx, id: Str, take upload: Upload, by
     state.undecoded.insert((id, start), bytes[start..].first_items(window_bytes))
   }
 
-  pass = Pass { upload, uploaded_at: tx.now }
+  pass = Pass { upload, uploaded_at: tx.now, corrects }
   if not pass.is_decoded() { add_job(edit tx, pass.upload.station, id) }
   state.passes.insert(id, pass)
 }

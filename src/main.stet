@@ -15,6 +15,7 @@ import server/saved_state
 import server/saved_state_disk
 import ./accounts
 import ./allowance
+import ./corrections
 import ./uploads
 import ./decoding
 import ./leaderboard
@@ -26,7 +27,8 @@ import ./upgrading
 import ./withdrawals
 
 // These routes' claims say who may do each of these, so no other route may.
-claim never uses decoding.add_pass except [uploads.save]
+claim never uses decoding.add_pass except [uploads.save, corrections.save]
+claim never uses corrections.save except [corrections.correct]
 claim never uses uploads.save except [uploads.receive]
 claim never uses api_keys.add except [stations.create_key]
 claim never uses api_keys.list except [stations.list_keys]
@@ -43,6 +45,7 @@ fn add_routes(edit router: http.Router<Text>) {
   uploads.add_routes(edit router)
   passes.add_routes(edit router)
   withdrawals.add_routes(edit router)
+  corrections.add_routes(edit router)
   leaderboard.add_routes(edit router)
   decoding.add_worker(edit router)
   router.health("/healthz", () => true)

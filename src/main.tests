@@ -2,7 +2,10 @@ import server/access_test { Customer }
 import server/request_search
 import server/scenarios { anonymous, as_user }
 import ./recorder { recording }
-import ./scenes { issue_key, new_recorder, recorder_with, register, sign_up, upload, with_server }
+import ./scenes {
+  correct, status_of, withdraw, issue_key, new_recorder, recorder_with, register, sign_up, upload,
+  with_server,
+}
 
 fn set_up_operator(name: Str) -> Customer {
   operator = sign_up(name)
@@ -23,6 +26,11 @@ test "each route keeps operators apart" with scenarios {
     :shared("GET /passes/*"),
     :shared("GET /frames/*"),
     :shared("GET /leaderboard/*"),
+
+    // Whoever heard a frame earlier takes its credit, and makes its holder a runner-up.
+    :shared_table("ledger.frames"),
+    :shared_table("ledger.scores"),
+    :shared_table("ledger.runners_up"),
   ]
   access_test.run(with_server, set_up_operator, pooled)
 }
@@ -55,5 +63,22 @@ test "a station that has used up its quota leaves the others theirs" with scenar
 
     expect upload(two, "a".repeat(size)).status() == 202
     expect upload(three, "a".repeat(size)).status() == 202
+  })
+}
+
+test "a correction counts toward its station's quota, and a withdrawal refunds none"
+    with scenarios {
+  (size, status) = each((1, 507), (50, 403))
+  scenarios.run(serve_with_small_quota, () => {
+    ann = sign_up("ann")
+    (one, two) = (new_recorder(ann), new_recorder(ann))
+    first = upload(one, "a".repeat(size)).text_at("id")
+    second = scenes.decoded(ann, correct(ann, first, 1))
+    expect correct(ann, second, 2).status() == status and status_of(ann, second) == "decoded"
+    expect correct(ann, first, 1).status() == 200
+
+    expect withdraw(ann, second).status() == 202
+    expect upload(one, "b".repeat(size)).status() == status
+    expect upload(two, "b".repeat(size)).status() == 202
   })
 }

@@ -40,6 +40,7 @@ pub data PassView {
   frames: Int,
   damaged_records: Int,
   withdrawal: Withdrawal?,
+  corrects: Text?,
 }
 
 pub PassView is Json { writes_null = true }
@@ -56,6 +57,7 @@ pub fn pass_view(state: State, id: Str, pass: Pass) -> PassView {
     frames: state.ledger.receptions.count_under(id),
     damaged_records: pass.damaged_records,
     withdrawal: pass.withdrawal,
+    corrects: pass.corrects,
   }
 }
 

@@ -64,3 +64,7 @@ pub fn Rivals.credits(self) -> List<Text> {
 
 pub const with_c: List<Text> = ["w@9500 by 3", "x@6600 by 3", "y@7300 by 3", "z@8500 by 3"]
 pub const without_c: List<Text> = ["x@11000 by 1", "y@11900 by 2", "z@13000 by 2"]
+
+pub const with_c_corrected: List<Text> = [
+  "w@14000 by 3", "x@11000 by 1", "y@11800 by 3", "z@13000 by 2",
+]

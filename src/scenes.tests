@@ -76,3 +76,8 @@ pub fn settle(operator: TestClient) {
     not listed.contains(`"status":"decoding"`) and not listed.contains(`"status":"withdrawing"`)
   })
 }
+
+pub fn correct(operator: TestClient, pass: Str, offset: Int, reason: Str = "slip") -> Reply {
+  body = json.object().put("clock_offset_us", offset).put("reason", reason)
+  operator.post("/passes/{pass}/correct", body.finish())
+}

@@ -37,6 +37,14 @@ pub fn Upload.fingerprint(self) -> Fingerprint {
   (@station, @satellite, @clock_offset, @capture.sha256)
 }
 
+// They differ at most in their offsets.
+pub fn Upload.has_recording_of(self, other: Upload) -> Bool {
+  @station == other.station
+    and @satellite == other.satellite
+    and @capture.blob.size == other.capture.blob.size
+    and @capture.sha256 == other.capture.sha256
+}
+
 pub type Reason = Text where not it.is_blank() and it.char_count() <= 200
 
 // `by` is the name of the operator who asked for it.
@@ -49,6 +57,7 @@ pub data Pass {
   decoded_bytes: Size = 0,
   damaged_records: Int = 0,
   withdrawal: Withdrawal? = none,
+  corrects: Text? = none,  // the id of the pass that it was saved to correct
 }
 
 pub fn Pass.is_decoded(self) -> Bool { @decoded_bytes == @upload.capture.blob.size }
@@ -303,6 +312,20 @@ pub State is saved_state.Stored {
 
     withdrawals_kept = tx.keeps_rule("a withdrawn pass stays as it is, and hears no more", is_final)
     proved require withdrawals_kept
+
+    is_whole = passes.all_changes(before.passes, (_, was, now) => {
+      pass = now else return false
+      if was is some(earlier) { return pass.corrects == earlier.corrects }
+      id = pass.corrects else return true
+      passes.get(id) is some(original)
+        and after.operates(tx.user_id, original)
+        and original.withdrawal is not none
+        and pass.upload.has_recording_of(original.upload)
+    })
+
+    corrections_kept =
+      tx.keeps_rule("a correction is its operator's copy of a withdrawn pass", is_whole)
+    proved require corrections_kept
 
     // These two are proved below, since they rest on rows that a change doesn't read.
     can_go_on = passes.all_changes(before.passes, (id, _, now) => {

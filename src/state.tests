@@ -166,6 +166,44 @@ test "a withdrawn pass stays as it is, and hears no more" {
   expect broken_rule_from(before, "ann", state => hear_beacon(edit state, 4)) == rule
 }
 
+// Adds "p9" as a correction of "p1", and lets `spoil` edit it.
+fn add_correction(edit state: State, spoil: fn(edit Upload)) {
+  add_pass(edit state, "p9", 1, -5)
+  expect state.passes.update("p9", pass => {
+    pass.corrects = "p1"
+    pass.upload.capture = fake_file("p1")
+    spoil(edit pass.upload)
+  })
+}
+
+test "a correction is its operator's copy of a withdrawn pass" {
+  rule = "a correction is its operator's copy of a withdrawn pass"
+  expect broken_rule("ann", state => add_correction(edit state, _ => {})) == rule
+  expect broken_rule("ann", state => _ = state.passes.update("p1", pass => pass.corrects = "p1"))
+    == rule
+
+  var before = sample_state()
+  add_station(edit before, 2, "ann")
+  withdraw_pass(edit before, "p1")
+  expect broken_rule_from(before, "ann", state => add_correction(edit state, _ => {})) == ""
+  expect broken_rule_from(
+    before,
+    each("sue", "bo", ""),
+    state => add_correction(edit state, _ => {}),
+  ) == rule
+
+  spoiled = each("station", "satellite", "capture")
+  expect broken_rule_from(
+    before,
+    "ann",
+    state => add_correction(edit state, upload => match spoiled {
+      "station" => upload.station = 2
+      "satellite" => upload.satellite = 8
+      else => upload.capture = fake_file("p9")
+    }),
+  ) == rule
+}
+
 test "a station stays with the operator who registered it" {
   rule = "a station stays with the operator who registered it"
   expect broken_rule("bo", state => add_station(edit state, 9, "bo")) == ""

@@ -20,6 +20,9 @@ import ./wrapping
 // That's over a quarter of an hour at 115,200 baud.
 const max_capture_bytes = 16 << 20
 
+// Enough to hash and save the largest capture.
+pub const cpu_to_save = 2s
+
 // More of an upload than this waits on disk for the rest to arrive.
 const max_held_bytes = 16 << 10
 
@@ -34,7 +37,7 @@ pub fn add_routes(edit router: http.Router<Text>) {
     caller_kinds: ["team_key"],
     max_body: max_capture_bytes,
     stream_body: true,
-    cpu: 2s,  // to hash and save the largest capture
+    cpu: cpu_to_save,
   }
 
   router.with(from_recorders, group => group.write_stream("POST /passes", receive))
@@ -43,7 +46,7 @@ pub fn add_routes(edit router: http.Router<Text>) {
 
 // The offset has no default, since a forgotten one would silently misplace credits.
 data Details is http.Query { satellite: Satellite, clock_offset_us: Offset }
-data Receipt is Json { id: Text }
+pub data Receipt is Json { id: Text }
 
 fn receive(caller: SignedIn<Text>, edit out: http.Stream, request: Request, details: Details) {
   claim before save(by, given, _) { by == caller and given == details }
@@ -58,16 +61,20 @@ fn receive(caller: SignedIn<Text>, edit out: http.Stream, request: Request, deta
   wrapping.check_headers(request)
   reply = file_changes.spool_with(database.upload_folder().path, max_held_bytes, spool => {
     digest = spool_body(edit out, request, edit spool)
-
-    // Saving a capture takes several times its size in memory, so large ones take turns.
-    slots.run_when_free_by_size("uploads", spool.size, max_capture_bytes, forever, () => {
+    in_turn(spool.size, () => {
       sent = read_back(edit spool, digest)
       wrapping.check_body(sent)
       save(caller, details, sent)
     })
   })
 
-  out.send(reply else fail error.unavailable("the upload was canceled"))
+  out.send(reply)
+}
+
+// Saving a capture takes several times its size in memory, so large ones take turns.
+pub inline fn in_turn<E>(capture_bytes: Size, work: fn() -> Response fails E) -> Response {
+  slots.run_when_free_by_size("uploads", capture_bytes, max_capture_bytes, forever, work)
+    else fail error.unavailable("the upload was canceled")
 }
 
 // The chunks of the request's body that have arrived, in order.
@@ -116,7 +123,7 @@ fn read_back(edit spool: file_changes.Spool, arrived: Digest) -> List<u8> {
 
 fn save(caller: SignedIn<Text>, details: Details, sent: [u8]) -> Response {
   // A pass is saved as it was sent, for the station whose key sent it.
-  claim before decoding.add_pass(_, _, _, upload, bytes) {
+  claim before decoding.add_pass(_, _, _, upload, bytes, _) {
     any access.station_of(_, asked) returned station {
       asked == caller and station == upload.station
     }
@@ -140,7 +147,9 @@ fn save(caller: SignedIn<Text>, details: Details, sent: [u8]) -> Response {
     [sent],
     database,
     (state, tx, files) => {
-      claim before decoding.add_pass(_, _, _, upload, _) { files.first() == some(upload.capture) }
+      claim before decoding.add_pass(_, _, _, upload, _, _) {
+        files.first() == some(upload.capture)
+      }
 
       Details { satellite, clock_offset_us } = details
       upload = Upload { station, satellite, clock_offset: clock_offset_us, capture: files[0] }
@@ -165,7 +174,7 @@ fn latest_match(state: State, upload: Upload) -> Text? {
   state.passes.all_with_key(it => it.withdrawn, key).reversed().limit(1).keys().first()
 }
 
-fn spend_allowance(edit state: State, upload: Upload, now: Moment) {
+pub fn spend_allowance(edit state: State, upload: Upload, now: Moment) {
   key = state.usage_key(upload.station, now)
   used = state.usage.get(key) else Usage {}
   allowed = settings.Given<Allowance>.get()

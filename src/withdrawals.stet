@@ -31,7 +31,7 @@ fn withdraw(
 }
 
 // Withdraws the pass in the caller's name. Returns false if it had been withdrawn already.
-fn withdraw_once(edit state: State, edit tx: Tx, id: Str, reason: Reason) -> Bool {
+pub fn withdraw_once(edit state: State, edit tx: Tx, id: Str, reason: Reason) -> Bool {
   if state.is_withdrawn(id) { return false }
 
   by = tx.members.get(tx.user_id)?.name else panic("no operator is ever removed")

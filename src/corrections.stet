@@ -1,0 +1,88 @@
+// An operator corrects a pass's offset, which withdraws it and saves its capture as a new pass.
+import error
+import json { Json }
+import server/attachments
+import server/blobs
+import server/http { Request, Response, SignedIn }
+import server/rules
+import server/saved_state { Tx }
+import server/verbs { Verbs }
+import ./access
+import ./clock { Offset }
+import ./decoding
+import ./state { database, Reason, State, Upload }
+import ./uploads { Receipt }
+import ./withdrawals
+
+pub fn add_routes(edit router: http.Router<Text>) {
+  options = http.Options { cpu: uploads.cpu_to_save }
+  router.with(options, group => group.write("POST /passes/:id/correct", correct))
+}
+
+data Correction is Json { clock_offset_us: Offset, reason: Reason }
+
+// The capture is stored again, which is how the new pass counts toward its station's quota.
+fn correct(caller: SignedIn<Text>, request: Request, id: Str, asked: Correction) -> Response {
+  original = database.read(request, state => own_upload(state, caller.id, id))
+  uploads.in_turn(original.capture.blob.size, () => {
+    bytes = read_capture(original.capture)
+    (corrected_id, is_new) = attachments.create_many(
+      rules.caller(caller),
+      access.key_team(original.station),
+      database.upload_folder(),
+      [bytes],
+      database,
+      (state, tx, files) => save(edit state, edit tx, id, asked, files[0], bytes),
+    )
+
+    http.json_of(if is_new { 202 } else { 200 }, Receipt { id: corrected_id })
+  })
+}
+
+fn own_upload(state: State, member: Str, id: Str) -> Upload {
+  pass = error.found(state.passes.get(id))
+  if not state.operates(member, pass) { fail access.not_your_pass() }
+  pass.upload
+}
+
+fn read_capture(capture: attachments.File) -> List<u8> {
+  var bytes = List<u8>()
+  bytes.reserve(capture.blob.size)
+  blobs.read(
+    database.upload_folder(),
+    capture.blob,
+    0,
+    capture.blob.size,
+    chunk => bytes.extend(chunk),
+  )
+  bytes
+}
+
+// Returns the id of the pass that has the corrected offset, and whether that's a new one.
+fn save(
+  edit state: State,
+  edit tx: Tx,
+  id: Str,
+  asked: Correction,
+  capture: attachments.File,
+  bytes: [u8],
+) -> (Text, Bool) {
+  original = own_upload(state, tx.user_id, id)
+  upload = Upload { ..original, clock_offset: asked.clock_offset_us, capture }
+  if not upload.has_recording_of(original) { fail error.unavailable("a capture changed on disk") }
+
+  standing = state.passes.find(it => it.fingerprint, upload.fingerprint())
+  if standing is some((same, _)) {
+    if same != id {
+      _ = withdrawals.withdraw_once(edit state, edit tx, id, asked.reason)
+    }
+
+    return (same, false)
+  }
+
+  _ = withdrawals.withdraw_once(edit state, edit tx, id, asked.reason)
+  uploads.spend_allowance(edit state, upload, tx.now)
+  new_id = tx.new_id()
+  decoding.add_pass(edit state, edit tx, new_id, upload, bytes, corrects: id)
+  (new_id, true)
+}

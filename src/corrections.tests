@@ -1,0 +1,134 @@
+import tasks
+import server/scenarios { Reply, anonymous }
+import ./rivals { capture_c, Rivals, satellite, with_c, with_c_corrected, with_rivals, without_c }
+import ./scenes { scores, settle, status_of, upload, withdraw }
+
+fn names(reply: Reply, status: Int, id: Str) -> Bool {
+  reply.status() == status and reply.text_at("id") == id
+}
+
+test "a correction replaces a pass, and another can undo it" with scenarios {
+  with_rivals([], rivals => {
+    Rivals { cy, three, c, .. } = rivals
+    reply = scenes.correct(cy, c, -500)
+    expect reply.status() == 202
+    d = reply.text_at("id")
+    settle(cy)
+
+    shown = cy.get("/passes/{d}")
+    expect shown.text_at("corrects") == c and shown.json_at("withdrawal") == "null"
+    expect shown.int_at("station") == 3 and shown.int_at("satellite") == satellite
+    expect shown.int_at("clock_offset_us") == -500
+    expect cy.get("/passes/{d}/capture").bytes() == capture_c()
+    old_pass = cy.get("/passes/{c}")
+    expect old_pass.text_at("status") == "withdrawn" and old_pass.json_at("corrects") == "null"
+    expect old_pass.text_at("withdrawal.by") == "cy"
+      and old_pass.text_at("withdrawal.reason") == "slip"
+
+    expect rivals.credits() == with_c_corrected
+    board = anonymous().get("/leaderboard")
+    expect scores(board) == [(3, 2), (1, 1), (2, 1)]
+    expect [0, 1, 2].map(i => board.int_at("stations.{i}.rank")) == [1, 2, 2]
+
+    for pass in [c, d] { expect names(scenes.correct(cy, pass, -500), 200, d) }
+    expect status_of(cy, d) == "decoded" and cy.get("/passes").int_at("passes.size") == 4
+
+    undone = scenes.correct(cy, d, -5_000)
+    e = undone.text_at("id")
+    expect undone.status() == 202 and e != c
+    settle(cy)
+    expect status_of(cy, c) == "withdrawn" and status_of(cy, d) == "withdrawn"
+    expect rivals.credits() == with_c
+    for i in 0..4 {
+      expect cy.get("/passes/{e}/frames").text_at("frames.{i}.credit.pass") == e
+    }
+
+    expect names(upload(three, capture_c(), -5_000, satellite), 200, e)
+    expect withdraw(cy, e).status() == 202
+    expect names(upload(three, capture_c(), -5_000, satellite), 200, e)
+  })
+}
+
+test "only its operator corrects a pass, even once a steward has withdrawn it" with scenarios {
+  with_rivals([], rivals => {
+    Rivals { bob, cy, sue, three, c, .. } = rivals
+    before = cy.get("/passes").body
+    for other in [bob, sue] {
+      refused = scenes.correct(other, c, each(-500, -5_000))
+      expect refused.status() == 403 and refused.text_at("error") == "not_your_pass"
+    }
+
+    for stranger in [three, anonymous()] {
+      expect scenes.correct(stranger, c, -500).status() == 401
+    }
+
+    for reason in [" ", "x".repeat(201)] {
+      expect scenes.correct(cy, c, -500, reason).status() == 400
+    }
+
+    for offset in [(1 << 52) + 1, -(1 << 52) - 1] {
+      expect scenes.correct(cy, c, offset).status() == 400
+    }
+
+    expect cy.post("/passes/{c}/correct", `{"reason":"slip"}`).status() == 400
+    expect scenes.correct(cy, "nothing", -500).status() == 404
+    expect cy.get("/passes").body == before and rivals.credits() == with_c
+
+    withdrawn = withdraw(sue, c, "copied")
+    expect withdrawn.status() == 202 and withdrawn.text_at("withdrawal.by") == "sue"
+    settle(cy)
+    expect rivals.credits() == without_c
+
+    expect scenes.correct(cy, c, -500).status() == 202
+    settle(cy)
+    expect rivals.credits() == with_c_corrected
+    expect cy.get("/passes/{c}").json_at("withdrawal") == withdrawn.json_at("withdrawal")
+  })
+}
+
+test "a correction needs the allowance only if it adds a pass" with scenarios {
+  with_rivals([each("PASSES_PER_DAY=2", "BYTES_PER_DAY={2 * capture_c().size}")], rivals => {
+    Rivals { cy, three, c, .. } = rivals
+    d = scenes.decoded(cy, upload(three, capture_c(), -500, satellite))
+    refused = scenes.correct(cy, c, -400)
+    expect refused.status() == 429 and refused.text_at("error") == "daily_limit"
+    expect refused.header("retry-after").to_int() is not none
+    expect status_of(cy, c) == "decoded" and rivals.credits() == with_c
+
+    expect names(scenes.correct(cy, c, -500), 200, d)
+    settle(cy)
+    expect status_of(cy, c) == "withdrawn" and rivals.credits() == with_c_corrected
+    expect upload(three, "new").status() == 429
+  })
+}
+
+test "corrections and an upload that agree, all at once, add one pass" with scenarios {
+  with_rivals([], rivals => {
+    Rivals { cy, three, c, .. } = rivals
+    replies = simulate(only: [], () => tasks.map_index(3, i => {
+      if i == 0 { upload(three, capture_c(), -500, satellite) } else { scenes.correct(cy, c, -500) }
+    }))
+
+    expect replies.map(reply => reply.status()).sorted() == [200, 200, 202]
+    expect replies.all(reply => reply.text_at("id") == replies[0].text_at("id"))
+    settle(cy)
+    expect rivals.credits() == with_c_corrected
+  })
+}
+
+test "a capture that's damaged on disk isn't corrected" with scenarios {
+  with_rivals([], rivals => {
+    is_cut_short = each(true, false)
+    scenarios.main_host().edit_disk(disk => {
+      for name in disk.files.keys() {
+        edit bytes = disk.files.get(name) else continue
+        at = bytes.find_bytes(capture_c()) else continue
+        if not name.contains("blobs/") { continue }
+        if is_cut_short { bytes.truncate(at + 20) } else { bytes[at + 20] ^= 1 }
+      }
+    })
+
+    expect scenes.correct(rivals.cy, rivals.c, -500).status() == 503
+    expect status_of(rivals.cy, rivals.c) == "decoded" and rivals.credits() == with_c
+  })
+}
