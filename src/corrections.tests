@@ -1,5 +1,5 @@
 import tasks
-import server/scenarios { Reply, anonymous }
+import server/scenarios { Reply, anonymous, wait }
 import ./rivals { capture_c, Rivals, satellite, with_c, with_c_corrected, with_rivals, without_c }
 import ./scenes { scores, settle, status_of, upload, withdraw }
 
@@ -130,5 +130,27 @@ test "a capture that's damaged on disk isn't corrected" with scenarios {
 
     expect scenes.correct(rivals.cy, rivals.c, -500).status() == 503
     expect status_of(rivals.cy, rivals.c) == "decoded" and rivals.credits() == with_c
+  })
+}
+
+test "whatever fails, a correction happens whole or not at all" with scenarios {
+  set_time_limit(5m)
+  with_rivals([], rivals => {
+    Rivals { cy, c, .. } = rivals
+    reply = simulate(() => {
+      sent = scenes.correct(cy, c, -500)
+      wait(1s)
+      sent
+    })
+
+    settle(cy)
+    listed = cy.get("/passes")
+    if reply.end is :status(202) or listed.int_at("passes.size") != 3 {
+      expect listed.int_at("passes.size") == 4 and listed.text_at("passes.0.corrects") == c
+      expect status_of(cy, c) == "withdrawn" and rivals.credits() == with_c_corrected
+      expect cy.get("/passes/{listed.text_at("passes.0.id")}/capture").bytes() == capture_c()
+    } else {
+      expect status_of(cy, c) == "decoded" and rivals.credits() == with_c
+    }
   })
 }

@@ -6,7 +6,7 @@ import random { Rng }
 import tasks
 import server/scenarios { TestClient, anonymous, power_loss, start }
 import ./recorder { record }
-import ./scenes { decoded, new_recorder, sign_up, upload, with_server }
+import ./scenes { correct, new_recorder, settle, sign_up, upload, with_server, withdraw }
 
 const station_count = 3
 const window_bytes = 16 << 10
@@ -72,11 +72,13 @@ fn draw_upload(edit rng: Rng, earlier: [Sent]) -> Sent {
 }
 
 // The model is a list of these. A round's uploads are sent together, and decoded before the next.
-data Pass { id: Text, sent: Sent, round: Int }
+data Pass { id: Text, sent: Sent, round: Int, is_withdrawn: Bool = false }
 
 data Credit is Json { station: Int, pass: Text, heard_at_us: Int }
 
+// A withdrawn pass is as if it had never been uploaded.
 fn Pass.first_heard(self, frame: [u8]) -> Int? {
+  if @is_withdrawn { return none }
   matching = @sent.capture.written.filter(((_, bytes)) => bytes == frame)
   matching.map(((stamp, _)) => stamp + @sent.offset).min()
 }
@@ -95,7 +97,22 @@ fn fair_credits(passes: [Pass], satellite: Int, frame: [u8]) -> List<Credit> {
     .map(rival => Credit { station: best.1, pass: rival.1, heard_at_us: best.0 })
 }
 
-data FrameView is Json { hex: Text, heard_at_us: Int, credit: Credit }
+fn receptions(passes: [Pass], satellite: Int, frame: [u8], latest_first: [Text]) -> List<Credit> {
+  passes
+    .filter(pass => pass.sent.satellite == satellite)
+    .filter_map(pass => pass.first_heard(frame)
+      .map(at => Credit { station: pass.sent.station, pass: pass.id, heard_at_us: at }))
+    .sorted_by(
+      heard => (
+        heard.heard_at_us,
+        heard.station,
+        -(latest_first.find(heard.pass) else panic("it's listed")),
+      )
+    )
+}
+
+data Listed is Json { id: Text }
+data FrameView is Json { id: Text, hex: Text, heard_at_us: Int, credit: Credit }
 data Standing is Json { rank: Int, station: Int, credits: Int }
 
 // Reads a whole list two items at a time, so that paging is compared too.
@@ -109,11 +126,14 @@ fn read_list<T: Json + Owned>(client: TestClient, path: Str, field: Str) -> List
   }
 }
 
-fn compare_pass(operator: TestClient, passes: [Pass], pass: Pass) {
+fn compare_pass(operator: TestClient, passes: [Pass], pass: Pass, latest_first: [Text]) {
   expected = payloads.filter_map(frame => pass.first_heard(frame).map(at => (codec.hex(frame), at)))
   summary = operator.get("/passes/{pass.id}")
   expect summary.int_at("frames") == expected.size
-  expect summary.int_at("damaged_records") == pass.sent.capture.damaged
+  expect summary.text_at("status") == if pass.is_withdrawn { "withdrawn" } else { "decoded" }
+  if not pass.is_withdrawn {
+    expect summary.int_at("damaged_records") == pass.sent.capture.damaged
+  }
 
   shown = read_list<FrameView>(operator, "/passes/{pass.id}/frames", "frames")
   expect shown.map(frame => (frame.hex, frame.heard_at_us)).sorted() == expected.sorted()
@@ -121,6 +141,8 @@ fn compare_pass(operator: TestClient, passes: [Pass], pass: Pass) {
   for frame in shown {
     bytes = codec.from_hex(frame.hex) else panic("it was compared with hex above")
     expect fair_credits(passes, pass.sent.satellite, bytes).has(frame.credit)
+    expect read_list<Credit>(operator, "/frames/{frame.id}/receptions", "receptions")
+      == receptions(passes, pass.sent.satellite, bytes, latest_first)
   }
 }
 
@@ -141,6 +163,29 @@ fn compare_leaderboard(passes: [Pass]) {
   expect anonymous().get("/leaderboard").int_at("frames") == holders.size
 }
 
+// Withdraws or corrects one of the passes, which may still be decoding or withdrawing.
+fn amend(operator: TestClient, edit passes: List<Pass>, edit rng: Rng, round: Int) {
+  at = rng.below(passes.size)
+  pass = passes[at]
+  if rng.chance(0.5) {
+    expect withdraw(operator, pass.id).status() == if pass.is_withdrawn { 200 } else { 202 }
+    passes[at].is_withdrawn = true
+    return
+  }
+
+  sent = Sent { ..pass.sent, offset: rng.between(-2, 2) }
+  reply = correct(operator, pass.id, sent.offset)
+  id = reply.text_at("id")
+  if passes.first_where(other => other.sent == sent and not other.is_withdrawn)?.id is some(same) {
+    expect reply.status() == 200 and id == same
+  } else {
+    expect reply.status() == 202
+    passes.push(Pass { id, sent, round })
+  }
+
+  if id != pass.id { passes[at].is_withdrawn = true }
+}
+
 test "frames, credits and ranks match a plain model" (seed: u32) with scenarios {
   set_time_limit(5m)
   with_server(() => {
@@ -154,21 +199,24 @@ test "frames, credits and ranks match a plain model" (seed: u32) with scenarios 
         upload(recorders[sent.station - 1], sent.capture.bytes, sent.offset, sent.satellite)
       })
 
+      for i, sent in batch {
+        id = replies[i].text_at("id")
+        match passes.last_where(pass => pass.sent == sent)?.id {
+          some(latest_id) => expect id == latest_id
+          none => passes.push(Pass { id, sent, round })
+        }
+      }
+
+      for _ in 0..rng.below(3) { amend(ann, edit passes, edit rng, round) }
       if rng.chance(0.3) {
         power_loss()
         start([])
       }
 
-      for i, sent in batch {
-        id = decoded(ann, replies[i])
-        match passes.first_where(pass => pass.sent == sent)?.id {
-          some(first_id) => expect id == first_id
-          none => passes.push(Pass { id, sent, round })
-        }
-      }
-
-      expect ann.get("/passes").int_at("passes.size") == passes.size
-      for pass in passes { compare_pass(ann, passes, pass) }
+      settle(ann)
+      latest_first = read_list<Listed>(ann, "/passes", "passes").map(pass => pass.id)
+      expect latest_first.size == passes.size
+      for pass in passes { compare_pass(ann, passes, pass, latest_first) }
       compare_leaderboard(passes)
     }
   })

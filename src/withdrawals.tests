@@ -1,6 +1,6 @@
 import tasks
 import time
-import server/scenarios { anonymous, checkpoint, set_disk_fault }
+import server/scenarios { anonymous, checkpoint, set_disk_fault, wait }
 import ./recorder { recording }
 import ./rivals { capture_c, Rivals, satellite, with_c, with_rivals, without_c }
 import ./scenes { scores, settle, upload }
@@ -103,5 +103,23 @@ test "of two who withdraw a pass at once, one gets 202 and is named" with scenar
     for reply in replies {
       expect reply.text_at("withdrawal.by") == if replies[0].status() == 202 { "cy" } else { "sue" }
     }
+  })
+}
+
+test "whatever fails, an acknowledged withdrawal is finished" with scenarios {
+  set_time_limit(5m)
+  with_rivals([], rivals => {
+    Rivals { cy, c, .. } = rivals
+    reply = simulate(() => {
+      sent = scenes.withdraw(cy, c)
+      wait(1s)
+      sent
+    })
+
+    settle(cy)
+    is_withdrawn = reply.end is :status(202) or scenes.status_of(cy, c) == "withdrawn"
+    expect rivals.credits() == if is_withdrawn { without_c } else { with_c }
+    expect scores(anonymous().get("/leaderboard"))
+      == if is_withdrawn { [(2, 2), (1, 1)] } else { [(3, 4)] }
   })
 }
