@@ -67,6 +67,18 @@ fn save(
   capture: attachments.File,
   bytes: [u8],
 ) -> (Text, Bool) {
+  // It's refused unless it's for the pass's operator. A pass that isn't withdrawn then has the old
+  // one's recording and the new offset, and the old one is withdrawn unless it's that very pass.
+  claim if succeeds {
+    (old state).passes.row(id) is some(was)
+      and state.stations.row(was.upload.station)?.operator == some(tx.user_id)
+      and state.passes.row(result.0) is some(pass)
+      and pass.withdrawal is none
+      and pass.upload.fingerprint()
+        == (Upload { ..was.upload, clock_offset: asked.clock_offset_us }).fingerprint()
+      and (result.0 == id or state.is_withdrawn(id))
+  }
+
   original = own_upload(state, tx.user_id, id)
   upload = Upload { ..original, clock_offset: asked.clock_offset_us, capture }
   if not upload.has_recording_of(original) { fail error.unavailable("a capture changed on disk") }

@@ -239,6 +239,16 @@ fn save_window(edit state: State, edit tx: Tx, id: Text, window: Window) {
 
 // Stops a pass's decoding, and saves the work of forgetting what it heard.
 pub fn withdraw_pass(edit state: State, edit tx: Tx, id: Str, take withdrawal: Withdrawal) {
+  claim (old state).passes.row(id) is some(was)
+    and state.passes.row(id) == some(Pass { ..was, withdrawal: old withdrawal })
+    and (add_job(id: id) called) == was.is_decoded()
+  claim state.passes.differs_only_at((old state).passes, id)
+  claim every key: (Text, Int) {
+    state.undecoded.row(key) == if key.0 == id { none } else { (old state).undecoded.row(key) }
+  }
+
+  claim if (old state).is_valid() { state.is_valid() }
+
   var pass = state.passes.get(id) else panic("no pass is ever removed")
 
   // One that's decoding has its job already.
@@ -249,11 +259,35 @@ pub fn withdraw_pass(edit state: State, edit tx: Tx, id: Str, take withdrawal: W
   state.passes.put(id, pass)
 }
 
+// Nothing differs but receptions of this pass that have gone, and frames whose credits it held.
+spec fn only_forgets(after: Ledger, before: Ledger, pass: Str) -> Bool {
+  every key: (Text, FrameId) {
+    after.receptions.row(key) == before.receptions.row(key)
+      or (key.0 == pass and after.receptions.row(key) is none)
+  }
+    and every id: FrameId {
+      after.frames.row(id) == before.frames.row(id)
+        or (before.frames.row(id) is some(frame) and frame.credit.pass == pass)
+    }
+}
+
 // One turn of a withdrawn pass's job.
 fn forget_receptions(edit state: State, edit tx: Tx, id: Str) {
+  claim only_forgets(state.ledger, (old state).ledger, id)
+  claim if (old state).is_valid() { state.is_valid() }
+  claim (add_job(id: id) called) == (state.ledger.receptions.count_in(:under(id)) > 0)
+
   upload = state.passes.get(id)?.upload else panic("no pass is ever removed")
+  spec before = state.ledger
+  spec was_valid = state.is_valid()
   for (_, frame) in state.ledger.receptions.all().under(id).limit(forgotten_per_turn).keys() {
-    _ = state.ledger.forget(id, frame)
+    invariant if was_valid { state.is_valid() }
+    invariant only_forgets(state.ledger, before, id)
+
+    heir = state.ledger.forget(id, frame) else continue
+    if state.passes.read(heir.pass, pass => pass.upload.satellite) != some(upload.satellite) {
+      panic("two satellites' frames never have the same SHA-256")
+    }
   }
 
   state.announce(upload.satellite)

@@ -82,6 +82,30 @@ pub spec fn Ledger.is_fair(self) -> Bool {
     }
 }
 
+// Each reception is either its frame's credit or a runner-up, and there are no other runners-up.
+pub spec fn Ledger.runners_up_are_exact(self) -> Bool {
+  every key: (Text, FrameId) {
+    if @receptions.row(key) is some(heard) {
+      heard.pass == key.0
+        and (@frames.row(key.1)?.credit == some(heard) or @is_runner_up(key.1, heard))
+    }
+  }
+    and every place: Place {
+      if @runners_up.row(place) is not none {
+        @receptions.row((place.3, place.0)) == some(reception_at(place))
+          and @frames.row(place.0)?.credit != some(reception_at(place))
+      }
+    }
+}
+
+spec fn Ledger.is_runner_up(self, id: FrameId, heard: Reception) -> Bool {
+  @runners_up.row(place_of(id, heard)) is not none
+}
+
+pub spec fn Ledger.is_valid(self) -> Bool {
+  @is_fair() and @runners_up_are_exact() and @scores_are_exact()
+}
+
 // Each station's score is the number of frames credited to it, and one with none has no row.
 pub spec fn Ledger.scores_are_exact(self) -> Bool {
   every station: StationNumber {
@@ -110,6 +134,7 @@ pub fn Ledger.hear(edit self, id: FrameId, bytes: [u8], heard: Reception) {
   claim @frames.row(id) == (old @frames).row(id) or @frames.row(id)?.bytes == some(bytes)
   claim @frames.differs_only_at(old @frames, id)
   claim if (old self).is_fair() { @is_fair() }
+  claim if (old self).is_fair() and (old self).runners_up_are_exact() { @runners_up_are_exact() }
   claim if (old self).scores_are_exact() { @scores_are_exact() }
 
   // Hearing a frame again, no earlier than before, changes nobody's score.
@@ -140,6 +165,28 @@ pub fn Ledger.hear(edit self, id: FrameId, bytes: [u8], heard: Reception) {
 // Removes a pass's reception of a frame, if it has one. If that held the credit, this hands it to
 // the first runner-up, and returns that. With no runner-up, the frame leaves the pool.
 pub fn Ledger.forget(edit self, pass: Str, id: FrameId) -> Reception? {
+  claim @receptions.row((pass, id)) is none
+  claim @receptions.differs_only_at(old @receptions, (pass, id))
+  claim if (old self).is_valid() { @is_valid() }
+
+  // No frame changes but one that this pass held, and that goes to what's returned.
+  claim @frames.differs_only_at(old @frames, id)
+  claim if @frames.row(id) != (old @frames).row(id) {
+    (old @frames).row(id) is some(was)
+      and was.credit.pass == pass
+      and @frames.row(id)?.credit == result
+      and (result is none or @frames.row(id)?.bytes == some(was.bytes))
+  }
+
+  // No remaining reception is earlier, or as early from a lower station or an earlier pass.
+  claim every other: Text {
+    if (old self).is_valid()
+        and result is some(heir)
+        and @receptions.row((other, id)) is some(rival) {
+      (heir.at, heir.station, heir.pass) <= (rival.at, rival.station, rival.pass)
+    }
+  }
+
   heard = try @receptions.get((pass, id))
   @receptions.remove((pass, id))
   frame = @frames.get(id) else panic("a reception is saved with its frame")
@@ -161,6 +208,13 @@ pub fn Ledger.forget(edit self, pass: Str, id: FrameId) -> Reception? {
 }
 
 fn Ledger.first_runner_up(self, id: FrameId) -> Reception? {
+  claim if result is some(first) { @is_runner_up(id, first) }
+  claim every place: Place {
+    if place.0 == id and @runners_up.row(place) is not none {
+      result is some(first) and (first.at, first.station, first.pass) <= (place.1, place.2, place.3)
+    }
+  }
+
   var line = @runners_up.all().under(id)
   reception_at((try line.next()).key())
 }
@@ -180,6 +234,8 @@ pub fn Ledger.receptions_of(self, id: FrameId, last: Reception?, limit: Size) ->
 
 // Puts a reception in line for its frame's credit, if it was saved before there were runners-up.
 pub fn Ledger.place(edit self, pass: Str, id: FrameId) {
+  claim if (old self).is_valid() { @is_valid() }
+
   heard = @receptions.get((pass, id)) else return
   if @frames.get(id)?.credit != some(heard) { @runners_up.put(place_of(id, heard), ()) }
 }
@@ -191,6 +247,14 @@ pub fn Ledger.is_all_placed(self) -> Bool {
 fn Ledger.add_to_score(edit self, station: StationNumber, change: Int) {
   score = (@scores.get(station) else 0) + change
   if score == 0 { @scores.remove(station) } else { @scores.put(station, score) }
+}
+
+// Credits follow from the receptions alone, and not from what else has been heard and forgotten.
+pub proof fn history_leaves_no_mark(a: Ledger, b: Ledger, id: FrameId) {
+  require a.is_fair(), b.is_fair()
+  require every pass: Text { a.receptions.row((pass, id)) == b.receptions.row((pass, id)) }
+  claim a.frames.row(id)?.credit.at == b.frames.row(id)?.credit.at
+  claim a.frames.row(id)?.credit.station == b.frames.row(id)?.credit.station
 }
 
 // These say whether a change from `before` to this ledger is allowed. `State.rules` asks each.

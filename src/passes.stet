@@ -22,6 +22,11 @@ pub fn add_routes(edit router: http.Router<Text>) {
 pub type Status = decoding | decoded | withdrawing | withdrawn
 
 fn status_of(state: State, id: Str, pass: Pass) -> Status {
+  // By the time that it shows as withdrawn, nothing that it heard is left.
+  claim every frame: FrameId {
+    if result is :withdrawn { state.ledger.receptions.row((id, frame)) is none }
+  }
+
   if pass.withdrawal is none {
     return if pass.is_decoded() { :decoded } else { :decoding }
   }

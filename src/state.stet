@@ -157,8 +157,7 @@ fn State.usage_follows_passes(self, before: State) -> Bool {
 
 // What's true of all the rows at once. `State.rules` proves that every change keeps it true.
 pub spec fn State.is_valid(self) -> Bool {
-  @ledger.is_fair()
-    and @ledger.scores_are_exact()
+  @ledger.is_valid()
     and @receptions_belong_to_passes()
     and @frames_are_under_their_ids()
     and @has_just_the_windows_left()

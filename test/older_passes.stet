@@ -7,7 +7,9 @@ import io
 import json { Json }
 import system
 import web
-import ./support/steps { log_in, Receipt, start, stop }
+import ./support/steps {
+  correct, decoded, Leaderboard, log_in, Receipt, start, stop, withdraw, withdrawn,
+}
 
 const older_data = embed "older_data/"
 
@@ -34,6 +36,18 @@ fn frames_of(operator: web.Client, pass: Str) -> List<Frame> {
   operator.get_json<Frames>("/passes/{pass}/frames").frames
 }
 
+// The station and time that hold the credit for each of a pass's frames, in the order heard.
+fn credits(operator: web.Client, pass: Str) -> List<(Int, Int)> {
+  frames_of(operator, pass).map(frame => (frame.credit.station, frame.credit.heard_at_us))
+}
+
+fn check_leaderboard(operator: web.Client, frames: Int, scores: [(Int, Int)]) {
+  board = operator.get_json<Leaderboard>("/leaderboard")
+  if board.frames != frames or board.stations.map(it => (it.station, it.credits)) != scores {
+    panic("the leaderboard is wrong")
+  }
+}
+
 fn main() {
   on_older_data((cy, a, b, c) => {
     x = frames_of(cy, a)[0].id
@@ -41,5 +55,26 @@ fn main() {
     if heard.map(it => (it.pass, it.heard_at_us)) != [(c, 6_600), (a, 11_000), (b, 11_000)] {
       panic("the receptions of x are wrong")
     }
+
+    w = frames_of(cy, c)[3].id
+    withdraw(cy, c)
+    if withdrawn(cy, c).frames != 0 { panic("frames were left") }
+    if credits(cy, b) != [(1, 11_000), (2, 11_900), (2, 13_000)] { panic("a credit went astray") }
+    check_leaderboard(cy, 3, [(2, 2), (1, 1)])
+    if cy.send("/frames/{w}/receptions", web.Request {}).status() != some(404) {
+      panic("w is still in the pool")
+    }
+  })
+
+  on_older_data((cy, _, _, c) => {
+    d = correct(cy, c, -500)
+    _ = withdrawn(cy, c)
+    _ = decoded(cy, d)
+    if credits(cy, d) != [(1, 11_000), (3, 11_800), (2, 13_000), (3, 14_000)] {
+      panic("a credit went astray")
+    }
+
+    check_leaderboard(cy, 4, [(3, 2), (1, 1), (2, 1)])
+    if correct(cy, c, -500) != d or correct(cy, d, -500) != d { panic("a repeat added a pass") }
   })
 }

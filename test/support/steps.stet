@@ -88,3 +88,17 @@ pub fn wait_for(operator: web.Client, id: Str, is_ready: fn(Pass) -> Bool) -> Pa
 pub fn decoded(operator: web.Client, id: Str) -> Pass {
   wait_for(operator, id, pass => pass.status == "decoded")
 }
+
+pub fn withdrawn(operator: web.Client, id: Str) -> Pass {
+  wait_for(operator, id, pass => pass.status == "withdrawn")
+}
+
+pub fn withdraw(operator: web.Client, id: Str) {
+  _ = operator.post_json<Receipt>("/passes/{id}/withdraw", `{"reason":"typo"}`)
+}
+
+// Returns the new pass's id.
+pub fn correct(operator: web.Client, id: Str, offset: Int) -> Text {
+  body = json.object().put("clock_offset_us", offset).put("reason", "slip").finish()
+  operator.post_json<Receipt>("/passes/{id}/correct", body).id
+}
