@@ -9,6 +9,7 @@ import server/saved_state { Tx }
 import server/verbs { Verbs }
 import ./access
 import ./clock { Offset }
+import ./credit { StationNumber }
 import ./decoding
 import ./state { database, Reason, State, Upload }
 import ./uploads { Receipt }
@@ -21,22 +22,44 @@ pub fn add_routes(edit router: http.Router<Text>) {
 
 data Correction is Json { clock_offset_us: Offset, reason: Reason }
 
-// The capture is stored again, which is how the new pass counts toward its station's quota.
 fn correct(caller: SignedIn<Text>, request: Request, id: Str, asked: Correction) -> Response {
+  claim before store_again(by, named, given, _, _) {
+    by == caller and named == id and given == asked
+  }
+
   original = database.read(request, state => own_upload(state, caller.id, id))
   uploads.in_turn(original.capture.blob.size, () => {
-    bytes = read_capture(original.capture)
-    (corrected_id, is_new) = attachments.create_many(
-      rules.caller(caller),
-      access.key_team(original.station),
-      database.upload_folder(),
-      [bytes],
-      database,
-      (state, tx, files) => save(edit state, edit tx, id, asked, files[0], bytes),
-    )
-
-    http.json_of(if is_new { 202 } else { 200 }, Receipt { id: corrected_id })
+    store_again(caller, id, asked, original.station, read_capture(original.capture))
   })
+}
+
+// A new pass gets its own copy of the capture, which is how it counts toward its station's quota.
+fn store_again(
+  caller: SignedIn<Text>,
+  id: Str,
+  asked: Correction,
+  station: StationNumber,
+  bytes: [u8],
+) -> Response {
+  // The bytes that are decoded are those that the copy is made from.
+  claim before save(_, _, named, given, _, decoded) {
+    named == id and given == asked and decoded == bytes
+  }
+
+  claim before attachments.create_many<State, (Text, Bool)>(_, _, _, contents, _, _) {
+    contents.size == 1 and contents[0] == bytes
+  }
+
+  (corrected_id, is_new) = attachments.create_many(
+    rules.caller(caller),
+    access.key_team(station),
+    database.upload_folder(),
+    [bytes],
+    database,
+    (state, tx, files) => save(edit state, edit tx, id, asked, files[0], bytes),
+  )
+
+  http.json_of(if is_new { 202 } else { 200 }, Receipt { id: corrected_id })
 }
 
 fn own_upload(state: State, member: Str, id: Str) -> Upload {
@@ -76,25 +99,26 @@ fn save(
       and pass.withdrawal is none
       and pass.upload.fingerprint()
         == (Upload { ..was.upload, clock_offset: asked.clock_offset_us }).fingerprint()
-      and (result.0 == id or state.is_withdrawn(id))
+      and (result.0 == id or state.passes.row(id)?.withdrawal is not none)
   }
+
+  claim before decoding.add_pass(_, _, _, upload, decoded, corrects) {
+    upload.capture == capture and decoded == bytes and corrects == some(id)
+  }
+
+  claim if succeeds { state.counts_its_passes(old state) }
 
   original = own_upload(state, tx.user_id, id)
   upload = Upload { ..original, clock_offset: asked.clock_offset_us, capture }
   if not upload.has_recording_of(original) { fail error.unavailable("a capture changed on disk") }
 
-  standing = state.passes.find(it => it.fingerprint, upload.fingerprint())
-  if standing is some((same, _)) {
-    if same != id {
-      _ = withdrawals.withdraw_once(edit state, edit tx, id, asked.reason)
-    }
-
-    return (same, false)
+  standing = state.passes.find(it => it.fingerprint, upload.fingerprint()).map(found => found.0)
+  if standing != some(id) {
+    _ = withdrawals.withdraw_once(edit state, edit tx, id, asked.reason)
   }
 
-  _ = withdrawals.withdraw_once(edit state, edit tx, id, asked.reason)
-  uploads.spend_allowance(edit state, upload, tx.now)
-  new_id = tx.new_id()
-  decoding.add_pass(edit state, edit tx, new_id, upload, bytes, corrects: id)
-  (new_id, true)
+  if standing is some(same) { return (same, false) }
+
+  prove state.passes.row(id) is some(pass) and pass.withdrawal is not none
+  (uploads.add_within_allowance(edit state, edit tx, upload, bytes, corrects: id), true)
 }

@@ -8,6 +8,7 @@ import server/http
 import server/jobs
 import server/saved_state { Tx }
 import server/store
+import ./allowance { Day }
 import ./capture
 import ./clock
 import ./credit { Reception, StationNumber }
@@ -47,6 +48,15 @@ pub fn add_pass(
   require state.stations.has(upload.station), bytes.size == upload.capture.blob.size
   claim state.passes.row(id)
     == some(Pass { upload: old upload, uploaded_at: (old tx).now, corrects: old corrects })
+  claim state.passes.differs_only_at((old state).passes, id)
+  claim every key: (Text, Day) {
+    if key == state.usage_key((old upload).station, (old tx).now) {
+      state.has_gained(old state, key, 1, bytes.size)
+    } else {
+      state.has_gained(old state, key, 0, 0)
+    }
+  }
+
   claim holds_windows(state, id, bytes, 0, bytes.size)
   claim if (old state).is_valid() { state.is_valid() }
   claim (add_job(id: id) called) == (bytes.size > 0)
@@ -253,7 +263,7 @@ pub fn withdraw_pass(edit state: State, edit tx: Tx, id: Str, take withdrawal: W
 
   // One that's decoding has its job already.
   if pass.is_decoded() { add_job(edit tx, pass.upload.station, id) }
-  for key in state.undecoded.keys_in(:under(id)) { state.undecoded.remove(key) }
+  _ = state.undecoded.remove_range(:under(id))
   pass.withdrawal = withdrawal
   state.announce(pass.upload.satellite)
   state.passes.put(id, pass)

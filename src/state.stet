@@ -114,6 +114,8 @@ pub fn State.station_name(self, number: StationNumber) -> Text {
 pub fn State.revision(self, satellite: Int) -> Int { @revisions.get(satellite) else 0 }
 
 pub fn State.announce(edit self, satellite: Satellite) {
+  claim identical(self, State { ..old self, revisions: @revisions })
+
   for key in [Int(satellite), any_number] { @revisions.put(key, @revision(key) + 1) }
 }
 
@@ -153,6 +155,43 @@ fn State.usage_follows_passes(self, before: State) -> Bool {
       totals_before: before.usage,
       total: used => used.bytes,
     )
+}
+
+// The same rule, for the prover: each row of `usage` has risen by as much as the passes that count
+// toward it.
+pub spec fn State.counts_its_passes(self, before: State) -> Bool {
+  every key: (Text, Day) {
+    used = @usage.row(key) else Usage {}
+    was_used = before.usage.row(key) else Usage {}
+    @has_gained(before, key, used.passes - was_used.passes, used.bytes - was_used.bytes)
+  }
+}
+
+// The passes that count toward this row of `usage` have risen by this many, and this many bytes.
+pub spec fn State.has_gained(
+  self,
+  before: State,
+  key: (Text, Day),
+  passes: Int,
+  bytes: Int,
+) -> Bool {
+  stations = @stations
+  @passes.sum_change(before.passes, pass => if counts_toward(stations, pass, key) { 1 } else { 0 })
+      == some(passes)
+    and @passes.sum_change(before.passes, pass => if counts_toward(stations, pass, key) {
+      pass.upload.capture.blob.size
+    } else {
+      0
+    }) == some(bytes)
+}
+
+spec fn counts_toward(
+  stations: store.Table<StationNumber, Station, store.InMemory, StationIndexes>,
+  pass: Pass,
+  key: (Text, Day),
+) -> Bool {
+  key.0 == (stations.row(pass.upload.station)?.operator else "")
+    and key.1 == allowance.day_of(pass.uploaded_at)
 }
 
 // What's true of all the rows at once. `State.rules` proves that every change keeps it true.
@@ -361,10 +400,10 @@ pub State is saved_state.Stored {
       message: "You have too many stations.",
     )
 
-    // Together, these keep the passes that an operator saves in a day within the allowance.
+    // Together, these keep the passes that an operator saves in a day within the allowance. The
+    // first is proved below, as `counts_its_passes`.
     is_counted = after.usage_follows_passes(before)
-    usage_kept = tx.keeps_rule("a pass counts toward its operator's day, and no other", is_counted)
-    proved require usage_kept
+    tx.guard_rule("a pass counts toward its operator's day, and no other", is_counted)
 
     allowed = settings.Given<Allowance>.get()
     is_allowed = usage.all_changes(before.usage, (_, _, now) => {
@@ -375,6 +414,7 @@ pub State is saved_state.Stored {
     proved require allowance_kept
 
     if not tx.skips_proof {
+      proved require after.counts_its_passes(before)
       proved require if before.is_valid() { after.is_valid() and can_go_on and stays_until_decoded }
     }
   }

@@ -7,6 +7,7 @@ import sha256
 import server/attachments
 import server/http { Request, Response, SignedIn }
 import server/rules
+import server/saved_state { Tx }
 import server/slots
 import server/verbs { Verbs }
 import ./access
@@ -14,7 +15,7 @@ import ./allowance { Allowance, Usage }
 import ./clock { Offset }
 import ./decoding
 import ./ledger { Satellite }
-import ./state { database, State, Upload }
+import ./state { database, Pass, State, Upload }
 import ./wrapping
 
 // That's over a quarter of an hour at 115,200 baud.
@@ -157,10 +158,7 @@ fn save(caller: SignedIn<Text>, details: Details, sent: [u8]) -> Response {
       // A recorder that got no reply sends its capture again.
       if latest_match(state, upload) is some(earlier) { return (earlier, false) }
 
-      spend_allowance(edit state, upload, tx.now)
-      new_id = tx.new_id()
-      decoding.add_pass(edit state, edit tx, new_id, upload, sent)
-      (new_id, true)
+      (add_within_allowance(edit state, edit tx, upload, sent), true)
     },
   )
 
@@ -174,7 +172,30 @@ fn latest_match(state: State, upload: Upload) -> Text? {
   state.passes.all_with_key(it => it.withdrawn, key).reversed().limit(1).keys().first()
 }
 
-pub fn spend_allowance(edit state: State, upload: Upload, now: Moment) {
+// Returns the new pass's id.
+pub fn add_within_allowance(
+  edit state: State,
+  edit tx: Tx,
+  upload: Upload,
+  bytes: [u8],
+  corrects: Text? = none,
+) -> Text {
+  claim if succeeds {
+    state.passes.row(result) == some(Pass { upload, uploaded_at: (old tx).now, corrects })
+      and (old state).passes.row(result) is none
+      and state.passes.differs_only_at((old state).passes, result)
+  }
+
+  claim if succeeds { state.counts_its_passes(old state) }
+  claim identical(state.stations, (old state).stations)
+
+  spend_allowance(edit state, upload, tx.now)
+  id = tx.new_id()
+  decoding.add_pass(edit state, edit tx, id, upload, bytes, corrects)
+  id
+}
+
+fn spend_allowance(edit state: State, upload: Upload, now: Moment) {
   key = state.usage_key(upload.station, now)
   used = state.usage.get(key) else Usage {}
   allowed = settings.Given<Allowance>.get()

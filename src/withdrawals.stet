@@ -32,6 +32,10 @@ fn withdraw(
 
 // Withdraws the pass in the caller's name. Returns false if it had been withdrawn already.
 pub fn withdraw_once(edit state: State, edit tx: Tx, id: Str, reason: Reason) -> Bool {
+  claim state.passes.row(id) is some(pass) and pass.withdrawal is not none
+  claim state.passes.differs_only_at((old state).passes, id)
+  claim state.counts_its_passes(old state) and identical(state.stations, (old state).stations)
+
   if state.is_withdrawn(id) { return false }
 
   by = tx.members.get(tx.user_id)?.name else panic("no operator is ever removed")
