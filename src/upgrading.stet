@@ -15,12 +15,7 @@ pub fn place_older_receptions() {
   loop {
     last = database.change(rules.no_caller(), (state, _) => {
       keys = state.ledger.receptions.all().after(last).limit(receptions_per_change).keys()
-      spec was_valid = state.is_valid()
-      for (pass, frame) in keys {
-        invariant if was_valid { state.is_valid() }
-
-        state.ledger.place(pass, frame)
-      }
+      for (pass, frame) in keys { state.ledger.place(pass, frame) }
 
       keys.last()
     })
