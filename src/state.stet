@@ -120,15 +120,15 @@ pub fn State.announce(edit self, satellite: Satellite) {
 }
 
 pub fn State.operates(self, member: Str, pass: Pass) -> Bool {
-  @stations.get(pass.upload.station) is some(station) and station.operator == member
-}
+  claim result == (@stations.row(pass.upload.station)?.operator == some(member))
 
-pub fn State.may_withdraw(self, member: Str, pass: Pass) -> Bool {
-  @operates(member, pass) or settings.Given<Stewards>.get().ids.has(member)
+  @stations.get(pass.upload.station) is some(station) and station.operator == member
 }
 
 // It has a `withdrawal`, though it may still have receptions to give up.
 pub fn State.is_withdrawn(self, id: Str) -> Bool {
+  claim result == (@passes.row(id)?.withdrawal is not none)
+
   @passes.read(id, pass => pass.withdrawal is not none) == some(true)
 }
 
@@ -335,9 +335,10 @@ pub State is saved_state.Stored {
       tx.keeps_rule("a pass is decoded from its start, and never goes back", moves_forward)
     proved require progress_kept
 
+    is_steward = settings.Given<Stewards>.get().ids.has(tx.user_id)
     by_right = passes.all_changes(before.passes, (_, was, now) => {
       now is some(pass)
-        and (pass.withdrawal == was?.withdrawal or after.may_withdraw(tx.user_id, pass))
+        and (pass.withdrawal == was?.withdrawal or after.operates(tx.user_id, pass) or is_steward)
     })
 
     rights_kept = tx.keeps_rule("only its operator or a steward withdraws a pass", by_right)

@@ -1,6 +1,7 @@
 // A pass can be withdrawn, which gives its credits back.
 import error
 import json { Json }
+import settings
 import server/http { Request, Response, SignedIn }
 import server/saved_state { Tx }
 import server/verbs { Verbs }
@@ -8,6 +9,7 @@ import ./access
 import ./decoding
 import ./passes
 import ./state { database, Reason, State, Withdrawal }
+import ./stewards { Stewards }
 
 pub fn add_routes(edit router: http.Router<Text>) {
   router.write("POST /passes/:id/withdraw", withdraw)
@@ -23,7 +25,8 @@ fn withdraw(
 ) -> Response {
   database.write(request, caller, (state, tx) => {
     pass = error.found(state.passes.get(id))
-    if not state.may_withdraw(tx.user_id, pass) { fail access.not_your_pass() }
+    is_steward = settings.Given<Stewards>.get().ids.has(tx.user_id)
+    if not (is_steward or state.operates(tx.user_id, pass)) { fail access.not_your_pass() }
 
     status: u16 = if withdraw_once(edit state, edit tx, id, asked.reason) { 202 } else { 200 }
     http.json_of(status, passes.pass_view(state, id, error.found(state.passes.get(id))))
