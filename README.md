@@ -6,9 +6,11 @@ Amateur ground stations upload their recordings of satellite passes. The service
 
     stet build && tmp/main
 
-It listens on `HOST` and `PORT` (127.0.0.1:8080), and keeps its data in the folder `DATA` (data/). Once it's deployed, set `HOSTS` to the names that it answers to. Give it at least 256 MiB of memory, and 1.4 KB more for each pass that it will keep.
+It listens on `HOST` and `PORT` (127.0.0.1:8080), and keeps its data in the folder `DATA` (data/). Once it's deployed, set `HOSTS` to the names that it answers to. Give it at least 256 MiB of memory, and 1.4 KB more for each pass that it will keep, or up to 2.4 KB if that's withdrawn. With under 384 MiB, uploading or correcting the largest capture may get 507 once a million frames have been decoded.
 
-**Stations are taken at their word.** Anyone may join, and nothing checks a station's stamps or offset. A newcomer can download any capture, upload it with an early offset, and hold its credits for good.
+**Stations are taken at their word.** Anyone may join, and nothing checks a station's stamps or offset. A newcomer can download any capture, upload it with an early offset, and hold its credits until that pass is withdrawn. **A steward can't stop a cheat from uploading again,** with another offset, station or account, or from correcting the pass that was withdrawn.
+
+The first start on data from before passes could be withdrawn goes through its receptions once, which can take 10 s for each million. Take a backup first, since the earlier build won't start on the data after that.
 
 Join, register a station, and make a key for its recorder. TOKEN, KEY and PASS stand for the `token`, `key` and `id` in the replies.
 
@@ -35,14 +37,25 @@ Upload a capture of one frame from a clock that's 1.5 ms fast, and see who holds
 | `DELETE /stations/:number/keys/:id` | its operator | Revokes a key |
 | `POST /passes?satellite=&clock_offset_us=` | recorder | Uploads a capture of up to 16 MiB. Returns the pass's `id` with 202, or with 200 if it's a repeat. It gets 415 if it's wrapped, and 429 past the daily allowance |
 | `GET /passes?satellite=&station=` | operator | Lists passes, latest upload first. Both filters are optional |
-| `GET /passes/:id` | operator | Shows a pass, whose `status` is `decoding` or `decoded` |
+| `GET /passes/:id` | operator | Shows a pass, whose `status` is `decoding`, `decoded`, `withdrawing` or `withdrawn` |
 | `GET /passes/:id/frames` | operator | Lists its frames in the order heard, each with who holds its `credit` |
 | `GET /passes/:id/capture` | operator | Downloads the raw capture |
 | `GET /passes/:id/live` | operator | Sends a server-sent event, `changed`, when the pass or its credits may have changed |
+| `POST /passes/:id/withdraw` | its operator, or a steward | Takes a `reason`, and withdraws the pass. Returns the pass with 202, or with 200 if it had been withdrawn |
+| `POST /passes/:id/correct` | its operator | Takes `clock_offset_us` and a `reason`, withdraws the pass, and saves its capture with that offset. Returns the new pass's `id` with 202, or with 200 if there's one already |
+| `GET /frames/:id/receptions` | operator | Lists each pass that heard a frame: earliest first, then by lower station, then by earlier upload |
 | `GET /leaderboard` | anyone | Ranks the stations by their credits |
 | `GET /leaderboard/live` | anyone | Sends `changed` when the leaderboard may have changed |
 
-The lists of passes and frames, and the leaderboard, take `limit` (50, up to 200) and `from`, which is the last page's `next`. `satellite` is a NORAD catalog number. Times that end in `_us` are microseconds, and `heard_at_us` counts from 1970 (UTC). `clock_offset_us` is *added* to the station's stamps, and is at most 2^52 either way.
+The lists of passes, frames and receptions, and the leaderboard, take `limit` (50, up to 200) and `from`, which is the last page's `next`. `satellite` is a NORAD catalog number. Times that end in `_us` are microseconds, and `heard_at_us` counts from 1970 (UTC). `clock_offset_us` is *added* to the station's stamps, and is at most 2^52 either way.
+
+## Withdrawing and correcting
+
+A withdrawn pass stops being decoded, and gives up its receptions in the background, in its station's turns. Each credit that it held goes to the frame's first remaining reception, and a frame that has none leaves the pool until it's heard again. The pass stays listed, and its capture still downloads. Its `withdrawal`, which is null for other passes, has `by`, `at` and `reason`. A reason has up to 200 characters, and can't be blank. An upload that repeats a withdrawn pass gets 200 and the latest matching pass's id, and brings nothing back.
+
+A correction's new pass shows the old one's id as `corrects`, which is otherwise null. It counts toward the daily allowance and the station's quota, and if it's refused, the old pass stays as it was. A withdrawal uses neither, and refunds neither. If a pass with no `withdrawal` already has that station, satellite, offset and capture, none is added, and the old one is withdrawn unless it's that very pass. To undo a withdrawal, correct the pass to the offset that it had.
+
+The setting `STEWARDS` lists the operators who may withdraw anyone's pass, by name and separated by commas, as in `STEWARDS=sue,raj`. The server won't start if nobody has joined under one of those names, so have a steward join first. Anyone else who asks about another's pass gets 403 `not_your_pass`.
 
 ## The daily allowance
 
@@ -73,19 +86,21 @@ The proofs take the server library at its word about reading requests, storing r
 ### Proved for every route and job
 
 - Each saved frame has one credit, which is one of its saved receptions. None of the others is earlier, or as early from a lower station number.
-- A credit never disappears, and moves only to an earlier time, or at the same time to a lower station number. Nor does a pass's reception of a frame disappear or get later.
+- Unless its pass is withdrawn, a credit never disappears, and moves only to an earlier time, or at the same time to a lower station number. A pass's reception of a frame never gets later, and disappears only if that pass is withdrawn.
 - A station's score is the number of frames credited to it.
 - Each reception belongs to a saved pass, and has that pass's station.
 - No two saved frames have the same satellite and bytes.
-- A pass is decoded from its start, and never goes back. The 16 KiB windows that it has left stay saved, unchanged, until they're decoded, and no others are kept.
+- A pass is decoded from its start, and never goes back. The 16 KiB windows that it has left stay saved, unchanged, until they're decoded or it's withdrawn, and no others are kept.
 - A station's operator never changes, and nor does what a pass's recorder sent, or the time that it was saved.
+- Only a pass's operator, or one of the stewards that the server started with, withdraws it. After that the pass never changes, and gains no reception.
+- A pass that corrects another is added only for that one's operator, and only if that one is withdrawn by the same change or before it. They have the same station and satellite, and their captures have the same length and SHA-256.
 - No change takes an operator's new passes in a UTC day, or their bytes, past the allowance. Each pass counts toward its station's operator and the day that it was saved, and nothing else counts.
 
 Those that speak of all the rows (`State.is_valid`) are proved of an empty store, and to be kept by every change. Nothing goes back over the rows that an earlier build saved.
 
 ### Proved of each step, from upload to credit
 
-- An upload is saved for the station whose key the library found, with the satellite and offset that were sent. No other route calls the function that adds a pass.
+- An upload is saved for the station whose key the library found, with the satellite and offset that were sent. No other route but a correction calls the function that adds a pass.
 - It's saved with the bytes that were sent, all of them and in order: what's saved has their length and their SHA-256. The prover can't see through the file where an upload waits, so this rests on a check that's made on every upload (below).
 - Its windows are exactly those bytes, and so is what the library is given to keep as its capture.
 - Saving the upload, or a window, adds a job just when there's more to decode. That the job names its pass is only tested.
@@ -97,23 +112,33 @@ Those that speak of all the rows (`State.is_valid`) are proved of an empty store
 
 That each step is handed the last one's answer, and that a valid request is accepted at all, is only tested.
 
+### Proved of withdrawing and correcting
+
+- A turn of a withdrawal removes only that pass's receptions, and changes no frame but those whose credits it held. It adds another job just when the pass has receptions left. That it removes any is only tested.
+- A credit that's handed on goes to the earliest remaining reception, then the lower station, and then the pass with the lower id. That ids follow the order of upload is the library's word.
+- A pass shows as `withdrawn` only when it has no reception left. A frame's credited station and time follow from its receptions alone, so they're then as if that pass had never been uploaded.
+- A correction succeeds only for the pass's operator. The id that it returns is then of a pass with no `withdrawal`, the offset that was asked for, and the old one's station, satellite and SHA-256. The old one is withdrawn, unless it's that very pass. The library saves all of a change or none of it, and a correction is one change.
+
 ### Checked as it runs
 
 The store refuses a change that takes an operator past 100 stations. It also checks the rows that each change edits against most of the rules in the first list.
 
-An upload is hashed as it arrives, and again when it's read back from disk. If the two differ, it gets 503 and saves nothing.
+An upload is hashed as it arrives, and again when it's read back from disk. If the two differ, it gets 503 and saves nothing. So does a correction whose capture has changed on disk.
 
-The proofs also rest on these checks, which panic and save nothing if they fail: that an upload's station is registered, that its file is as long as its bytes, and that a pass hasn't moved on since its window was read.
+The proofs also rest on these checks, which panic and save nothing if they fail: that an upload's station is registered, that its file is as long as its bytes, that a pass hasn't moved on since its window was read, and that a credit is handed on to a pass of the same satellite.
 
 ### Only tested
 
-- What the routes and live events show, including ranks, paging and the count of damaged records. src/model.tests uploads drawn captures, and compares the frames, credits and ranks with a plain model's.
+- What the routes and live events show, including ranks, paging and the count of damaged records. src/model.tests uploads, withdraws and corrects drawn captures, and compares the frames, receptions, credits and ranks with a plain model's.
 - That different frames are kept apart, even if they differ only in one byte or in their satellite. The proofs use the code's own frame ids, so they'd hold even if two frames were merged.
 - That a repeated upload gets its earlier pass, and no other upload is taken for a repeat.
 - That a capture in a form, encoded or gzipped is refused, and no other is taken for one.
 - That the allowance is what the settings say, that an upload within it is accepted, and that one past it gets 429 and the right Retry-After. src/allowance.tests compares drawn uploads with a plain model.
-- That a refused upload changes no pass, credit or score.
-- That each station has its own quota, of captures and of bytes. The test lowers it from a million captures and 64 GiB.
+- That a refused upload, withdrawal or correction changes no pass, credit or score.
+- That the stewards are those whom `STEWARDS` names, and that a `withdrawal` shows who asked, when and why.
+- That a withdrawal is finished after crashes and disk faults, and holds up no other station. test/withdrawing.stet withdraws a 16 MiB capture as it's decoded, and kills the built server partway through that work.
+- That passes which an earlier build saved can be listed by frame, withdrawn and corrected. test/older_passes.stet runs on data that such a build wrote.
+- That each station has its own quota, of captures and of bytes, which its corrections count toward. The test lowers it from a million captures and 64 GiB.
 - That a pass's download is the capture that was sent.
 - That a revoked key stops working, even partway through an upload.
 - That an acknowledged upload is finished after crashes and disk faults. The gate tries a sample of the possible faults, and `stet test --for` tries more. test/run.stet sends the built server a 16 MiB capture of a million frames, and kills it partway through decoding.
