@@ -10,7 +10,7 @@ import server/saved_state { Tx }
 import server/store
 import ./allowance { Day }
 import ./capture
-import ./clock
+import ./clock { Stamp }
 import ./credit { Reception, StationNumber }
 import ./ledger { FrameId, Ledger }
 import ./state { database, Pass, State, Upload, window_bytes, Withdrawal }
@@ -107,7 +107,7 @@ spec fn Heard.is_from(self, pass: Str, upload: Upload) -> Bool {
 type Window { id: Text, pass: Pass, heard: List<Heard>, damaged: Size }
   claim every heard in @heard { heard.is_from(@id, @pass.upload) }
 
-// Returns none if the pass has no window left, which means that it's been withdrawn.
+// Returns none if the pass's next turn isn't to decode a window.
 fn decode_next(job: jobs.Job<Text>) -> Window? {
   next = store.read_state(database.state(), state => next_window(state, job.value))
   decode_window(job.value, try next)
@@ -138,6 +138,8 @@ fn next_window(state: State, id: Str) -> Undecoded? {
   }
 
   pass = try state.passes.get(id)
+  if not pass.is_decoding() { return none }
+
   bytes = try state.undecoded.get((id, pass.decoded_bytes))
   following = state.undecoded.get((id, pass.decoded_bytes + bytes.size)) else []
   Undecoded { pass, bytes, following }
@@ -253,17 +255,12 @@ pub fn withdraw_pass(edit state: State, edit tx: Tx, id: Str, take withdrawal: W
     and state.passes.row(id) == some(Pass { ..was, withdrawal: old withdrawal })
     and (add_job(id: id) called) == was.is_decoded()
   claim state.passes.differs_only_at((old state).passes, id)
-  claim every key: (Text, Int) {
-    state.undecoded.row(key) == if key.0 == id { none } else { (old state).undecoded.row(key) }
-  }
-
   claim if (old state).is_valid() { state.is_valid() }
 
   var pass = state.passes.get(id) else panic("no pass is ever removed")
 
   // One that's decoding has its job already.
   if pass.is_decoded() { add_job(edit tx, pass.upload.station, id) }
-  _ = state.undecoded.remove_range(:under(id))
   pass.withdrawal = withdrawal
   state.announce(pass.upload.satellite)
   state.passes.put(id, pass)
@@ -283,14 +280,30 @@ spec fn only_forgets(after: Ledger, before: Ledger, pass: Str) -> Bool {
 
 // One turn of a withdrawn pass's job.
 fn forget_receptions(edit state: State, edit tx: Tx, id: Str) {
-  claim only_forgets(state.ledger, (old state).ledger, id)
-  claim if (old state).is_valid() { state.is_valid() }
   claim (add_job(id: id) called) == (state.ledger.receptions.count_in(:under(id)) > 0)
 
-  upload = state.passes.get(id)?.upload else panic("no pass is ever removed")
+  forget_some(edit state, id)
+  station = state.passes.get(id)?.upload.station else panic("no pass is ever removed")
+  if state.ledger.receptions.count_under(id) > 0 { add_job(edit tx, station, id) }
+}
+
+// Moves some of a withdrawn pass's receptions out of the ledger, and into its transcript. One
+// that's a correction needs none, since it heard only what its upload did.
+fn forget_some(edit state: State, id: Str) {
+  claim only_forgets(state.ledger, (old state).ledger, id)
+  claim if (old state).is_valid() { state.is_valid() }
+
+  Pass { upload, corrects, .. } = state.passes.get(id) else panic("no pass is ever removed")
+  frames =
+    state.ledger.receptions.all().under(id).limit(forgotten_per_turn).keys().map(key => key.1)
+  if corrects is none {
+    part = frames.map(frame => record_of(state.ledger, id, frame, upload))
+    state.transcripts.insert((id, state.transcripts.count_under(id)), part)
+  }
+
   spec before = state.ledger
   spec was_valid = state.is_valid()
-  for (_, frame) in state.ledger.receptions.all().under(id).limit(forgotten_per_turn).keys() {
+  for frame in frames {
     invariant if was_valid { state.is_valid() }
     invariant only_forgets(state.ledger, before, id)
 
@@ -301,5 +314,17 @@ fn forget_receptions(edit state: State, edit tx: Tx, id: Str) {
   }
 
   state.announce(upload.satellite)
-  if state.ledger.receptions.count_under(id) > 0 { add_job(edit tx, upload.station, id) }
+}
+
+// The record that a pass's reception was decoded from.
+fn record_of(all: Ledger, pass: Str, id: FrameId, upload: Upload) -> capture.Record {
+  claim all.receptions.row((pass, id)) is some(heard)
+    and heard.at == result.stamp + upload.clock_offset
+  claim all.frames.row(id)?.bytes == some(result.frame)
+
+  at = all.receptions.get((pass, id))?.at else panic("it was just listed")
+  capture.Record {
+    stamp: Stamp.of(at - upload.clock_offset) else panic("it's a stamp plus this offset"),
+    frame: all.frames.get(id)?.bytes else panic("a reception is saved with its frame"),
+  }
 }

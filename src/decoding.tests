@@ -202,7 +202,33 @@ test "a window that was decoded before its pass was withdrawn isn't saved" {
   })
 
   save_turn(edit state, edit tx, "p", window)
-  expect window.heard.size == 1 and state.ledger.frames.size() == 0 and state.undecoded.size() == 0
+  expect window.heard.size == 1 and state.ledger.frames.size() == 0
+}
+
+test "a withdrawn pass keeps what it heard as it was stamped, and the windows that it had left" {
+  var tx = saved_state.fake_tx("", Moment.epoch()), state = State {}
+  state.stations.put(1, Station { name: "Hilltop", operator: "ann" })
+  var sent = recording([(9, "a"), (5, "a")])
+  sent.grow_to(window_bytes + 1, 0xc0)
+  uploaded = Upload {
+    station: 1,
+    satellite: 7,
+    clock_offset: -40,
+    capture: fake_file("x".repeat(sent.size)),
+  }
+
+  add_pass(edit state, edit tx, "p", uploaded, sent)
+  save_turn(edit state, edit tx, "p", decode_from(state))
+  withdraw_pass(edit state, edit tx, "p", Withdrawal {
+    by: "ann",
+    at: Moment.epoch(),
+    reason: "typo",
+  })
+
+  expect next_window(state, "p") is none
+  save_turn(edit state, edit tx, "p", none)
+  expect state.transcripts.get(("p", 0)) == some([capture.Record { stamp: 5, frame: ['a'] }])
+  expect state.undecoded.all().keys() == [("p", window_bytes)]
 }
 
 test "a long withdrawal holds up no other station, and its scores always add up" with scenarios {

@@ -49,7 +49,7 @@ fn serve_with_small_quota() -> u8 {
 
 test "a station that has used up its quota leaves the others theirs" with scenarios {
   // The third capture goes past either the number of captures, or their bytes.
-  (size, status) = each((1, 507), (50, 403))
+  (size, status, code) = each((1, 507, "too_many_files"), (50, 403, "over_quota"))
 
   // Ann's allowance has no pass to spare for the one that's refused.
   scenarios.run(serve_with_small_quota, settings: ["PASSES_PER_DAY=3"], () => {
@@ -57,7 +57,8 @@ test "a station that has used up its quota leaves the others theirs" with scenar
     (one, two, three) = (new_recorder(ann), new_recorder(ann), new_recorder(sign_up("bob")))
     expect upload(one, "a".repeat(size)).status() == 202
     expect upload(one, "b".repeat(size)).status() == 202
-    expect upload(one, "c".repeat(size)).status() == status
+    refused = upload(one, "c".repeat(size))
+    expect refused.status() == status and refused.text_at("error") == code
     expect ann.get("/passes").int_at("passes.size") == 2
     expect upload(one, "b".repeat(size)).status() == 200
 
@@ -68,13 +69,15 @@ test "a station that has used up its quota leaves the others theirs" with scenar
 
 test "a correction counts toward its station's quota, and a withdrawal refunds none"
     with scenarios {
-  (size, status) = each((1, 507), (50, 403))
+  (size, status, code) = each((1, 507, "too_many_files"), (50, 403, "over_quota"))
   scenarios.run(serve_with_small_quota, () => {
     ann = sign_up("ann")
     (one, two) = (new_recorder(ann), new_recorder(ann))
     first = upload(one, "a".repeat(size)).text_at("id")
     second = scenes.decoded(ann, correct(ann, first, 1))
-    expect correct(ann, second, 2).status() == status and status_of(ann, second) == "decoded"
+    refused = correct(ann, second, 2)
+    expect refused.status() == status and refused.text_at("error") == code
+    expect status_of(ann, second) == "decoded"
     expect correct(ann, first, 1).status() == 200
 
     expect withdraw(ann, second).status() == 202

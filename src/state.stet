@@ -4,6 +4,7 @@ import server/attachments
 import server/saved_state { Tx }
 import server/store
 import ./allowance { Allowance, Day, Usage }
+import ./capture { Record }
 import ./clock { Offset }
 import ./credit { StationNumber }
 import ./ledger { FrameId, Ledger, Satellite }
@@ -96,6 +97,10 @@ pub type State {
   // The windows of each capture that are still to be decoded, by pass and first byte. The pass's
   // attachment is the copy that's kept.
   pub undecoded: store.Table<(Text, Int), List<u8>, store.OnDisk> = store.Table(),
+
+  // What a withdrawn upload had heard, by pass and in numbered parts. With the windows that it had
+  // left, this stands in for its capture when it's corrected, since an attachment can only be sent.
+  pub transcripts: store.Table<(Text, Int), List<Record>, store.OnDisk> = store.Table(),
 
   // Rises whenever part of a satellite's pass is decoded or withdrawn, which is how open pages find
   // out. The row for `any_number` counts every satellite.
@@ -225,7 +230,7 @@ spec fn State.frames_are_under_their_ids(self) -> Bool {
 }
 
 // Each pass has stopped at a window's edge or at its end. From there on, its windows are saved
-// whole unless it's withdrawn, and no others are.
+// whole, and no others are.
 spec fn State.has_just_the_windows_left(self) -> Bool {
   every id: Text {
     if @passes.row(id) is some(pass) and not pass.is_decoded() {
@@ -234,7 +239,6 @@ spec fn State.has_just_the_windows_left(self) -> Bool {
   }
     and every key: (Text, Int) {
       if @passes.row(key.0) is some(pass)
-          and pass.withdrawal is none
           and pass.decoded_bytes <= key.1 < pass.upload.capture.blob.size
           and key.1 % window_bytes == 0 {
         @undecoded.row(key) is some(window)
@@ -271,7 +275,7 @@ pub State is saved_state.Stored {
   // A `keeps_rule` is proved for every route and job, as well as checked at each change.
   fn rules(before: State, after: State, edit tx: Tx) {
     // A new table won't compile until it's listed here.
-    State { stations, passes, ledger: _, undecoded, revisions: _, usage } = after
+    State { stations, passes, ledger: _, undecoded, transcripts, revisions: _, usage } = after
 
     // These two let a withdrawn pass give up its own credits and receptions.
     only_improves = after.ledger.credits_only_improve(before.ledger, id => after.is_withdrawn(id))
@@ -352,6 +356,12 @@ pub State is saved_state.Stored {
     withdrawals_kept = tx.keeps_rule("a withdrawn pass stays as it is, and hears no more", is_final)
     proved require withdrawals_kept
 
+    transcripts_kept = tx.keeps_rule(
+      "a transcript is only added to",
+      transcripts.all_old_rows(before.transcripts, _ => false),
+    )
+    proved require transcripts_kept
+
     is_whole = passes.all_changes(before.passes, (_, was, now) => {
       pass = now else return false
       if was is some(earlier) { return pass.corrects == earlier.corrects }
@@ -368,16 +378,13 @@ pub State is saved_state.Stored {
 
     // These two are proved below, since they rest on rows that a change doesn't read.
     can_go_on = passes.all_changes(before.passes, (id, _, now) => {
-      now is some(pass) and (not pass.is_decoding() or undecoded.has((id, pass.decoded_bytes)))
+      now is some(pass) and (pass.is_decoded() or undecoded.has((id, pass.decoded_bytes)))
     })
 
     tx.guard_rule("an unfinished pass has its next window", can_go_on)
 
     stays_until_decoded = undecoded.all_changes(before.undecoded, ((id, start), was, now) => {
-      was is none
-        or (now is none
-          and passes.get(id) is some(pass)
-          and (pass.decoded_bytes > start or pass.withdrawal is not none))
+      was is none or (now is none and passes.get(id) is some(pass) and pass.decoded_bytes > start)
     })
 
     tx.guard_rule("a window stays as it is until it's decoded", stays_until_decoded)

@@ -136,7 +136,6 @@ test "a window stays as it is until it's decoded" {
 fn withdraw_pass(edit state: State, id: Str, reason: Reason = "typo") {
   withdrawal = Withdrawal { by: "someone", at: Moment.epoch(), reason }
   expect state.passes.update(id, pass => pass.withdrawal = withdrawal)
-  state.undecoded.remove((id, 0))
 }
 
 fn forget_beacon(edit state: State) { _ = state.ledger.forget("p1", ledger.frame_id(7, "beacon")) }
@@ -164,6 +163,15 @@ test "a withdrawn pass stays as it is, and hears no more" {
   expect broken_rule_from(before, "ann", state => add_pass(edit state, "p1", 1, 0)) == rule
   expect broken_rule_from(before, "ann", state => set_progress(edit state, "p1", 2)) == rule
   expect broken_rule_from(before, "ann", state => hear_beacon(edit state, 4)) == rule
+}
+
+test "a transcript is only added to" {
+  rule = "a transcript is only added to"
+  var before = sample_state()
+  before.transcripts.put(("p1", 0), [Record { stamp: 5, frame: ['a'] }])
+  expect broken_rule_from(before, "", state => state.transcripts.put(("p1", 1), [])) == ""
+  expect broken_rule_from(before, "", state => state.transcripts.put(("p1", 0), [])) == rule
+  expect broken_rule_from(before, "", state => state.transcripts.remove(("p1", 0))) == rule
 }
 
 // Adds "p9" as a correction of "p1", and lets `spoil` edit it.
