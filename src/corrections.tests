@@ -116,23 +116,6 @@ test "corrections and an upload that agree, all at once, add one pass" with scen
   })
 }
 
-test "a capture that's damaged on disk isn't corrected" with scenarios {
-  with_rivals([], rivals => {
-    is_cut_short = each(true, false)
-    scenarios.main_host().edit_disk(disk => {
-      for name in disk.files.keys() {
-        edit bytes = disk.files.get(name) else continue
-        at = bytes.find_bytes(capture_c()) else continue
-        if not name.contains("blobs/") { continue }
-        if is_cut_short { bytes.truncate(at + 20) } else { bytes[at + 20] ^= 1 }
-      }
-    })
-
-    expect scenes.correct(rivals.cy, rivals.c, -500).status() == 503
-    expect status_of(rivals.cy, rivals.c) == "decoded" and rivals.credits() == with_c
-  })
-}
-
 test "whatever fails, a correction happens whole or not at all" with scenarios {
   set_time_limit(5m)
   with_rivals([], rivals => {

@@ -4,16 +4,17 @@
 // A pass that isn't finished has one job, which is saved with its upload, its withdrawal or its
 // last turn. So a restart loses none, which it would in server/work_queue. Stations take turns, so
 // neither a backlog nor one long capture holds up the others.
+part replaying
+
 import server/http
 import server/jobs
 import server/saved_state { Tx }
 import server/store
-import ./allowance { Day }
 import ./capture
 import ./clock { Stamp }
 import ./credit { Reception, StationNumber }
 import ./ledger { FrameId, Ledger }
-import ./state { database, Pass, State, Upload, window_bytes, Withdrawal }
+import ./state { database, Pass, Replay, State, Upload, window_bytes, Withdrawal }
 
 expect window_bytes >= capture.lookahead_bytes  // so a record never reaches past the next window
 
@@ -37,26 +38,10 @@ pub fn add_worker(edit router: http.Router<Text>) {
 }
 
 // Saves a new pass, along with the work of decoding its capture's bytes.
-pub fn add_pass(
-  edit state: State,
-  edit tx: Tx,
-  id: Str,
-  take upload: Upload,
-  bytes: [u8],
-  take corrects: Text? = none,
-) {
+pub fn add_pass(edit state: State, edit tx: Tx, id: Str, take upload: Upload, bytes: [u8]) {
   require state.stations.has(upload.station), bytes.size == upload.capture.blob.size
-  claim state.passes.row(id)
-    == some(Pass { upload: old upload, uploaded_at: (old tx).now, corrects: old corrects })
-  claim state.passes.differs_only_at((old state).passes, id)
-  claim every key: (Text, Day) {
-    if key == state.usage_key((old upload).station, (old tx).now) {
-      state.has_gained(old state, key, 1, bytes.size)
-    } else {
-      state.has_gained(old state, key, 0, 0)
-    }
-  }
-
+  claim state.passes.row(id) == some(Pass { upload: old upload, uploaded_at: (old tx).now })
+  claim state.has_one_more_pass(old state, old upload, (old tx).now)
   claim holds_windows(state, id, bytes, 0, bytes.size)
   claim if (old state).is_valid() { state.is_valid() }
   claim (add_job(id: id) called) == (bytes.size > 0)
@@ -74,7 +59,7 @@ pub fn add_pass(
     state.undecoded.insert((id, start), bytes[start..].first_items(window_bytes))
   }
 
-  pass = Pass { upload, uploaded_at: tx.now, corrects }
+  pass = Pass { upload, uploaded_at: tx.now }
   if not pass.is_decoded() { add_job(edit tx, pass.upload.station, id) }
   state.passes.insert(id, pass)
 }
@@ -116,6 +101,10 @@ fn decode_next(job: jobs.Job<Text>) -> Window? {
 fn save_turn(edit state: State, edit tx: Tx, id: Text, window: Window?) {
   // It may have been withdrawn while its window was being decoded.
   if state.is_withdrawn(id) { return forget_receptions(edit state, edit tx, id) }
+  if state.passes.read(id, pass => pass.is_replaying()) == some(true) {
+    return replay_part(edit state, edit tx, id)
+  }
+
   save_window(edit state, edit tx, id, window else panic("a pass with a job has a window left"))
 }
 
@@ -124,7 +113,7 @@ data Undecoded { pass: Pass, bytes: List<u8>, following: List<u8> }
 
 fn next_window(state: State, id: Str) -> Undecoded? {
   claim if state.is_valid() {
-    (result is not none) == (state.passes.row(id) is some(pass) and pass.is_decoding())
+    (result is not none) == (state.passes.row(id) is some(pass) and pass.wants_window())
   }
 
   claim if result is some(next) { state.passes.row(id) == some(next.pass) }
@@ -138,7 +127,7 @@ fn next_window(state: State, id: Str) -> Undecoded? {
   }
 
   pass = try state.passes.get(id)
-  if not pass.is_decoding() { return none }
+  if not pass.wants_window() { return none }
 
   bytes = try state.undecoded.get((id, pass.decoded_bytes))
   following = state.undecoded.get((id, pass.decoded_bytes + bytes.size)) else []
@@ -253,14 +242,14 @@ fn save_window(edit state: State, edit tx: Tx, id: Text, window: Window) {
 pub fn withdraw_pass(edit state: State, edit tx: Tx, id: Str, take withdrawal: Withdrawal) {
   claim (old state).passes.row(id) is some(was)
     and state.passes.row(id) == some(Pass { ..was, withdrawal: old withdrawal })
-    and (add_job(id: id) called) == was.is_decoded()
+    and (add_job(id: id) called) == was.is_finished()
   claim state.passes.differs_only_at((old state).passes, id)
   claim if (old state).is_valid() { state.is_valid() }
 
   var pass = state.passes.get(id) else panic("no pass is ever removed")
 
   // One that's decoding has its job already.
-  if pass.is_decoded() { add_job(edit tx, pass.upload.station, id) }
+  if pass.is_finished() { add_job(edit tx, pass.upload.station, id) }
   pass.withdrawal = withdrawal
   state.announce(pass.upload.satellite)
   state.passes.put(id, pass)

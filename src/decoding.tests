@@ -260,3 +260,61 @@ test "a long withdrawal holds up no other station, and its scores always add up"
     expect scores(anonymous().get("/leaderboard")) == [(2, 300), (3, 1)]
   })
 }
+
+test "a correction hears the whole capture, however far the passes before it had got"
+    with scenarios {
+  set_time_limit(2m)
+  pause = each(0s, 3s, 6s, 1m)
+  with_server(() => {
+    ann = sign_up("ann")
+    (recorder, frames) = (new_recorder(ann), 3 * forgotten_per_turn + 1)
+    sent = List.filled_by(
+      frames,
+      i => record(u64(i), "{i}") + if i % 1_000 == 0 { [0xc0, 'x'] } else { [] },
+    )
+    set_disk_fault(:slow(1s))
+    var id = upload(recorder, sent.join(""), offset: 7).text_at("id")
+    for offset in [-5, 100] {
+      wait(pause)
+      id = scenes.correct(ann, id, offset).text_at("id")
+    }
+
+    wait(pause)
+    kill()
+    set_disk_fault(:ok)
+    start([])
+    settle(ann)
+    pass = ann.get("/passes/{id}")
+    expect pass.int_at("frames") == frames and pass.int_at("damaged_records") == 4
+    first = ann.get("/passes/{id}/frames?limit=1")
+    expect first.int_at("frames.0.heard_at_us") == 100
+      and first.text_at("frames.0.credit.pass") == id
+    expect scores(anonymous().get("/leaderboard")) == [(1, frames)]
+  })
+}
+
+test "a correction that's ahead of its source's withdrawal takes that work on" {
+  var tx = saved_state.fake_tx("", Moment.epoch()), state = State {}
+  state.stations.put(1, Station { name: "Hilltop", operator: "ann" })
+  sent = recording([(5, "a")])
+  uploaded = Upload {
+    station: 1,
+    satellite: 7,
+    clock_offset: 0,
+    capture: fake_file("x".repeat(sent.size)),
+  }
+
+  add_pass(edit state, edit tx, "p", uploaded, sent)
+  save_turn(edit state, edit tx, "p", decode_from(state))
+  withdraw_pass(edit state, edit tx, "p", Withdrawal {
+    by: "ann",
+    at: Moment.epoch(),
+    reason: "typo",
+  })
+
+  add_correction(edit state, edit tx, "q", Upload { ..uploaded, clock_offset: 2 }, "p")
+
+  for _ in 0..3 { save_turn(edit state, edit tx, "q", none) }
+  expect state.passes.get("q") is some(pass) and pass.is_finished()
+  expect state.ledger.receptions.all().values() == [Reception { at: 7, station: 1, pass: "q" }]
+}

@@ -27,7 +27,8 @@ import ./upgrading
 import ./withdrawals
 
 // These routes' claims say who may do each of these, so no other route may.
-claim never uses decoding.add_pass except [uploads.save, corrections.save]
+claim never uses decoding.add_pass except [uploads.save]
+claim never uses decoding.add_correction except [corrections.save]
 claim never uses corrections.save except [corrections.correct]
 claim never uses uploads.save except [uploads.receive]
 claim never uses api_keys.add except [stations.create_key]
@@ -69,6 +70,7 @@ fn serve(station_quota: attachments.Options) {
   allowed = allowance.from_settings()
   store_options = saved_state.Options { files: station_quota }
   with settings.Given = settings.give(allowed),
+      settings.Given = settings.give(station_quota),
       saved_state.Store = saved_state_disk.open(database, store_options) {
     with settings.Given = settings.give(stewards.from_settings(database.members())) {
       upgrading.place_older_receptions()

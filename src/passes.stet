@@ -28,7 +28,7 @@ fn status_of(state: State, id: Str, pass: Pass) -> Status {
   }
 
   if pass.withdrawal is none {
-    return if pass.is_decoded() { :decoded } else { :decoding }
+    return if pass.is_finished() { :decoded } else { :decoding }
   }
 
   if state.ledger.receptions.count_under(id) > 0 { :withdrawing } else { :withdrawn }

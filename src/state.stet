@@ -40,16 +40,16 @@ pub fn Upload.fingerprint(self) -> Fingerprint {
 
 // They differ at most in their offsets.
 pub fn Upload.has_recording_of(self, other: Upload) -> Bool {
-  @station == other.station
-    and @satellite == other.satellite
-    and @capture.blob.size == other.capture.blob.size
-    and @capture.sha256 == other.capture.sha256
+  self == (Upload { ..other, clock_offset: @clock_offset })
 }
 
 pub type Reason = Text where not it.is_blank() and it.char_count() <= 200
 
 // `by` is the name of the operator who asked for it.
 pub data Withdrawal { by: Text, at: Moment, reason: Reason }
+
+// How far a correction has got through the transcript of `source`, the upload that it goes back to.
+pub data Replay { source: Text, parts_done: Int = 0, is_done: Bool = false }
 
 // One station's recording of a satellite's pass.
 pub data Pass {
@@ -59,18 +59,27 @@ pub data Pass {
   damaged_records: Int = 0,
   withdrawal: Withdrawal? = none,
   corrects: Text? = none,  // the id of the pass that it was saved to correct
+  replay: Replay? = none,
 }
 
 pub fn Pass.is_decoded(self) -> Bool { @decoded_bytes == @upload.capture.blob.size }
 
-pub fn Pass.is_decoding(self) -> Bool { @withdrawal is none and not @is_decoded() }
+pub fn Pass.is_replaying(self) -> Bool { @replay is some(replay) and not replay.is_done }
+
+pub fn Pass.is_finished(self) -> Bool { @is_decoded() and not @is_replaying() }
+
+pub fn Pass.wants_window(self) -> Bool {
+  @withdrawal is none and not @is_replaying() and not @is_decoded()
+}
 
 // A pass's fingerprint is in `fingerprint` until it's withdrawn, and then in `withdrawn`. `filter`
-// is a satellite and a station, where `any_number` stands for all of them.
+// is a satellite and a station, where `any_number` stands for all of them. `stored` adds up each
+// station's captures.
 pub data PassIndexes {
   fingerprint: store.Index<Fingerprint>,
   withdrawn: store.Index<Fingerprint>,
   filter: store.Index<(Int, Int)>,
+  stored: store.Index<StationNumber>,
 }
 
 pub const any_number = 0
@@ -79,6 +88,7 @@ pub PassIndexes is store.Indexes<Text, Pass> {
   fn add_keys(edit self, _id: Text, pass: Pass) {
     key = pass.upload.fingerprint()
     if pass.withdrawal is none { @fingerprint.add_unique(key) } else { @withdrawn.add(key) }
+    @stored.add_amount(pass.upload.station, pass.upload.capture.blob.size)
     for satellite in [Int(pass.upload.satellite), any_number] {
       for station in [Int(pass.upload.station), any_number] { @filter.add((satellite, station)) }
     }
@@ -137,10 +147,24 @@ pub fn State.is_withdrawn(self, id: Str) -> Bool {
   @passes.read(id, pass => pass.withdrawal is not none) == some(true)
 }
 
+// The uploaded pass that this one goes back to, which is itself unless it's a correction.
+pub fn State.source_of(self, id: Str) -> Text { @passes.get(id)?.replay?.source else id }
+
 // The row of `usage` that a station's pass counts toward, if it's saved at this time.
 pub fn State.usage_key(self, station: StationNumber, at: Moment) -> (Text, Day) {
   // `State.rules` also asks this of a pass with no station, which it then refuses.
   (@stations.get(station)?.operator else "", allowance.day_of(at))
+}
+
+// A correction's windows start where those of its withdrawn source stopped, and it has all of the
+// source's transcript still to replay.
+fn State.takes_over_from_its_source(self, pass: Pass) -> Bool {
+  pass.replay is some(replay)
+    and replay == (Replay { source: replay.source })
+    and @passes.get(replay.source) is some(source)
+    and source.withdrawal is not none
+    and pass.upload.has_recording_of(source.upload)
+    and pass.decoded_bytes == source.decoded_bytes
 }
 
 fn State.usage_follows_passes(self, before: State) -> Bool {
@@ -172,14 +196,19 @@ pub spec fn State.counts_its_passes(self, before: State) -> Bool {
   }
 }
 
+// The passes have gained just this upload, saved at this time.
+pub spec fn State.has_one_more_pass(self, before: State, upload: Upload, at: Moment) -> Bool {
+  every key: (Text, Day) {
+    if key == @usage_key(upload.station, at) {
+      @has_gained(before, key, 1, upload.capture.blob.size)
+    } else {
+      @has_gained(before, key, 0, 0)
+    }
+  }
+}
+
 // The passes that count toward this row of `usage` have risen by this many, and this many bytes.
-pub spec fn State.has_gained(
-  self,
-  before: State,
-  key: (Text, Day),
-  passes: Int,
-  bytes: Int,
-) -> Bool {
+spec fn State.has_gained(self, before: State, key: (Text, Day), passes: Int, bytes: Int) -> Bool {
   stations = @stations
   @passes.sum_change(before.passes, pass => if counts_toward(stations, pass, key) { 1 } else { 0 })
       == some(passes)
@@ -330,7 +359,7 @@ pub State is saved_state.Stored {
 
     moves_forward = passes.all_changes(before.passes, (_, was, now) => match (was, now) {
       (_, none) => false
-      (none, some(pass)) => pass.decoded_bytes == 0
+      (none, some(pass)) => pass.decoded_bytes == 0 or after.takes_over_from_its_source(pass)
       (some(earlier), some(pass)) => pass.decoded_bytes >= earlier.decoded_bytes
         and pass.damaged_records >= earlier.damaged_records
     })

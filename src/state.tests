@@ -114,6 +114,27 @@ test "a pass is decoded from its start, and never goes back" {
   }) == rule
 }
 
+test "a correction starts only where its withdrawn source stopped" {
+  var before = sample_state()
+  set_progress(edit before, "p1", 2)
+  withdraw_pass(edit before, "p1")
+  (start, replay) = each(
+    (2, Replay { source: "p1" }),
+    (1, Replay { source: "p1" }),
+    (2, Replay { source: "p1", parts_done: 1 }),
+    (2, Replay { source: "p9" }),
+  )
+  expect broken_rule_from(before, "ann", state => {
+    add_correction(edit state, _ => {})
+    expect state.passes.update("p9", pass => pass = Pass { ..pass, decoded_bytes: start, replay })
+  })
+    == if (start, replay) == (2, Replay { source: "p1" }) {
+      ""
+    } else {
+      "a pass is decoded from its start, and never goes back"
+    }
+}
+
 test "an unfinished pass has its next window" {
   rule = "an unfinished pass has its next window"
   expect broken_rule("", state => set_progress(edit state, "p1", each(1, 3))) == rule

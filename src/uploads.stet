@@ -7,7 +7,6 @@ import sha256
 import server/attachments
 import server/http { Request, Response, SignedIn }
 import server/rules
-import server/saved_state { Tx }
 import server/slots
 import server/verbs { Verbs }
 import ./access
@@ -15,7 +14,7 @@ import ./allowance { Allowance, Usage }
 import ./clock { Offset }
 import ./decoding
 import ./ledger { Satellite }
-import ./state { database, Pass, State, Upload }
+import ./state { database, State, Upload }
 import ./wrapping
 
 // That's over a quarter of an hour at 115,200 baud.
@@ -124,7 +123,7 @@ fn read_back(edit spool: file_changes.Spool, arrived: Digest) -> List<u8> {
 
 fn save(caller: SignedIn<Text>, details: Details, sent: [u8]) -> Response {
   // A pass is saved as it was sent, for the station whose key sent it.
-  claim before decoding.add_pass(_, _, _, upload, bytes, _) {
+  claim before decoding.add_pass(_, _, _, upload, bytes) {
     any access.station_of(_, asked) returned station {
       asked == caller and station == upload.station
     }
@@ -148,9 +147,7 @@ fn save(caller: SignedIn<Text>, details: Details, sent: [u8]) -> Response {
     [sent],
     database,
     (state, tx, files) => {
-      claim before decoding.add_pass(_, _, _, upload, _, _) {
-        files.first() == some(upload.capture)
-      }
+      claim before decoding.add_pass(_, _, _, upload, _) { files.first() == some(upload.capture) }
 
       Details { satellite, clock_offset_us } = details
       upload = Upload { station, satellite, clock_offset: clock_offset_us, capture: files[0] }
@@ -158,7 +155,11 @@ fn save(caller: SignedIn<Text>, details: Details, sent: [u8]) -> Response {
       // A recorder that got no reply sends its capture again.
       if latest_match(state, upload) is some(earlier) { return (earlier, false) }
 
-      (add_within_allowance(edit state, edit tx, upload, sent), true)
+      spend_allowance(edit state, upload, tx.now)
+      check_quota(state, upload)
+      new_id = tx.new_id()
+      decoding.add_pass(edit state, edit tx, new_id, upload, sent)
+      (new_id, true)
     },
   )
 
@@ -172,30 +173,20 @@ fn latest_match(state: State, upload: Upload) -> Text? {
   state.passes.all_with_key(it => it.withdrawn, key).reversed().limit(1).keys().first()
 }
 
-// Returns the new pass's id.
-pub fn add_within_allowance(
-  edit state: State,
-  edit tx: Tx,
-  upload: Upload,
-  bytes: [u8],
-  corrects: Text? = none,
-) -> Text {
-  claim if succeeds {
-    state.passes.row(result) == some(Pass { upload, uploaded_at: (old tx).now, corrects })
-      and (old state).passes.row(result) is none
-      and state.passes.differs_only_at((old state).passes, result)
+// The library's own quota counts each file once, but a correction counts its capture again.
+pub fn check_quota(state: State, upload: Upload) {
+  quota = settings.Given<attachments.Options>.get()
+  stored = state.passes.sum_by(it => it.stored, upload.station)
+  if stored + upload.capture.blob.size > quota.max_bytes_per_owner {
+    fail error.forbidden("over_quota", code: "over_quota")
   }
 
-  claim if succeeds { state.counts_its_passes(old state) }
-  claim identical(state.stations, (old state).stations)
-
-  spend_allowance(edit state, upload, tx.now)
-  id = tx.new_id()
-  decoding.add_pass(edit state, edit tx, id, upload, bytes, corrects)
-  id
+  if state.passes.count_by(it => it.stored, upload.station) >= quota.max_files_per_owner {
+    fail error.new(507, "this station has too many captures", code: "too_many_files")
+  }
 }
 
-fn spend_allowance(edit state: State, upload: Upload, now: Moment) {
+pub fn spend_allowance(edit state: State, upload: Upload, now: Moment) {
   key = state.usage_key(upload.station, now)
   used = state.usage.get(key) else Usage {}
   allowed = settings.Given<Allowance>.get()

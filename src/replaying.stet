@@ -1,0 +1,70 @@
+// A correction shares its capture with the upload that it goes back to, its source. It replays what
+// the source had heard by the time that was withdrawn, and then decodes the windows that were left.
+part of decoding
+
+// Saves a new pass that corrects the withdrawn pass `corrects`, along with the work of decoding it.
+pub fn add_correction(edit state: State, edit tx: Tx, id: Str, upload: Upload, corrects: Str) {
+  claim state.passes.row(id) is some(pass)
+    and pass.upload == upload
+    and pass.withdrawal is none
+    and pass.corrects == some(corrects)
+  claim (old state).passes.row(id) is none and state.passes.differs_only_at((old state).passes, id)
+  claim state.has_one_more_pass(old state, upload, (old tx).now)
+  claim if (old state).is_valid() { state.is_valid() }
+  claim add_job(id: id) called
+
+  source_id = state.source_of(corrects)
+  source = state.passes.get(source_id) else panic("no pass is ever removed")
+  if source.withdrawal is none or not upload.has_recording_of(source.upload) {
+    panic("a correction goes back to a withdrawn upload of its capture")
+  }
+
+  Pass { decoded_bytes, damaged_records, .. } = source
+  state.passes.insert(id, Pass {
+    upload,
+    uploaded_at: tx.now,
+    decoded_bytes,
+    damaged_records,
+    corrects,
+    replay: Replay { source: source_id },
+  })
+
+  copy_windows(edit state, source_id, id)
+  add_job(edit tx, upload.station, id)
+}
+
+fn copy_windows(edit state: State, source: Str, id: Str) {
+  for (_, start) in state.undecoded.keys_in(:under(source)) {
+    window = state.undecoded.get((source, start)) else panic("it was just listed")
+    state.undecoded.insert((id, start), window)
+  }
+}
+
+// One turn of a correction's job, until it has caught up with its source.
+fn replay_part(edit state: State, edit tx: Tx, id: Str) {
+  var pass = state.passes.get(id) else panic("no pass is ever removed")
+  var replay = pass.replay else panic("only a correction has a source")
+  if not state.is_withdrawn(replay.source) { panic("a correction's source is withdrawn") }
+
+  if state.transcripts.get((replay.source, replay.parts_done)) is some(records) {
+    hear_records(edit state, id, pass.upload, records)
+    replay.parts_done += 1
+  } else if state.ledger.receptions.count_under(replay.source) > 0 {
+    // The next part isn't written yet, so this turn writes it.
+    forget_some(edit state, replay.source)
+  } else {
+    replay.is_done = true
+  }
+
+  pass.replay = replay
+  state.announce(pass.upload.satellite)
+  if not pass.is_finished() { add_job(edit tx, pass.upload.station, id) }
+  state.passes.put(id, pass)
+}
+
+fn hear_records(edit state: State, id: Str, upload: Upload, records: [capture.Record]) {
+  for record in records {
+    heard = heard_in(id, upload, record)
+    state.ledger.hear(heard.id, heard.bytes, heard.reception)
+  }
+}
