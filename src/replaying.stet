@@ -34,14 +34,43 @@ pub fn add_correction(edit state: State, edit tx: Tx, id: Str, upload: Upload, c
 }
 
 fn copy_windows(edit state: State, source: Str, id: Str) {
-  for (_, start) in state.undecoded.keys_in(:under(source)) {
-    window = state.undecoded.get((source, start)) else panic("it was just listed")
-    state.undecoded.insert((id, start), window)
+  require source != id
+  claim identical(state, State { ..old state, undecoded: state.undecoded })
+  claim every key: (Text, Int) {
+    state.undecoded.row(key)
+      == if key.0 == id and (old state).undecoded.row((source, key.1)) is some(window) {
+        some(window)
+      } else {
+        (old state).undecoded.row(key)
+      }
+  }
+
+  spec before = state.undecoded
+  keys = state.undecoded.keys_in(:under(source))
+  for done, key in keys {
+    invariant every i in 0..done { state.undecoded.row((id, keys[i].1)) == before.row(keys[i]) }
+    invariant every other: (Text, Int) {
+      state.undecoded.row(other) == before.row(other)
+        or (other.0 == id
+          and before.row((source, other.1)) is some(window)
+          and state.undecoded.row(other) == some(window))
+    }
+
+    state.undecoded.put((id, key.1), state.undecoded.get(key) else panic("it was just listed"))
   }
 }
 
 // One turn of a correction's job, until it has caught up with its source.
 fn replay_part(edit state: State, edit tx: Tx, id: Str) {
+  // It gets another job unless it's finished, which it isn't while its source has more to give.
+  claim state.passes.row(id) is some(saved)
+    and (add_job(id: id) called) == not saved.is_finished()
+    and saved.replay is some(now)
+    and if now.is_done and (old state).passes.row(id)?.replay?.is_done == some(false) {
+      state.transcripts.row((now.source, now.parts_done)) is none
+        and state.ledger.receptions.count_in(:under(now.source)) == 0
+    }
+
   var pass = state.passes.get(id) else panic("no pass is ever removed")
   var replay = pass.replay else panic("only a correction has a source")
   if not state.is_withdrawn(replay.source) { panic("a correction's source is withdrawn") }
@@ -63,8 +92,23 @@ fn replay_part(edit state: State, edit tx: Tx, id: Str) {
 }
 
 fn hear_records(edit state: State, id: Str, upload: Upload, records: [capture.Record]) {
-  for record in records {
+  // Each is recorded at its stamp plus this pass's offset, and nothing else is.
+  claim every record in records {
     heard = heard_in(id, upload, record)
+    state.ledger.has_recorded(heard.id, heard.reception)
+  }
+
+  claim only_adds(
+    state.ledger,
+    (old state).ledger,
+    records.map(record => heard_in(id, upload, record)),
+  )
+
+  found = records.map(record => heard_in(id, upload, record))
+  spec before = state.ledger
+  for heard in found {
+    invariant only_adds(state.ledger, before, found)
+
     state.ledger.hear(heard.id, heard.bytes, heard.reception)
   }
 }
