@@ -28,15 +28,16 @@ None.
 - A wrapped capture is refused even if it repeats a pass that's already saved. A Content-Encoding is read as a list, in any letter case, so one that's empty or only says `identity` is accepted.
 - If one station hears a frame at the same time in two passes, the pass that's decoded first keeps the credit, even if the other is listed first among the frame's receptions.
 - A pass lists a frame once, at the earliest time that it heard it.
-- Busy stations take turns, each of which decodes 16 KiB of capture or withdraws 1,000 receptions. Turns are per station: more passes earn a station no more of them, but each of an operator's stations has its own.
+- Busy stations take turns, each of which decodes 16 KiB of capture, or withdraws or corrects 1,000 receptions. Turns are per station: more passes earn a station no more of them, but each of an operator's stations has its own.
 - Credits count as they're decoded, before their pass is finished.
 - Stations with equal credits share a rank, and are listed by number. One with none isn't listed.
 - While a pass is `withdrawing`, the receptions that it has left are still listed, and can hold or be handed a credit. One that has no frames is `withdrawn` at once.
 - A withdrawn pass keeps the count of damaged records that it had when its decoding stopped.
 - A correction's `reason` goes in the old pass's `withdrawal`, unless that already has one. A correction that gets 200 doesn't change the `corrects` of the pass that it names.
+- A correction's frames appear as the pass that was first uploaded gives them up, so it's `decoding` until that one is `withdrawn`.
 - A bad field gets its 400 before a pass is looked for, so before any 404 or 403.
 - STEWARDS is read when the server starts. Spaces around a name, and empty names, are ignored. A name that has a comma can't be listed.
-- Nothing deletes an operator, a station or a pass. A station may store 64 GiB in a million captures, and each correction stores its capture again.
+- Nothing deletes an operator, a station or a pass. A station may store 64 GiB in a million captures. A correction counts its capture again, though the two passes share one file.
 - Passes that were saved before there was a daily allowance don't count toward it.
 - If the allowance is lowered, what's been used that day still counts. An operator who is then past either limit can save no new pass, even an empty one.
 - If the server's clock is set back by up to a minute, the day doesn't go back with it. If it's set further back, an earlier day has what was left of its allowance.

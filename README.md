@@ -6,7 +6,7 @@ Amateur ground stations upload their recordings of satellite passes. The service
 
     stet build && tmp/main
 
-It listens on `HOST` and `PORT` (127.0.0.1:8080), and keeps its data in the folder `DATA` (data/). Once it's deployed, set `HOSTS` to the names that it answers to. Give it at least 256 MiB of memory, and 1.4 KB more for each pass that it will keep, or up to 2.4 KB if that's withdrawn. With under 384 MiB, uploading or correcting the largest capture may get 507 once a million frames have been decoded.
+It listens on `HOST` and `PORT` (127.0.0.1:8080), and keeps its data in the folder `DATA` (data/). Once it's deployed, set `HOSTS` to the names that it answers to. Give it at least 256 MiB of memory, and 1.4 KB more for each pass that it will keep, or up to 2.4 KB if that's withdrawn. With under 384 MiB, the largest capture may get 507 once a million frames have been decoded.
 
 **Stations are taken at their word.** Anyone may join, and nothing checks a station's stamps or offset. A newcomer can download any capture, upload it with an early offset, and hold its credits until that pass is withdrawn. **A steward can't stop a cheat from uploading again,** with another offset, station or account, or from correcting the pass that was withdrawn.
 
@@ -55,6 +55,8 @@ A withdrawn pass stops being decoded, and gives up its receptions in the backgro
 
 A correction's new pass shows the old one's id as `corrects`, which is otherwise null. It counts toward the daily allowance and the station's quota, and if it's refused, the old pass stays as it was. A withdrawal uses neither, and refunds neither. If a pass with no `withdrawal` already has that station, satellite, offset and capture, none is added, and the old one is withdrawn unless it's that very pass. To undo a withdrawal, correct the pass to the offset that it had.
 
+A correction doesn't read the capture's file. A withdrawn upload keeps a transcript of what it had heard, and any part of its capture that it hadn't decoded. A correction replays the one with its own offset, and decodes the other.
+
 The setting `STEWARDS` lists the operators who may withdraw anyone's pass, by name and separated by commas, as in `STEWARDS=sue,raj`. The server won't start if nobody has joined under one of those names, so have a steward join first. Anyone else who asks about another's pass gets 403 `not_your_pass`.
 
 ## The daily allowance
@@ -90,17 +92,17 @@ The proofs take the server library at its word about reading requests, storing r
 - A station's score is the number of frames credited to it.
 - Each reception belongs to a saved pass, and has that pass's station.
 - No two saved frames have the same satellite and bytes.
-- A pass is decoded from its start, and never goes back. The 16 KiB windows that it has left stay saved, unchanged, until they're decoded or it's withdrawn, and no others are kept.
+- A pass is decoded from its start, or if it's a correction, from where a withdrawn pass of the same capture stopped. It never goes back. The 16 KiB windows that it has left stay saved, unchanged, until they're decoded, and no others are kept. A transcript is only added to.
 - A station's operator never changes, and nor does what a pass's recorder sent, or the time that it was saved.
 - Only a pass's operator, or one of the stewards that the server started with, withdraws it. After that the pass never changes, and gains no reception.
-- A pass that corrects another is added only for that one's operator, and only if that one is withdrawn by the same change or before it. They have the same station and satellite, and their captures have the same length and SHA-256.
+- A pass that corrects another is added only for that one's operator, and only if that one is withdrawn by the same change or before it. They have the same station, satellite and stored capture.
 - No change takes an operator's new passes in a UTC day, or their bytes, past the allowance. Each pass counts toward its station's operator and the day that it was saved, and nothing else counts.
 
 Those that speak of all the rows (`State.is_valid`) are proved of an empty store, and to be kept by every change. Nothing goes back over the rows that an earlier build saved.
 
 ### Proved of each step, from upload to credit
 
-- An upload is saved for the station whose key the library found, with the satellite and offset that were sent. No other route but a correction calls the function that adds a pass.
+- An upload is saved for the station whose key the library found, with the satellite and offset that were sent. No other route calls the function that adds an upload's pass, and only a correction calls the one that adds its own.
 - It's saved with the bytes that were sent, all of them and in order: what's saved has their length and their SHA-256. The prover can't see through the file where an upload waits, so this rests on a check that's made on every upload (below).
 - Its windows are exactly those bytes, and so is what the library is given to keep as its capture.
 - Saving the upload, or a window, adds a job just when there's more to decode. That the job names its pass is only tested.
@@ -118,14 +120,17 @@ That each step is handed the last one's answer, and that a valid request is acce
 - A credit that's handed on goes to the earliest remaining reception, then the lower station, and then the pass with the lower id. That ids follow the order of upload is the library's word.
 - A pass shows as `withdrawn` only when it has no reception left. A frame's credited station and time follow from its receptions alone, so they're then as if that pass had never been uploaded.
 - A correction succeeds only for the pass's operator. The id that it returns is then of a pass with no `withdrawal`, the offset that was asked for, and the old one's station, satellite and SHA-256. The old one is withdrawn, unless it's that very pass. The library saves all of a change or none of it, and a correction is one change.
+- A correction gets a copy of the windows that its source had left. Replaying a part of a transcript records each of its frames at exactly its stamp plus the new offset, and nothing else. The replay doesn't end while there's a next part, or the source has a reception left.
+
+That a transcript has all that its pass gave up, and so that a correction hears just what decoding its capture would, is only tested.
 
 ### Checked as it runs
 
 The store refuses a change that takes an operator past 100 stations. It also checks the rows that each change edits against most of the rules in the first list.
 
-An upload is hashed as it arrives, and again when it's read back from disk. If the two differ, it gets 503 and saves nothing. So does a correction whose capture has changed on disk.
+An upload is hashed as it arrives, and again when it's read back from disk. If the two differ, it gets 503 and saves nothing.
 
-The proofs also rest on these checks, which panic and save nothing if they fail: that an upload's station is registered, that its file is as long as its bytes, that a pass hasn't moved on since its window was read, and that a credit is handed on to a pass of the same satellite.
+The proofs also rest on these checks, which panic and save nothing if they fail: that an upload's station is registered, that its file is as long as its bytes, that a pass hasn't moved on since its window was read, that a credit is handed on to a pass of the same satellite, and that a correction goes back to a withdrawn pass of its capture.
 
 ### Only tested
 

@@ -74,7 +74,7 @@ fn receive(caller: SignedIn<Text>, edit out: http.Stream, request: Request, deta
 // Saving a capture takes several times its size in memory, so large ones take turns.
 pub inline fn in_turn<E>(capture_bytes: Size, work: fn() -> Response fails E) -> Response {
   slots.run_when_free_by_size("uploads", capture_bytes, max_capture_bytes, forever, work)
-    else fail error.unavailable("the upload was canceled")
+    else fail error.unavailable("the request was canceled")
 }
 
 // The chunks of the request's body that have arrived, in order.
