@@ -1,7 +1,9 @@
 # Notes
 
 ## Open questions
-None.
+The ticket on suspensions says that a suspended station "puts nothing more into the pool and wins no more credits". In two cases that clashes with a rule below, which the ticket doesn't name, so the rule is kept. In both, a steward can stop it by withdrawing the station's passes.
+- **Should a suspension hold up the passes that are still being decoded?** Today it doesn't. Rule 5 says that an acknowledged upload gets decoded unless it's withdrawn, and a suspension may never end. So a pass or a correction that was saved before the suspension is finished, and can add frames and win credits.
+- **Should a suspended station be passed over when a withdrawal hands a credit on?** Today it isn't. Rules 1 and 10 give the credit to the earliest reception that's left, so the station gains it if that's one of its own.
 
 ## What must always hold
 1. Each unique frame is credited to exactly one reception: the one with the earliest corrected time, and of equal times, the lower station number.
@@ -17,6 +19,8 @@ None.
 11. Only I or a steward can withdraw my pass, and only I can correct it.
 12. A correction happens whole or not at all.
 13. A withdrawn pass stays withdrawn, and keeps its first `withdrawal`.
+14. Only a steward can suspend or reinstate my station.
+15. No pass is added to a station while it's suspended.
 
 ## Other rules
 - A late upload that ties goes to the lower station. The credit moves, and its time stays the same.
@@ -35,7 +39,9 @@ None.
 - A withdrawn pass keeps the count of damaged records that it had when its decoding stopped.
 - A correction's `reason` goes in the old pass's `withdrawal`, unless that already has one. A correction that gets 200 doesn't change the `corrects` of the pass that it names.
 - A correction's frames appear as the pass that was first uploaded gives them up, so it's `decoding` until that one is `withdrawn`.
-- A bad field gets its 400 before a pass is looked for, so before any 404 or 403.
+- A bad field gets its 400 before a pass or a station is looked for, so before any 404 or 403.
+- An upload is judged by whether its station is suspended when it's saved, and not when it began. One that's malformed, too large or wrapped still gets its 400, 413 or 415.
+- A steward may suspend or reinstate their own station. Reinstating keeps no record of the suspension.
 - STEWARDS is read when the server starts. Spaces around a name, and empty names, are ignored. A name that has a comma can't be listed.
 - Nothing deletes an operator, a station or a pass. A station may store 64 GiB in a million captures. A correction counts its capture again, though the two passes share one file.
 - Passes that were saved before there was a daily allowance don't count toward it.
