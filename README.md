@@ -33,6 +33,7 @@ Upload a capture of one frame from a clock that's 1.5 ms fast, and see who holds
 | `POST /join`, `POST /login` | anyone | Takes `name` and `password`, and returns an operator's `token` |
 | `POST /logout` | operator | Ends the session |
 | `POST /stations`, `GET /stations` | operator | Registers a station by `name`, or lists their own |
+| `GET /stations/:number` | operator | Shows anyone's station, as that list does |
 | `POST`, `GET /stations/:number/keys` | its operator | Makes a recorder's key from `label` and `password`, or lists the keys |
 | `DELETE /stations/:number/keys/:id` | its operator | Revokes a key |
 | `POST /passes?satellite=&clock_offset_us=` | recorder | Uploads a capture of up to 16 MiB. Returns the pass's `id` with 202, or with 200 if it's a repeat. It gets 415 if it's wrapped, and 429 past the daily allowance |

@@ -23,6 +23,7 @@ fn set_up_operator(name: Str) -> Customer {
 test "each route keeps operators apart" with scenarios {
   set_time_limit(5m)
   pooled: List<access_test.Exception> = [
+    :shared("GET /stations/:number"),
     :shared("GET /passes/*"),
     :shared("GET /frames/*"),
     :shared("GET /leaderboard/*"),

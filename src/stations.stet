@@ -1,4 +1,5 @@
 // Operators register their stations, and make keys for their unattended recorders.
+import error
 import json { Json }
 import server/account
 import server/api_keys
@@ -12,6 +13,7 @@ import ./state { database, State, Station, StationName }
 pub fn add_routes(edit router: http.Router<Text>) {
   router.write("POST /stations", create)
   router.read("GET /stations", list_own)
+  router.read("GET /stations/:number", show)
   router.with(members.slow, group => group.write("POST /stations/:number/keys", create_key))
   router.read("GET /stations/:number/keys", list_keys)
   router.write("DELETE /stations/:number/keys/:id", revoke_key)
@@ -20,12 +22,17 @@ pub fn add_routes(edit router: http.Router<Text>) {
 data NewStation is Json { name: StationName }
 data StationView is Json { number: StationNumber, name: Text }
 
+fn station_view(number: StationNumber, station: Station) -> StationView {
+  StationView { number, name: station.name }
+}
+
 fn create(caller: SignedIn<Text>, request: Request, new: NewStation) -> Response {
   database.write(request, caller, (state, tx) => {
     // No station is ever removed, so this number is free. Nobody can pick a low one to win ties.
     number = state.stations.size() + 1
-    state.stations.insert(number, Station { name: new.name, operator: tx.user_id })
-    Created(StationView { number, name: new.name }).respond()
+    station = Station { name: new.name, operator: tx.user_id }
+    state.stations.insert(number, station)
+    Created(station_view(number, station)).respond()
   })
 }
 
@@ -34,10 +41,12 @@ data StationList is Json { stations: List<StationView> }
 fn list_own(caller: SignedIn<Text>, request: Request) -> StationList {
   database.read(request, state => {
     own = state.stations.all_with_key(it => it.operator, caller.id)
-    StationList {
-      stations: own.map(row => StationView { number: row.key(), name: row.value().name }),
-    }
+    StationList { stations: own.map(row => station_view(row.key(), row.value())) }
   })
+}
+
+fn show(_: SignedIn<Text>, request: Request, number: StationNumber) -> StationView {
+  database.read(request, state => station_view(number, error.found(state.stations.get(number))))
 }
 
 data NewKey is Json { label: Text, password: account.Password }

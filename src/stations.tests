@@ -46,6 +46,19 @@ test "an operator's list has only their own stations" with scenarios {
   })
 }
 
+test "any operator can see a station, as its own operator's list shows it" with scenarios {
+  with_server(() => {
+    (ann, bo) = (sign_up("ann"), sign_up("bo"))
+    recorder = new_recorder(ann)
+    for operator in [ann, bo] {
+      expect operator.get("/stations/1").body == ann.get("/stations").json_at("stations.0")
+    }
+
+    for unknown in ["2", "0", "one"] { expect bo.get("/stations/{unknown}").status() == 404 }
+    for stranger in [recorder, anonymous()] { expect stranger.get("/stations/1").status() == 401 }
+  })
+}
+
 test "only a station's operator can make, list or revoke its keys" with scenarios {
   with_server(() => {
     (ann, bo) = (sign_up("ann"), sign_up("bo"))
