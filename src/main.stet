@@ -23,6 +23,7 @@ import ./passes
 import ./state { database }
 import ./stations
 import ./stewards
+import ./suspensions
 import ./upgrading
 import ./withdrawals
 
@@ -43,6 +44,7 @@ fn add_routes(edit router: http.Router<Text>) {
 
   accounts.add_routes(edit router)
   stations.add_routes(edit router)
+  suspensions.add_routes(edit router)
   uploads.add_routes(edit router)
   passes.add_routes(edit router)
   withdrawals.add_routes(edit router)

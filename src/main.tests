@@ -1,20 +1,33 @@
 import server/access_test { Customer }
 import server/request_search
-import server/scenarios { anonymous, as_user }
+import server/scenarios { TestClient, anonymous, as_user }
 import ./recorder { recording }
 import ./scenes {
-  correct, status_of, withdraw, issue_key, new_recorder, recorder_with, register, sign_up, upload,
-  with_server,
+  appoint_stewards, correct, status_of, withdraw, issue_key, new_recorder, recorder_with, register,
+  sign_up, upload, with_server,
+}
+
+fn with_stewards(scene: fn()) {
+  with_server(() => {
+    _ = appoint_stewards()
+    scene()
+  })
+}
+
+fn log_in(name: Str) -> TestClient {
+  as_user(name)
+    .with_login(anonymous().post("/login", "name={name}&password={name}+password", :form))
 }
 
 fn set_up_operator(name: Str) -> Customer {
   operator = sign_up(name)
   recorder = recorder_with(issue_key(operator, register(operator, "{name}'s station")))
   _ = upload(recorder, recording([(1_000, "{name}'s frame"), (2_000, "beacon")]))
-  login = anonymous().post("/login", "name={name}&password={name}+password", :form)
-  spare = as_user(name).with_login(login)
+  spare = log_in(name)
   Customer {
     people: [operator, recorder],
+    staff: [log_in("sue")],
+    staff_only: ["POST /stations/:number/suspend", "POST /stations/:number/reinstate"],
     leavers: [(spare, spare.new_request("POST", "/logout", ""))],
   }
 }
@@ -33,11 +46,11 @@ test "each route keeps operators apart" with scenarios {
     :shared_table("ledger.scores"),
     :shared_table("ledger.runners_up"),
   ]
-  access_test.run(with_server, set_up_operator, pooled)
+  access_test.run(with_stewards, set_up_operator, pooled)
 }
 
 test "no sequence of requests breaks a rule" (seed: request_search.Seed) with scenarios {
-  request_search.run(with_server, seed, set_up_operator)
+  request_search.run(with_stewards, seed, set_up_operator)
 }
 
 fn serve_with_small_quota() -> u8 {

@@ -3,9 +3,9 @@
 // - B, from Bob's station 2 with offset 0: x@11000, y@11900, z@13000.
 // - C, from Cy's station 3 with offset -5000, a slip for -500: x@11600, y@12300, z@13500, w@14500.
 import codec
-import server/scenarios { TestClient, kill, start }
+import server/scenarios { TestClient }
 import ./recorder { recording }
-import ./scenes { decoded, new_recorder, sign_up, upload, with_settings }
+import ./scenes { appoint_stewards, decoded, new_recorder, sign_up, upload, with_settings }
 
 pub const satellite = 25_544
 
@@ -14,6 +14,7 @@ pub data Rivals {
   bob: TestClient,
   cy: TestClient,
   sue: TestClient,
+  raj: TestClient,
   one: TestClient,
   two: TestClient,
   three: TestClient,
@@ -26,20 +27,18 @@ pub fn capture_c() -> List<u8> {
   recording([(11_600, "x"), (12_300, "y"), (13_500, "z"), (14_500, "w")])
 }
 
-// Runs `scene` on a fresh server, once A, B and C are decoded. Sue is a steward, with no station.
+// Runs `scene` on a fresh server, once A, B and C are decoded. Sue and Raj are stewards, with no
+// stations.
 pub fn with_rivals(settings: [Str], scene: fn(Rivals)) {
   with_settings(settings, () => {
-    sue = sign_up("sue")
-    kill()
-    start(["STEWARDS=sue"])
-
+    (sue, raj) = appoint_stewards()
     (ann, bob, cy) = (sign_up("ann"), sign_up("bob"), sign_up("cy"))
     (one, two, three) = (new_recorder(ann), new_recorder(bob), new_recorder(cy))
     a = decoded(ann, upload(one, recording([(11_000, "x"), (12_000, "y")]), 0, satellite))
     heard_by_two = recording([(11_000, "x"), (11_900, "y"), (13_000, "z")])
     b = decoded(bob, upload(two, heard_by_two, 0, satellite))
     c = decoded(cy, upload(three, capture_c(), -5_000, satellite))
-    scene(Rivals { ann, bob, cy, sue, one, two, three, a, b, c })
+    scene(Rivals { ann, bob, cy, sue, raj, one, two, three, a, b, c })
   })
 }
 

@@ -1,6 +1,6 @@
 // Steps that the scenes share. A scene runs the real server on a simulated network, disk and clock.
 import json
-import server/scenarios { Reply, TestClient, anonymous, as_user, becomes_true }
+import server/scenarios { Reply, TestClient, anonymous, as_user, becomes_true, kill, start }
 import ./main
 
 pub fn with_server(scene: fn()) { with_settings([], scene) }
@@ -11,6 +11,14 @@ pub fn with_settings(settings: [Str], scene: fn()) {
 
 pub fn sign_up(name: Str) -> TestClient {
   as_user(name).with_login(anonymous().post("/join", "name={name}&password={name}+password", :form))
+}
+
+// Has Sue and Raj join, and restarts the server with them as its stewards.
+pub fn appoint_stewards() -> (TestClient, TestClient) {
+  stewards = (sign_up("sue"), sign_up("raj"))
+  kill()
+  start(["STEWARDS=sue,raj"])
+  stewards
 }
 
 // Returns the new station's number.
@@ -80,4 +88,12 @@ pub fn settle(operator: TestClient) {
 pub fn correct(operator: TestClient, pass: Str, offset: Int, reason: Str = "slip") -> Reply {
   body = json.object().put("clock_offset_us", offset).put("reason", reason)
   operator.post("/passes/{pass}/correct", body.finish())
+}
+
+pub fn suspend(steward: TestClient, station: Int, reason: Str = "bad clock") -> Reply {
+  steward.post("/stations/{station}/suspend", json.object().put("reason", reason).finish())
+}
+
+pub fn reinstate(steward: TestClient, station: Int) -> Reply {
+  steward.post("/stations/{station}/reinstate", "")
 }

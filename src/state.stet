@@ -12,8 +12,11 @@ import ./stewards { Stewards }
 
 pub type StationName = Text where not it.is_blank() and it.char_count() <= 80
 
+// `by` is the name of the steward who asked for it.
+pub data Suspension { by: Text, at: Moment, reason: Reason }
+
 // `operator` is the id of the member who registered it.
-pub data Station { name: StationName, operator: Text }
+pub data Station { name: StationName, operator: Text, suspension: Suspension? = none }
 
 pub data StationIndexes { operator: store.Index<Text> }
 
@@ -425,6 +428,20 @@ pub State is saved_state.Stored {
     operators_kept =
       tx.keeps_rule("a station stays with the operator who registered it", same_operator)
     proved require operators_kept
+
+    by_a_steward = stations.all_changes(before.stations, (_, was, now) => {
+      now?.suspension == was?.suspension or is_steward
+    })
+
+    stewards_kept = tx.keeps_rule("only a steward suspends or reinstates a station", by_a_steward)
+    proved require stewards_kept
+
+    first_stands = stations.all_changes(before.stations, (_, was, now) => {
+      was?.suspension is none or now?.suspension is none or now?.suspension == was?.suspension
+    })
+
+    suspensions_kept = tx.keeps_rule("a suspension stays as it is until it's ended", first_stands)
+    proved require suspensions_kept
 
     within_limit = stations.all_new_values(
       before.stations,

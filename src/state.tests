@@ -241,6 +241,33 @@ test "a station stays with the operator who registered it" {
   expect broken_rule("ann", state => state.stations.remove(1)) == rule
 }
 
+fn suspend(edit state: State, number: StationNumber, reason: Reason = "bad clock") {
+  suspension = Suspension { by: "someone", at: Moment.epoch(), reason }
+  expect state.stations.update(number, station => station.suspension = suspension)
+}
+
+fn reinstate(edit state: State, number: StationNumber) {
+  expect state.stations.update(number, station => station.suspension = none)
+}
+
+fn suspended_state() -> State {
+  var state = sample_state()
+  suspend(edit state, 1)
+  state
+}
+
+test "only a steward suspends or reinstates a station" {
+  user_id = each("sue", "ann", "bo", "")
+  rule = if user_id == "sue" { "" } else { "only a steward suspends or reinstates a station" }
+  expect broken_rule(user_id, state => suspend(edit state, 1)) == rule
+  expect broken_rule_from(suspended_state(), user_id, state => reinstate(edit state, 1)) == rule
+}
+
+test "a suspension stays as it is until it's ended" {
+  expect broken_rule_from(suspended_state(), "sue", state => suspend(edit state, 1, "again"))
+    == "a suspension stays as it is until it's ended"
+}
+
 test "an operator has at most 100 stations" {
   expect broken_rule("cy", state => for n in 101..=200 { add_station(edit state, n, "cy") }) == ""
   expect broken_rule("cy", state => for n in 101..=201 { add_station(edit state, n, "cy") })

@@ -8,7 +8,7 @@ import server/members
 import server/verbs { Verbs }
 import ./access
 import ./credit { StationNumber }
-import ./state { database, State, Station, StationName }
+import ./state { database, State, Station, StationName, Suspension }
 
 pub fn add_routes(edit router: http.Router<Text>) {
   router.write("POST /stations", create)
@@ -20,10 +20,12 @@ pub fn add_routes(edit router: http.Router<Text>) {
 }
 
 data NewStation is Json { name: StationName }
-data StationView is Json { number: StationNumber, name: Text }
 
-fn station_view(number: StationNumber, station: Station) -> StationView {
-  StationView { number, name: station.name }
+pub data StationView { number: StationNumber, name: Text, suspension: Suspension? }
+pub StationView is Json { writes_null = true }
+
+pub fn station_view(number: StationNumber, station: Station) -> StationView {
+  StationView { number, name: station.name, suspension: station.suspension }
 }
 
 fn create(caller: SignedIn<Text>, request: Request, new: NewStation) -> Response {

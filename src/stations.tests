@@ -42,7 +42,8 @@ test "an operator's list has only their own stations" with scenarios {
     (ann, bo) = (sign_up("ann"), sign_up("bo"))
     _ = register(ann, "Hilltop")
     _ = register(bo, "Harbor")
-    expect bo.get("/stations").body == `{"stations":[{"number":2,"name":"Harbor"}]}`
+    expect bo.get("/stations").body
+      == `{"stations":[{"number":2,"name":"Harbor","suspension":null}]}`
   })
 }
 

@@ -1,4 +1,4 @@
-// The operators who may withdraw anyone's pass.
+// The operators who may withdraw anyone's pass, and suspend or reinstate anyone's station.
 import settings
 import server/members
 

@@ -1,0 +1,58 @@
+// A steward can suspend a station, and reinstate it.
+import error
+import json { Json }
+import settings
+import server/http { Request, Response, SignedIn }
+import server/saved_state { Tx }
+import server/verbs { Verbs }
+import ./credit { StationNumber }
+import ./state { database, Reason, State, Suspension }
+import ./stations
+import ./stewards { Stewards }
+
+pub fn add_routes(edit router: http.Router<Text>) {
+  router.write("POST /stations/:number/suspend", suspend)
+  router.write("POST /stations/:number/reinstate", reinstate)
+}
+
+data SuspensionRequest is Json { reason: Reason }
+
+// `number` is any Int, so that a bad reason gets its 400 even for a number that no station can
+// have.
+fn suspend(
+  caller: SignedIn<Text>,
+  request: Request,
+  number: Int,
+  asked: SuspensionRequest,
+) -> Response {
+  database.write(request, caller, (state, tx) => {
+    by = tx.members.get(tx.user_id)?.name else panic("no operator is ever removed")
+    suspension = Suspension { by, at: tx.now, reason: asked.reason }
+    set_suspension(edit state, edit tx, error.found(StationNumber.of(number)), suspension)
+  })
+}
+
+fn reinstate(caller: SignedIn<Text>, request: Request, number: StationNumber) -> Response {
+  database.write(request, caller, (state, tx) => set_suspension(edit state, edit tx, number, none))
+}
+
+// Replies with the station. One that's suspended already keeps the suspension that it has.
+fn set_suspension(
+  edit state: State,
+  edit tx: Tx,
+  number: StationNumber,
+  wanted: Suspension?,
+) -> Response {
+  var station = error.found(state.stations.get(number))
+  if not settings.Given<Stewards>.get().ids.has(tx.user_id) {
+    fail error.forbidden("only a steward may do that", code: "not_a_steward")
+  }
+
+  if (station.suspension is none) != (wanted is none) {
+    tx.allow_when_full()  // The station's uploads may be what filled the store.
+    station.suspension = wanted
+    state.stations.put(number, station)
+  }
+
+  http.json_of(200, stations.station_view(number, station))
+}
