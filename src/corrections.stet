@@ -80,6 +80,7 @@ fn add_within_limits(edit state: State, edit tx: Tx, upload: Upload, corrects: S
   claim if succeeds { state.counts_its_passes(old state) }
   claim identical(state.stations, (old state).stations)
 
+  access.check_not_suspended(state, upload.station)
   uploads.spend_allowance(edit state, upload, tx.now)
   uploads.check_quota(state, upload)
   id = tx.new_id()

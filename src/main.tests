@@ -99,3 +99,22 @@ test "a correction counts toward its station's quota, and a withdrawal refunds n
     expect upload(two, "b".repeat(size)).status() == 202
   })
 }
+
+test "a suspended station is told so, even if it has used up its quota" with scenarios {
+  (size, code) = each((1, "too_many_files"), (50, "over_quota"))
+  scenarios.run(serve_with_small_quota, () => {
+    (sue, _) = appoint_stewards()
+    ann = sign_up("ann")
+    one = new_recorder(ann)
+    first = upload(one, "a".repeat(size)).text_at("id")
+    expect upload(one, "b".repeat(size)).status() == 202
+
+    expect scenes.suspend(sue, 1).status() == 200
+    for refused in [upload(one, "c".repeat(size)), correct(ann, first, 1)] {
+      expect refused.status() == 403 and refused.text_at("error") == "station_suspended"
+    }
+
+    expect scenes.reinstate(sue, 1).status() == 200
+    expect upload(one, "c".repeat(size)).text_at("error") == code
+  })
+}

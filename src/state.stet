@@ -129,6 +129,12 @@ pub fn State.station_name(self, number: StationNumber) -> Text {
   @stations.get(number)?.name else panic("no station is ever removed")
 }
 
+pub fn State.is_suspended(self, number: StationNumber) -> Bool {
+  claim result == (@stations.row(number)?.suspension is not none)
+
+  @stations.get(number)?.suspension is not none
+}
+
 pub fn State.revision(self, satellite: Int) -> Int { @revisions.get(satellite) else 0 }
 
 pub fn State.announce(edit self, satellite: Satellite) {
@@ -442,6 +448,14 @@ pub State is saved_state.Stored {
 
     suspensions_kept = tx.keeps_rule("a suspension stays as it is until it's ended", first_stands)
     proved require suspensions_kept
+
+    none_added = passes.all_new_values(
+      before.passes,
+      pass => pass.upload.station,
+      number => not before.is_suspended(number) and not after.is_suspended(number),
+    )
+    pool_kept = tx.keeps_rule("no pass is added to a suspended station", none_added)
+    proved require pool_kept
 
     within_limit = stations.all_new_values(
       before.stations,

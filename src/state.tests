@@ -268,6 +268,22 @@ test "a suspension stays as it is until it's ended" {
     == "a suspension stays as it is until it's ended"
 }
 
+test "no pass is added to a suspended station" {
+  rule = "no pass is added to a suspended station"
+  var before = suspended_state()
+  add_station(edit before, 2, "ann")
+  expect broken_rule_from(before, "", state => add_pass(edit state, "p9", 1, 0)) == rule
+  expect broken_rule_from(before, "", state => add_pass(edit state, "p9", 2, 0)) == ""
+  expect broken_rule_from(before, "ann", state => withdraw_pass(edit state, "p1")) == ""
+
+  // Nor by the very change that suspends or reinstates it.
+  station = each(1, 2)
+  expect broken_rule_from(before, "sue", state => {
+    if station == 1 { reinstate(edit state, 1) } else { suspend(edit state, 2) }
+    add_pass(edit state, "p9", station, 0)
+  }) == rule
+}
+
 test "an operator has at most 100 stations" {
   expect broken_rule("cy", state => for n in 101..=200 { add_station(edit state, n, "cy") }) == ""
   expect broken_rule("cy", state => for n in 101..=201 { add_station(edit state, n, "cy") })

@@ -1,4 +1,4 @@
-// A steward can suspend a station, and reinstate it.
+// A steward can suspend a station, which then gains no pass until a steward reinstates it.
 import error
 import json { Json }
 import settings

@@ -1,12 +1,25 @@
 import tasks
 import time
 import server/scenarios { Reply, TestClient, anonymous, checkpoint, kill, start, wait }
-import ./rivals { Rivals, with_rivals }
-import ./scenes
+import ./recorder { recording }
+import ./rivals { capture_c, Rivals, satellite, with_c, with_c_corrected, with_rivals, without_c }
+import ./scenes {
+  correct, issue_key, new_recorder, recorder_with, scores, settle, status_of, upload, withdraw,
+}
 
 fn is_refusal(reply: Reply, status: Int, code: Str) -> Bool {
   reply.status() == status and reply.text_at("error") == code
 }
+
+fn is_barred(reply: Reply) -> Bool { is_refusal(reply, 403, "station_suspended") }
+
+fn capture_v() -> List<u8> { recording([(15_000, "v")]) }
+
+fn upload_v(recorder: TestClient) -> Reply { upload(recorder, capture_v(), 0, satellite) }
+
+fn pass_count(operator: TestClient) -> Int { operator.get("/passes").int_at("passes.size") }
+
+fn board() -> List<(Int, Int)> { scores(anonymous().get("/leaderboard")) }
 
 fn is_suspended(operator: TestClient, station: Int) -> Bool {
   operator.get("/stations/{station}").json_at("suspension") != "null"
@@ -85,7 +98,7 @@ test "only a steward suspends or reinstates, and a 400 or a 404 comes first" wit
     expect scenes.suspend(sue, 3, "é".repeat(200)).status() == 200
     expect is_refusal(scenes.suspend(cy, 3), 403, "not_a_steward")
     expect is_refusal(scenes.reinstate(cy, 3), 403, "not_a_steward")
-    expect is_suspended(cy, 3)
+    expect is_suspended(cy, 3) and is_barred(upload_v(three))
   })
 }
 
@@ -107,5 +120,148 @@ test "a station can be suspended and reinstated on a full disk" with scenarios {
     expect cy.post("/stations", `{"name":"Harbor"}`).status() == 507
     expect scenes.suspend(sue, 3).status() == 200 and is_suspended(cy, 3)
     expect scenes.reinstate(sue, 3).status() == 200 and not is_suspended(cy, 3)
+  })
+}
+
+test "a suspended station adds no pass, and keeps its credits until they're beaten" with scenarios {
+  with_rivals([], rivals => {
+    Rivals { cy, sue, one, three, c, .. } = rivals
+    expect scenes.suspend(sue, 3).status() == 200
+    expect is_barred(upload_v(three)) and is_barred(upload(three, []))
+    repeat = upload(three, capture_c(), -5_000, satellite)
+    expect repeat.status() == 200 and repeat.text_at("id") == c
+    settle(cy)
+    expect pass_count(cy) == 3 and board() == [(3, 4)] and rivals.credits() == with_c
+    expect cy.get("/passes/{c}/capture").bytes() == capture_c()
+
+    _ = scenes.decoded(cy, upload(one, recording([(1_000, "x")]), 0, satellite))
+    expect board() == [(3, 3), (1, 1)]
+  })
+}
+
+test "a suspended station can't undo a withdrawal until it's reinstated" with scenarios {
+  with_rivals([], rivals => {
+    Rivals { cy, sue, raj, three, c, .. } = rivals
+    first = scenes.suspend(sue, 3, "bad clock")
+    expect is_barred(correct(cy, c, -500))
+    same = correct(cy, c, -5_000)
+    expect same.status() == 200 and same.text_at("id") == c
+    settle(cy)
+    expect status_of(cy, c) == "decoded" and cy.get("/passes/{c}").json_at("withdrawal") == "null"
+
+    expect withdraw(sue, c).status() == 202
+    settle(cy)
+    expect board() == [(2, 2), (1, 1)]
+    expect is_barred(correct(cy, c, -5_000))
+    expect upload(three, capture_c(), -5_000, satellite).status() == 200
+    settle(cy)
+    expect rivals.credits() == without_c and pass_count(cy) == 3
+
+    kill()
+    start(["STEWARDS=raj"])
+    key = issue_key(cy, 3)
+    for recorder in [three, recorder_with(key)] { expect is_barred(upload_v(recorder)) }
+    expect cy.delete("/stations/3/keys/{key.text_at("id")}").status() == 204
+    expect scenes.suspend(raj, 3, "again").body == first.body
+
+    for _ in 0..2 {
+      expect scenes.reinstate(raj, 3).json_at("suspension") == "null"
+    }
+
+    expect correct(cy, c, -500).status() == 202
+    settle(cy)
+    expect upload_v(three).status() == 202
+    settle(cy)
+    expect rivals.credits() == ["v@15000 by 3"] + with_c_corrected
+  })
+}
+
+test "a suspended station's correction to a pass that it has still withdraws the old one"
+    with scenarios {
+  with_rivals([], rivals => {
+    Rivals { cy, sue, three, c, .. } = rivals
+    d = scenes.decoded(cy, upload(three, capture_c(), -500, satellite))
+    expect scenes.suspend(sue, 3).status() == 200
+    reply = correct(cy, c, -500)
+    expect reply.status() == 200 and reply.text_at("id") == d
+    settle(cy)
+    expect status_of(cy, c) == "withdrawn" and rivals.credits() == with_c_corrected
+    expect withdraw(cy, d).status() == 202
+  })
+}
+
+test "a suspension comes ahead of the allowance, and leaves other stations theirs" with scenarios {
+  with_rivals(["PASSES_PER_DAY=2"], rivals => {
+    Rivals { cy, sue, three, c, .. } = rivals
+    four = new_recorder(cy)
+    expect scenes.suspend(sue, 3).status() == 200
+    expect is_barred(upload_v(three))
+    expect upload_v(four).status() == 202
+    expect is_barred(upload_v(three)) and is_barred(correct(cy, c, -500))
+
+    expect scenes.reinstate(sue, 3).status() == 200
+    expect is_refusal(upload_v(three), 429, "daily_limit")
+  })
+}
+
+test "an upload that's still arriving is judged when it ends" with scenarios {
+  ends_suspended = each(true, false)
+  with_rivals([], rivals => {
+    Rivals { cy, sue, three, .. } = rivals
+    if not ends_suspended { expect scenes.suspend(sue, 3).status() == 200 }
+    (slow, _) = tasks.all(
+      () => upload_v(three.with_slow_body(10s)),
+      () => {
+        wait(5s)
+        reply = if ends_suspended { scenes.suspend(sue, 3) } else { scenes.reinstate(sue, 3) }
+        expect reply.status() == 200
+      },
+    )
+
+    if ends_suspended {
+      expect is_barred(slow) and pass_count(cy) == 3
+    } else {
+      expect slow.status() == 202 and pass_count(cy) == 4
+    }
+  })
+}
+
+test "an upload and a correction that race a suspension are saved before it, or refused"
+    with scenarios {
+  set_time_limit(5m)
+  with_rivals([], rivals => {
+    Rivals { cy, sue, three, c, .. } = rivals
+    (uploaded, corrected, once_suspended) = simulate(
+      only: [],
+      () => tasks.all(
+        () => upload_v(three),
+        () => correct(cy, c, -500),
+        () => {
+          expect scenes.suspend(sue, 3).status() == 200
+          pass_count(sue)
+        },
+      ),
+    )
+
+    settle(cy)
+    for reply in [uploaded, corrected] { expect reply.status() == 202 or is_barred(reply) }
+    added = [uploaded, corrected].count(reply => reply.status() == 202)
+    expect once_suspended == 3 + added and pass_count(cy) == once_suspended
+    expect status_of(cy, c) == if corrected.status() == 202 { "withdrawn" } else { "decoded" }
+  })
+}
+
+test "whatever fails, an acknowledged suspension holds" with scenarios {
+  set_time_limit(5m)
+  with_rivals([], rivals => {
+    Rivals { cy, sue, three, .. } = rivals
+    reply = simulate(() => scenes.suspend(sue, 3))
+    scenarios.power_loss()
+    start([])
+    if reply.end is :status(200) or is_suspended(cy, 3) {
+      expect is_suspended(cy, 3) and is_barred(upload_v(three))
+    } else {
+      expect upload_v(three).status() == 202
+    }
   })
 }

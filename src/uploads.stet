@@ -155,6 +155,7 @@ fn save(caller: SignedIn<Text>, details: Details, sent: [u8]) -> Response {
       // A recorder that got no reply sends its capture again.
       if latest_match(state, upload) is some(earlier) { return (earlier, false) }
 
+      access.check_not_suspended(state, station)
       spend_allowance(edit state, upload, tx.now)
       check_quota(state, upload)
       new_id = tx.new_id()
