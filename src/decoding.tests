@@ -318,3 +318,23 @@ test "a correction that's ahead of its source's withdrawal takes that work on" {
   expect state.passes.get("q") is some(pass) and pass.is_finished()
   expect state.ledger.receptions.all().values() == [Reception { at: 7, station: 1, pass: "q" }]
 }
+
+test "a pass that was saved before its station was suspended is still decoded" with scenarios {
+  (is_corrected, is_killed) = (each(false, true), each(false, true))
+  with_server(() => {
+    (sue, _) = scenes.appoint_stewards()
+    ann = sign_up("ann")
+    recorder = new_recorder(ann)
+    set_disk_fault(:slow(1s))
+    var id = upload(recorder, long_capture(200)).text_at("id")
+    if is_corrected { id = scenes.correct(ann, id, 1).text_at("id") }
+    expect scenes.suspend(sue, 1).status() == 200
+    expect ann.get("/passes/{id}").int_at("frames") < 200
+
+    if is_killed { kill() }
+    set_disk_fault(:ok)
+    if is_killed { start([]) }
+    settle(ann)
+    expect is_decoded(ann, id) and scores(anonymous().get("/leaderboard")) == [(1, 200)]
+  })
+}

@@ -4,9 +4,12 @@ import codec
 import json { Json }
 import random { Rng }
 import tasks
-import server/scenarios { TestClient, anonymous, power_loss, start }
+import server/scenarios { Reply, TestClient, anonymous, power_loss, start }
 import ./recorder { record }
-import ./scenes { correct, new_recorder, settle, sign_up, upload, with_server, withdraw }
+import ./scenes {
+  appoint_stewards, correct, new_recorder, reinstate, settle, sign_up, suspend, upload, with_server,
+  withdraw,
+}
 
 const station_count = 3
 const window_bytes = 16 << 10
@@ -163,8 +166,30 @@ fn compare_leaderboard(passes: [Pass]) {
   expect anonymous().get("/leaderboard").int_at("frames") == holders.size
 }
 
+fn is_barred(reply: Reply) -> Bool {
+  reply.status() == 403 and reply.text_at("error") == "station_suspended"
+}
+
+// Suspends or reinstates a station, whose passes may still be decoding. No credit depends on that.
+fn review_station(steward: TestClient, edit suspended: Set<Int>, edit rng: Rng) {
+  station = rng.between(1, station_count)
+  if rng.chance(0.5) {
+    expect suspend(steward, station).status() == 200
+    suspended.add(station)
+  } else {
+    expect reinstate(steward, station).status() == 200
+    suspended.retain(other => other != station)
+  }
+}
+
 // Withdraws or corrects one of the passes, which may still be decoding or withdrawing.
-fn amend(operator: TestClient, edit passes: List<Pass>, edit rng: Rng, round: Int) {
+fn amend(
+  operator: TestClient,
+  edit passes: List<Pass>,
+  suspended: Set<Int>,
+  edit rng: Rng,
+  round: Int,
+) {
   at = rng.below(passes.size)
   pass = passes[at]
   if rng.chance(0.5) {
@@ -175,23 +200,26 @@ fn amend(operator: TestClient, edit passes: List<Pass>, edit rng: Rng, round: In
 
   sent = Sent { ..pass.sent, offset: rng.between(-2, 2) }
   reply = correct(operator, pass.id, sent.offset)
-  id = reply.text_at("id")
   if passes.first_where(other => other.sent == sent and not other.is_withdrawn)?.id is some(same) {
-    expect reply.status() == 200 and id == same
+    expect reply.status() == 200 and reply.text_at("id") == same
+  } else if suspended.has(sent.station) {
+    expect is_barred(reply)
+    return
   } else {
     expect reply.status() == 202
-    passes.push(Pass { id, sent, round })
+    passes.push(Pass { id: reply.text_at("id"), sent, round })
   }
 
-  if id != pass.id { passes[at].is_withdrawn = true }
+  if reply.text_at("id") != pass.id { passes[at].is_withdrawn = true }
 }
 
 test "frames, credits and ranks match a plain model" (seed: u32) with scenarios {
   set_time_limit(5m)
   with_server(() => {
+    (sue, _) = appoint_stewards()
     ann = sign_up("ann")
     recorders = List.filled_by(station_count, _ => new_recorder(ann))
-    var rng = random.new(seed), passes = List<Pass>()
+    var rng = random.new(seed), passes = List<Pass>(), suspended = Set<Int>()
     for round in 0..3 {
       earlier = passes.map(pass => pass.sent)
       batch = List.filled_by(rng.between(1, 4), _ => draw_upload(edit rng, earlier))
@@ -200,14 +228,15 @@ test "frames, credits and ranks match a plain model" (seed: u32) with scenarios 
       })
 
       for i, sent in batch {
-        id = replies[i].text_at("id")
         match passes.last_where(pass => pass.sent == sent)?.id {
-          some(latest_id) => expect id == latest_id
-          none => passes.push(Pass { id, sent, round })
+          some(latest_id) => expect replies[i].text_at("id") == latest_id
+          none if suspended.has(sent.station) => expect is_barred(replies[i])
+          none => passes.push(Pass { id: replies[i].text_at("id"), sent, round })
         }
       }
 
-      for _ in 0..rng.below(3) { amend(ann, edit passes, edit rng, round) }
+      for _ in 0..rng.below(3) { review_station(sue, edit suspended, edit rng) }
+      for _ in 0..rng.below(3) { amend(ann, edit passes, suspended, edit rng, round) }
       if rng.chance(0.3) {
         power_loss()
         start([])

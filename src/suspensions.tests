@@ -190,6 +190,17 @@ test "a suspended station's correction to a pass that it has still withdraws the
   })
 }
 
+test "a withdrawn credit goes to the earliest reception, even a suspended station's"
+    with scenarios {
+  with_rivals([], rivals => {
+    Rivals { sue, c, .. } = rivals
+    expect scenes.suspend(sue, 2).status() == 200
+    expect withdraw(sue, c).status() == 202
+    settle(sue)
+    expect rivals.credits() == without_c and board() == [(2, 2), (1, 1)]
+  })
+}
+
 test "a suspension comes ahead of the allowance, and leaves other stations theirs" with scenarios {
   with_rivals(["PASSES_PER_DAY=2"], rivals => {
     Rivals { cy, sue, three, c, .. } = rivals
