@@ -19,9 +19,15 @@ pub const max_capture_bytes = 16 << 20
 fn url() -> Url { settings.url("URL") else panic("URL isn't set") }
 
 // Starts the server, and waits until it says that it's ready.
-pub fn start() -> exec.Child {
+pub fn start(stewards: Setting = "") -> exec.Child {
   program = settings.program("PROGRAM") else panic("PROGRAM isn't set")
-  options = exec.Start { output: :pipe, error: :inherit, overrides: exec.any_environment() }
+  options = exec.Start {
+    output: :pipe,
+    error: :inherit,
+    settings: [exec.EnvVar { name: "STEWARDS", value: stewards }],
+    overrides: exec.any_environment(),
+  }
+
   :started(server) = exec.start(program, options) else panic("the server didn't start")
   if Exec.stream(server, :output)?.next() is none { panic("the server didn't start") }
   server
@@ -52,7 +58,10 @@ pub fn log_in(name: Str) -> web.Client {
 }
 
 pub fn new_recorder(operator: web.Client) -> web.Client {
-  number = operator.post_json<Registered>("/stations", `{"name":"Hilltop"}`).number
+  recorder_for(operator, operator.post_json<Registered>("/stations", `{"name":"Hilltop"}`).number)
+}
+
+pub fn recorder_for(operator: web.Client, number: Int) -> web.Client {
   wanted = `{"label":"shed","password":"a long password"}`
   client_with(operator.post_json<Issued>("/stations/{number}/keys", wanted).key)
 }
