@@ -99,6 +99,10 @@ fn decode_next(job: jobs.Job<Text>) -> Window? {
 }
 
 fn save_turn(edit state: State, edit tx: Tx, id: Text, window: Window?) {
+  // These split up the proof that every turn keeps `State.rules`.
+  claim if (old state).is_valid() { state.is_valid() }
+  claim state.counts_its_passes(old state) and identical(state.stations, (old state).stations)
+
   // It may have been withdrawn while its window was being decoded.
   if state.is_withdrawn(id) { return forget_receptions(edit state, edit tx, id) }
   if state.passes.read(id, pass => pass.is_replaying()) == some(true) {
@@ -206,6 +210,8 @@ fn save_window(edit state: State, edit tx: Tx, id: Text, window: Window) {
   // Every reception in the window is recorded, and nothing else is.
   claim every heard in window.heard { state.ledger.has_recorded(heard.id, heard.reception) }
   claim only_adds(state.ledger, (old state).ledger, window.heard)
+  claim if (old state).is_valid() { state.is_valid() }
+  claim state.counts_its_passes(old state) and identical(state.stations, (old state).stations)
 
   // The pass moves on by just this window, and gets another job unless that was its last.
   claim state.passes.row(id) is some(saved)

@@ -71,6 +71,9 @@ fn replay_part(edit state: State, edit tx: Tx, id: Str) {
         and state.ledger.receptions.count_in(:under(now.source)) == 0
     }
 
+  claim if (old state).is_valid() { state.is_valid() }
+  claim state.counts_its_passes(old state) and identical(state.stations, (old state).stations)
+
   var pass = state.passes.get(id) else panic("no pass is ever removed")
   var replay = pass.replay else panic("only a correction has a source")
   if not state.is_withdrawn(replay.source) { panic("a correction's source is withdrawn") }
@@ -104,9 +107,15 @@ fn hear_records(edit state: State, id: Str, upload: Upload, records: [capture.Re
     records.map(record => heard_in(id, upload, record)),
   )
 
+  claim if (old state).is_valid() and state.passes.row(id)?.upload == some(upload) {
+    state.is_valid()
+  }
+
   found = records.map(record => heard_in(id, upload, record))
   spec before = state.ledger
+  spec was_valid = state.is_valid() and state.passes.row(id)?.upload == some(upload)
   for heard in found {
+    invariant if was_valid { state.is_valid() }
     invariant only_adds(state.ledger, before, found)
 
     state.ledger.hear(heard.id, heard.bytes, heard.reception)

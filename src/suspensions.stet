@@ -6,7 +6,7 @@ import server/http { Request, Response, SignedIn }
 import server/saved_state { Tx }
 import server/verbs { Verbs }
 import ./credit { StationNumber }
-import ./state { database, Reason, State, Suspension }
+import ./state { database, Reason, State, Station, Suspension }
 import ./stations
 import ./stewards { Stewards }
 
@@ -43,6 +43,18 @@ fn set_suspension(
   number: StationNumber,
   wanted: Suspension?,
 ) -> Response {
+  // The station ends up as it was asked to be, and nothing else changes.
+  claim if succeeds {
+    (old state).stations.row(number) is some(was)
+      and state.stations.row(number) == some(Station {
+        ..was,
+        suspension: if wanted is none { none } else { was.suspension else wanted },
+      })
+  }
+
+  claim state.stations.differs_only_at((old state).stations, number)
+  claim identical(state, State { ..old state, stations: state.stations })
+
   var station = error.found(state.stations.get(number))
   if not settings.Given<Stewards>.get().ids.has(tx.user_id) {
     fail error.forbidden("only a steward may do that", code: "not_a_steward")
