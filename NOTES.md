@@ -39,9 +39,9 @@ The ticket on suspensions says that a suspended station "puts nothing more into 
 - A withdrawn pass keeps the count of damaged records that it had when its decoding stopped.
 - A correction's `reason` goes in the old pass's `withdrawal`, unless that already has one. A correction that gets 200 doesn't change the `corrects` of the pass that it names.
 - A correction's frames appear as the pass that was first uploaded gives them up, so it's `decoding` until that one is `withdrawn`.
-- A bad field gets its 400 before a pass or a station is looked for, so before any 404 or 403.
+- A bad field gets its 400 before a pass, or a station to suspend, is looked for, so before any 404 or 403. But a path whose station isn't a whole number gets 404 first.
 - An upload is judged by whether its station is suspended when it's saved, and not when it began. One that's malformed, too large or wrapped still gets its 400, 413 or 415.
-- A steward may suspend or reinstate their own station. Reinstating keeps no record of the suspension.
+- A steward may suspend or reinstate their own station. Reinstating keeps no record of the suspension. Both still work when the store is too full for uploads, while its small reserve lasts.
 - STEWARDS is read when the server starts. Spaces around a name, and empty names, are ignored. A name that has a comma can't be listed.
 - Nothing deletes an operator, a station or a pass. A station may store 64 GiB in a million captures. A correction counts its capture again, though the two passes share one file.
 - Passes that were saved before there was a daily allowance don't count toward it.

@@ -8,9 +8,9 @@ Amateur ground stations upload their recordings of satellite passes. The service
 
 It listens on `HOST` and `PORT` (127.0.0.1:8080), and keeps its data in the folder `DATA` (data/). Once it's deployed, set `HOSTS` to the names that it answers to. Give it at least 256 MiB of memory, and 1.4 KB more for each pass that it will keep, or up to 2.4 KB if that's withdrawn. With under 384 MiB, the largest capture may get 507 once a million frames have been decoded.
 
-**Stations are taken at their word.** Anyone may join, and nothing checks a station's stamps or offset. A newcomer can download any capture, upload it with an early offset, and hold its credits until that pass is withdrawn. **A steward can't stop a cheat from uploading again,** with another offset, station or account, or from correcting the pass that was withdrawn.
+**Stations are taken at their word.** Anyone may join, and nothing checks a station's stamps or offset. A newcomer can download any capture, upload it with an early offset, and hold its credits until that pass is withdrawn. A steward can suspend the station, so that it can't upload again or correct the pass that was withdrawn. **But a cheat can still register another station,** under the same account or a new one.
 
-The first start on data from before passes could be withdrawn goes through its receptions once, which can take 10 s for each million. Take a backup first, since the earlier build won't start on the data after that.
+The first start on data from before passes could be withdrawn goes through its receptions once, which can take 10 s for each million. Take a backup first, since the earlier build won't start on the data after that. Going back to a build from before suspensions takes a backup too.
 
 Join, register a station, and make a key for its recorder. TOKEN, KEY and PASS stand for the `token`, `key` and `id` in the replies.
 
@@ -34,9 +34,11 @@ Upload a capture of one frame from a clock that's 1.5 ms fast, and see who holds
 | `POST /logout` | operator | Ends the session |
 | `POST /stations`, `GET /stations` | operator | Registers a station by `name`, or lists their own |
 | `GET /stations/:number` | operator | Shows anyone's station, as that list does |
+| `POST /stations/:number/suspend` | a steward | Takes a `reason`, suspends the station, and returns it |
+| `POST /stations/:number/reinstate` | a steward | Ends any suspension, and returns the station |
 | `POST`, `GET /stations/:number/keys` | its operator | Makes a recorder's key from `label` and `password`, or lists the keys |
 | `DELETE /stations/:number/keys/:id` | its operator | Revokes a key |
-| `POST /passes?satellite=&clock_offset_us=` | recorder | Uploads a capture of up to 16 MiB. Returns the pass's `id` with 202, or with 200 if it's a repeat. It gets 415 if it's wrapped, and 429 past the daily allowance |
+| `POST /passes?satellite=&clock_offset_us=` | recorder | Uploads a capture of up to 16 MiB. Returns the pass's `id` with 202, or with 200 if it's a repeat. It gets 415 if it's wrapped, 403 if the station is suspended, and 429 past the daily allowance |
 | `GET /passes?satellite=&station=` | operator | Lists passes, latest upload first. Both filters are optional |
 | `GET /passes/:id` | operator | Shows a pass, whose `status` is `decoding`, `decoded`, `withdrawing` or `withdrawn` |
 | `GET /passes/:id/frames` | operator | Lists its frames in the order heard, each with who holds its `credit` |
@@ -58,7 +60,15 @@ A correction's new pass shows the old one's id as `corrects`, which is otherwise
 
 A correction doesn't read the capture's file. A withdrawn upload keeps a transcript of what it had heard, and any part of its capture that it hadn't decoded. A correction replays the one with its own offset, and decodes the other.
 
-The setting `STEWARDS` lists the operators who may withdraw anyone's pass, by name and separated by commas, as in `STEWARDS=sue,raj`. The server won't start if nobody has joined under one of those names, so have a steward join first. Anyone else who asks about another's pass gets 403 `not_your_pass`.
+The setting `STEWARDS` lists the operators who may withdraw anyone's pass and suspend anyone's station, by name and separated by commas, as in `STEWARDS=sue,raj`. The server won't start if nobody has joined under one of those names, so have a steward join first. Anyone else who asks about another's pass gets 403 `not_your_pass`.
+
+## Suspending a station
+
+A station shows its `number`, `name` and `suspension`, which is null or has `by`, `at` and `reason`. The reason has a withdrawal's limits. Suspending a suspended station changes nothing, and nor does reinstating one that isn't. A suspension lasts until any steward ends it, even if the one who made it is no longer a steward. Any other operator who asks for either gets 403 `not_a_steward`.
+
+An upload or a correction that would add a pass to a suspended station gets 403 `station_suspended`, ahead of any refusal for allowance or quota. That includes an upload that was still arriving. One that adds no pass, such as a repeat, is answered as usual. The station's passes can still be read and withdrawn, and its keys made and revoked. Its operator's other stations aren't affected.
+
+**The passes that it already has still count.** They keep their credits until those are beaten, one that's being decoded is finished, and they can be handed a credit that a withdrawn pass gives up. To stop that, withdraw them too. NOTES.md has the open questions on this.
 
 ## The daily allowance
 
@@ -96,6 +106,8 @@ The proofs take the server library at its word about reading requests, storing r
 - A pass is decoded from its start, or if it's a correction, from where a withdrawn pass of the same capture stopped. It never goes back. The 16 KiB windows that it has left stay saved, unchanged, until they're decoded, and no others are kept. A transcript is only added to.
 - A station's operator never changes, and nor does what a pass's recorder sent, or the time that it was saved.
 - Only a pass's operator, or one of the stewards that the server started with, withdraws it. After that the pass never changes, and gains no reception.
+- Only one of the stewards that the server started with suspends or reinstates a station. A suspension never changes until it's ended.
+- No pass is added to a station while it's suspended, by an upload or by a correction.
 - A pass that corrects another is added only for that one's operator, and only if that one is withdrawn by the same change or before it. They have the same station, satellite and stored capture.
 - No change takes an operator's new passes in a UTC day, or their bytes, past the allowance. Each pass counts toward its station's operator and the day that it was saved, and nothing else counts.
 
@@ -125,6 +137,12 @@ That each step is handed the last one's answer, and that a valid request is acce
 
 That a transcript has all that its pass gave up, and so that a correction hears just what decoding its capture would, is only tested.
 
+### Proved of suspending
+
+- The step that both routes take leaves the station suspended or reinstated as it was told to, if it succeeds. It changes nothing else about that station, and no other station, pass, credit or score.
+
+That each route hands it the right station and request, and that a steward's request is accepted at all, is only tested.
+
 ### Checked as it runs
 
 The store refuses a change that takes an operator past 100 stations. It also checks the rows that each change edits against most of the rules in the first list.
@@ -135,15 +153,16 @@ The proofs also rest on these checks, which panic and save nothing if they fail:
 
 ### Only tested
 
-- What the routes and live events show, including ranks, paging and the count of damaged records. src/model.tests uploads, withdraws and corrects drawn captures, and compares the frames, receptions, credits and ranks with a plain model's.
+- What the routes and live events show, including ranks, paging and the count of damaged records. src/model.tests uploads, withdraws and corrects drawn captures, suspends and reinstates their stations, and compares the frames, receptions, credits and ranks with a plain model's.
 - That different frames are kept apart, even if they differ only in one byte or in their satellite. The proofs use the code's own frame ids, so they'd hold even if two frames were merged.
 - That a repeated upload gets its earlier pass, and no other upload is taken for a repeat.
 - That a capture in a form, encoded or gzipped is refused, and no other is taken for one.
 - That the allowance is what the settings say, that an upload within it is accepted, and that one past it gets 429 and the right Retry-After. src/allowance.tests compares drawn uploads with a plain model.
 - That a refused upload, withdrawal or correction changes no pass, credit or score.
-- That the stewards are those whom `STEWARDS` names, and that a `withdrawal` shows who asked, when and why.
+- That the stewards are those whom `STEWARDS` names, and that a `withdrawal` or a `suspension` shows who asked, when and why.
+- That a suspension survives a crash, and can be saved on a full disk. That its 403 comes ahead of the allowance and the quota, and that it refuses nothing that adds no pass.
 - That a withdrawal is finished after crashes and disk faults, and holds up no other station. test/withdrawing.stet withdraws a 16 MiB capture as it's decoded, and kills the built server partway through that work.
-- That passes which an earlier build saved can be listed by frame, withdrawn and corrected. test/older_passes.stet runs on data that such a build wrote.
+- That passes which an earlier build saved can be listed by frame, withdrawn and corrected, and its stations suspended. test/older_passes.stet runs on data that such a build wrote.
 - That each station has its own quota, of captures and of bytes, which its corrections count toward. The test lowers it from a million captures and 64 GiB.
 - That a pass's download is the capture that was sent.
 - That a revoked key stops working, even partway through an upload.
