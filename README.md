@@ -96,6 +96,10 @@ Empty records, and anything before the first `C0`, are ignored. Any other record
 
 The proofs take the server library at its word about reading requests, storing rows and files, running jobs and signing callers in.
 
+Most of them say what can't happen, or what one step does. That a valid request is accepted at all, that each step is taken and handed the last one's answer, and that the work finishes, is only tested.
+
+Below, a *reception* is one pass's hearing of a frame. A *window* is 16 KiB of a capture, which is decoded in one turn. A correction's *source* is the uploaded pass that it goes back to, through any earlier corrections. A *change* is whatever is saved in one go.
+
 ### Proved for every route and job
 
 - Each saved frame has one credit, which is one of its saved receptions. None of the others is earlier, or as early from a lower station number.
@@ -103,7 +107,7 @@ The proofs take the server library at its word about reading requests, storing r
 - A station's score is the number of frames credited to it.
 - Each reception belongs to a saved pass, and has that pass's station.
 - No two saved frames have the same satellite and bytes.
-- A pass is decoded from its start, or if it's a correction, from where a withdrawn pass of the same capture stopped. It never goes back. The 16 KiB windows that it has left stay saved, unchanged, until they're decoded, and no others are kept. A transcript is only added to.
+- A pass is decoded from its start, or if it's a correction, from where a withdrawn pass of the same capture stopped. It never goes back. The windows that it has left stay saved, unchanged, until they're decoded, and no others are kept. A transcript is only added to.
 - A station's operator never changes, and nor does what a pass's recorder sent, or the time that it was saved.
 - Only a pass's operator, or one of the stewards that the server started with, withdraws it. After that the pass never changes, and gains no reception.
 - Only one of the stewards that the server started with suspends or reinstates a station. A suspension never changes until it's ended.
@@ -111,7 +115,7 @@ The proofs take the server library at its word about reading requests, storing r
 - A pass that corrects another is added only for that one's operator, and only if that one is withdrawn by the same change or before it. They have the same station, satellite and stored capture.
 - No change takes an operator's new passes in a UTC day, or their bytes, past the allowance. Each pass counts toward its station's operator and the day that it was saved, and nothing else counts.
 
-Those that speak of all the rows (`State.is_valid`) are proved of an empty store, and to be kept by every change. Nothing goes back over the rows that an earlier build saved.
+The rules on which credits, scores, receptions, frames and windows are saved (`State.is_valid`) are proved for a server that starts with no data. They hold for an earlier build's data only if that kept them and is upgraded correctly, which isn't proved.
 
 ### Proved of each step, from upload to credit
 
@@ -125,23 +129,22 @@ Those that speak of all the rows (`State.is_valid`) are proved of an empty store
 - Recording a reception gives it the credit if it's the first or beats the holder, and otherwise changes no credit or score, so a repeat counts nothing twice. Swapping two receptions changes neither the winning station nor its time.
 - A station's keys are made, listed or revoked only for its operator. Anyone else is refused before the keys are looked at.
 
-That each step is handed the last one's answer, and that a valid request is accepted at all, is only tested.
-
 ### Proved of withdrawing and correcting
 
 - A turn of a withdrawal removes only that pass's receptions, and changes no frame but those whose credits it held. It adds another job just when the pass has receptions left. That it removes any is only tested.
 - A credit that's handed on goes to the earliest remaining reception, then the lower station, and then the pass with the lower id. That ids follow the order of upload is the library's word.
 - A pass shows as `withdrawn` only when it has no reception left. A frame's credited station and time follow from its receptions alone, so they're then as if that pass had never been uploaded.
-- A correction succeeds only for the pass's operator. The id that it returns is then of a pass with no `withdrawal`, the offset that was asked for, and the old one's station, satellite and SHA-256. The old one is withdrawn, unless it's that very pass. The library saves all of a change or none of it, and a correction is one change.
+- A correction succeeds only for the pass's operator. It returns a pass that has no `withdrawal`, and that matches the old one with the new offset. The old one is withdrawn, unless it's that very pass. That "matches" means the same station, satellite, offset and bytes is only tested.
+- A correction is one change, and the library saves all of a change or none of it.
 - A correction gets a copy of the windows that its source had left. Replaying a part of a transcript records each of its frames at exactly its stamp plus the new offset, and nothing else. The replay doesn't end while there's a next part, or the source has a reception left.
 
-That a transcript has all that its pass gave up, and so that a correction hears just what decoding its capture would, is only tested.
+That a correction hears just what decoding its capture would is only tested. The proofs don't say that a transcript has all that its pass gave up, or that all of it is replayed.
 
 ### Proved of suspending
 
-- The step that both routes take leaves the station suspended or reinstated as it was told to, if it succeeds. It changes nothing else about that station, and no other station, pass, credit or score.
+- Suspending or reinstating a station, if it succeeds, leaves it that way. It changes nothing else about that station, and no other station, pass, credit or score.
 
-That each route hands it the right station and request, and that a steward's request is accepted at all, is only tested.
+That each route does the right one of those, to the station that was named, is only tested.
 
 ### Checked as it runs
 
@@ -161,7 +164,7 @@ The proofs also rest on these checks, which panic and save nothing if they fail:
 - That a refused upload, withdrawal or correction changes no pass, credit or score.
 - That the stewards are those whom `STEWARDS` names, and that a `withdrawal` or a `suspension` shows who asked, when and why.
 - That a suspension survives a crash, and can be saved on a full disk. That its 403 comes ahead of the allowance and the quota, and that it refuses nothing that adds no pass.
-- That a withdrawal is finished after crashes and disk faults, and holds up no other station. test/withdrawing.stet withdraws a 16 MiB capture as it's decoded, and kills the built server partway through that work.
+- That a withdrawal is finished after crashes and disk faults, and holds up no other station. test/withdrawing.stet withdraws a 16 MiB capture as it's decoded, and kills the built server partway through that work. The tests use short frames, and long ones do hold others up (REVIEWS.md).
 - That passes which an earlier build saved can be listed by frame, withdrawn and corrected, and its stations suspended. test/older_passes.stet runs on data that such a build wrote.
 - That each station has its own quota, of captures and of bytes, which its corrections count toward. The test lowers it from a million captures and 64 GiB.
 - That a pass's download is the capture that was sent.
