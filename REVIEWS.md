@@ -34,3 +34,24 @@ Each of these is as the ticket, README.md or NOTES.md has it, but could hurt som
 - Odd numbers, reasons, names, paths and cursors, reused idempotency keys, uploads that were cut off or chunked, and a capture inside a frame or sent twice over.
 - Strangers and keys on operators' routes, 900 open streams, a capture's file cut short or changed, 20 uploads racing for the allowance, a backlog of thousands of small passes, and the older build's data.
 - With 48 MiB, far less than README.md asks for, uploads began to fail at 30,000 passes, with 500, 503, 507 and a dropped connection. A suspension still worked. A full disk and a change of the clock weren't tried.
+
+## 2027-01-07, of ca63c1b
+No new bug was found. The code hasn't changed, so the one above is still open. This review looked where that one didn't.
+
+### For the owner to decide
+README.md or NOTES.md allows each of these, or names the gap, but they could hurt someone.
+1. **A cheat's own backlog stalls a steward's withdrawal.** Ann's station took Bob's 100,000 credits with an early offset. With nothing else to do, Sue's withdrawal of that pass took 9 s. Ann did it again, and then sent 1,000 passes of 844 KB in 12 s, which is a fifth of her allowance. Sue suspended the station and withdrew the pass, and five minutes later Bob had only 9,000 of his credits back. A withdrawal gets no more of its station's turns than any other pass does.
+2. **With 256 MiB, it isn't only the largest capture that's refused.** README.md gives that as the least memory, and warns of 507 for "the largest capture". One station sent captures of 16-byte frames, each after the last was decoded. From 2 million frames on, every one of 16 MB was refused. One of 12 MB was first refused at 5 million, and nearly all were past 11 million. At 17 million, so were one of 11 MB and one of 9 MB. Some got 503 and not 507. After a restart, one of 12 MB got in, and the next three didn't. None of 8 MB was refused, and with 384 MiB nothing was, up to 18 million frames.
+3. **One operator with many stations slows everyone's decoding.** Bob's capture of 1 MB was decoded in 0.4 s on an idle server. It took 146 s once each of Ann's 100 stations had sent 100,000 short frames, which is about 5% of her allowance. Turns are per station, as NOTES.md says, though rule 5 reads as a stronger promise.
+4. **A suspended station can still fill the disk.** It began 320 uploads of 16 MiB, stopped just short of the end of each, and sent a byte every 30 s. That took 5 GB in 11 s, which is more than a day's allowance, and held it until the connections were closed 150 s later. The 403 comes only when an upload ends.
+5. **A full disk stops a steward's withdrawal.** On a simulated full disk, a withdrawal got 507, though a login, a suspension and revoking a key all worked. So the cheat keeps the credits until there's room. A repeat of a saved upload got 507 too, and not its 200.
+
+### What else was tried
+- In simulation, with and without a kill: a disk that filled during decoding, and a clock set back by 30 s, an hour or two days, or forward by two days. Every acknowledged pass was finished.
+- Reading, withdrawing and correcting in a pool of 17 million frames. With frames of up to 64 bytes, another station waited about a second at most.
+- 150,000 passes in the memory that README.md gives for them, with kills, 130,000 corrections by one station, and 105,000 idempotency keys from one operator. Decoded frames took up to 12 times their captures' space.
+- The first start on the older build's data, with 200,000 receptions, and with the longest frames.
+- Joining under a steward's name or email address, or one that looks like it. None got a steward's rights.
+- 1,000 live streams, stalled downloads or stalled uploads at once, with 256 MiB. Another operator could still log in, upload and download, except that a 16 MiB upload got 503 during the downloads.
+- Live pages that read again at each event, through a rival's upload, a correction, a withdrawal and a logout. Slow and resumed downloads, and uploads in chunks of 1 byte.
+- Two servers on one folder, a folder reached through a link, and each of the store's files cut short or removed. A damaged table stops the start, and so does a journal that lost writes after a clean stop. One that's cut short after a kill starts with the passes that are left, and logs only a torn line.
