@@ -7,6 +7,13 @@ fn names(reply: Reply, status: Int, id: Str) -> Bool {
   reply.status() == status and reply.text_at("id") == id
 }
 
+// The refusal says to correct this pass instead.
+fn points_to(reply: Reply, id: Str) -> Bool {
+  reply.status() == 409
+    and reply.text_at("error") == "already_corrected"
+    and reply.text_at("message").contains(id)
+}
+
 test "a correction replaces a pass, and another can undo it" with scenarios {
   with_rivals([], rivals => {
     Rivals { cy, three, c, .. } = rivals
@@ -135,5 +142,66 @@ test "whatever fails, a correction happens whole or not at all" with scenarios {
     } else {
       expect status_of(cy, c) == "decoded" and rivals.credits() == with_c
     }
+  })
+}
+
+test "a pass that's been corrected can't be corrected again while that stands" with scenarios {
+  with_rivals([], rivals => {
+    Rivals { cy, c, .. } = rivals
+    d = scenes.decoded(cy, scenes.correct(cy, c, -500))
+    settle(cy)
+    before = cy.get("/passes")
+    for offset in [-50, -5_000] { expect points_to(scenes.correct(cy, c, offset), d) }
+    expect cy.get("/passes").body == before.body and before.int_at("passes.size") == 4
+    expect rivals.credits() == with_c_corrected
+    expect names(scenes.correct(cy, c, -500), 200, d)
+
+    again = scenes.correct(cy, d, -50)
+    expect again.status() == 202
+    e = again.text_at("id")
+    settle(cy)
+    expect rivals.credits() == ["w@14450 by 3", "x@11000 by 1", "y@11900 by 2", "z@13000 by 2"]
+    expect points_to(scenes.correct(cy, c, -500), e)
+
+    expect withdraw(cy, e).status() == 202
+    settle(cy)
+    expect scenes.correct(cy, c, -500).status() == 202
+  })
+}
+
+test "a second correction is refused after the 403s, and ahead of the allowance" with scenarios {
+  with_rivals(["PASSES_PER_DAY=3"], rivals => {
+    Rivals { bob, cy, sue, three, c, .. } = rivals
+    d = scenes.decoded(cy, upload(three, capture_c(), -500, satellite))
+    first = scenes.correct(cy, c, -400)
+    expect first.status() == 202
+    settle(cy)
+
+    second = scenes.correct(cy, c, -300)
+    expect points_to(second, first.text_at("id")) and not second.contains(d)
+    expect scenes.correct(bob, c, -300).text_at("error") == "not_your_pass"
+    expect scenes.suspend(sue, 3).status() == 200
+    expect scenes.correct(cy, c, -300).text_at("error") == "station_suspended"
+  })
+}
+
+test "of twenty corrections of one pass at once, one is saved" with scenarios {
+  with_rivals([], rivals => {
+    Rivals { cy, c, .. } = rivals
+    replies = tasks.map_index(20, i => scenes.correct(cy, c, i + 1))
+    saved = replies.first_where(reply => reply.status() == 202) else panic("none was saved")
+    expect replies.count(reply => points_to(reply, saved.text_at("id"))) == 19
+    expect cy.get("/passes").int_at("passes.size") == 4
+  })
+}
+
+test "a pass of another station, satellite or capture doesn't stop a correction" with scenarios {
+  with_rivals([], rivals => {
+    Rivals { cy, three, c, .. } = rivals
+    expect withdraw(cy, c).status() == 202
+    expect upload(scenes.new_recorder(cy), capture_c(), 0, satellite).status() == 202
+    expect upload(three, capture_c(), 0, satellite + 1).status() == 202
+    expect upload(three, capture_c() + [0xc0], 0, satellite).status() == 202
+    expect scenes.correct(cy, c, -500).status() == 202
   })
 }
