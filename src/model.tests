@@ -200,10 +200,22 @@ fn amend(
 
   sent = Sent { ..pass.sent, offset: rng.between(-2, 2) }
   reply = correct(operator, pass.id, sent.offset)
-  if passes.first_where(other => other.sent == sent and not other.is_withdrawn)?.id is some(same) {
+  standing = passes.filter(other => {
+    not other.is_withdrawn and sent == (Sent { ..other.sent, offset: sent.offset })
+  })
+
+  if standing.first_where(other => other.sent == sent)?.id is some(same) {
     expect reply.status() == 200 and reply.text_at("id") == same
   } else if suspended.has(sent.station) {
     expect is_barred(reply)
+    return
+  } else if pass.is_withdrawn and not standing.is_empty() {
+    expect reply.status() == 409 and reply.text_at("error") == "already_corrected"
+
+    // Uploads that were sent together may have been saved in any order.
+    listed = read_list<Listed>(operator, "/passes", "passes")
+    expect listed.first_where(it => standing.any(other => other.id == it.id)) is some(latest)
+      and reply.text_at("message").contains(latest.id)
     return
   } else {
     expect reply.status() == 202
@@ -236,7 +248,7 @@ test "frames, credits and ranks match a plain model" (seed: u32) with scenarios 
       }
 
       for _ in 0..rng.below(3) { review_station(sue, edit suspended, edit rng) }
-      for _ in 0..rng.below(3) { amend(ann, edit passes, suspended, edit rng, round) }
+      for _ in 0..rng.below(6) { amend(ann, edit passes, suspended, edit rng, round) }
       if rng.chance(0.3) {
         power_loss()
         start([])

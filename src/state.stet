@@ -41,6 +41,11 @@ pub fn Upload.fingerprint(self) -> Fingerprint {
   (@station, @satellite, @clock_offset, @capture.sha256)
 }
 
+// A station, a satellite and a capture's SHA-256, whatever the offset.
+pub type Recording = (StationNumber, Satellite, Text)
+
+pub fn Upload.recording(self) -> Recording { (@station, @satellite, @capture.sha256) }
+
 // They differ at most in their offsets.
 pub fn Upload.has_recording_of(self, other: Upload) -> Bool {
   self == (Upload { ..other, clock_offset: @clock_offset })
@@ -75,11 +80,12 @@ pub fn Pass.wants_window(self) -> Bool {
   @withdrawal is none and not @is_replaying() and not @is_decoded()
 }
 
-// A pass's fingerprint is in `fingerprint` until it's withdrawn, and then in `withdrawn`. `filter`
+// A pass is in `fingerprint` and `standing` until it's withdrawn, and then in `withdrawn`. `filter`
 // is a satellite and a station, where `any_number` stands for all of them. `stored` adds up each
 // station's captures.
 pub data PassIndexes {
   fingerprint: store.Index<Fingerprint>,
+  standing: store.Index<Recording>,
   withdrawn: store.Index<Fingerprint>,
   filter: store.Index<(Int, Int)>,
   stored: store.Index<StationNumber>,
@@ -90,7 +96,13 @@ pub const any_number = 0
 pub PassIndexes is store.Indexes<Text, Pass> {
   fn add_keys(edit self, _id: Text, pass: Pass) {
     key = pass.upload.fingerprint()
-    if pass.withdrawal is none { @fingerprint.add_unique(key) } else { @withdrawn.add(key) }
+    if pass.withdrawal is none {
+      @fingerprint.add_unique(key)
+      @standing.add(pass.upload.recording())
+    } else {
+      @withdrawn.add(key)
+    }
+
     @stored.add_amount(pass.upload.station, pass.upload.capture.blob.size)
     for satellite in [Int(pass.upload.satellite), any_number] {
       for station in [Int(pass.upload.station), any_number] { @filter.add((satellite, station)) }
@@ -413,6 +425,17 @@ pub State is saved_state.Stored {
     corrections_kept =
       tx.keeps_rule("a correction is its operator's copy of a withdrawn pass", is_whole)
     proved require corrections_kept
+
+    stands_alone = passes.all_changes(before.passes, (_, was, now) => {
+      pass = now else return true
+      id = pass.corrects else return true
+      was is not none
+        or not before.is_withdrawn(id)
+        or passes.count_by(it => it.standing, pass.upload.recording()) <= 1
+    })
+
+    single_kept = tx.keeps_rule("a withdrawn pass's correction stands alone", stands_alone)
+    proved require single_kept
 
     // These two are proved below, since they rest on rows that a change doesn't read.
     can_go_on = passes.all_changes(before.passes, (id, _, now) => {

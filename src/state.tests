@@ -233,6 +233,24 @@ test "a correction is its operator's copy of a withdrawn pass" {
   ) == rule
 }
 
+test "a withdrawn pass's correction stands alone" {
+  (was_withdrawn, rival_stands) = (each(false, true), each(false, true))
+  var before = sample_state()
+  add_pass(edit before, "p2", 1, 3)
+  expect before.passes.update("p2", pass => pass.upload.capture = fake_file("p1"))
+  if was_withdrawn { withdraw_pass(edit before, "p1") }
+  if not rival_stands { withdraw_pass(edit before, "p2") }
+  expect broken_rule_from(before, "ann", state => {
+    withdraw_pass(edit state, "p1")
+    add_correction(edit state, _ => {})
+  })
+    == if was_withdrawn and rival_stands {
+      "a withdrawn pass's correction stands alone"
+    } else {
+      ""
+    }
+}
+
 test "a station stays with the operator who registered it" {
   rule = "a station stays with the operator who registered it"
   expect broken_rule("bo", state => add_station(edit state, 9, "bo")) == ""
