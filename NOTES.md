@@ -21,6 +21,7 @@ The ticket on suspensions says that a suspended station "puts nothing more into 
 13. A withdrawn pass stays withdrawn, and keeps its first `withdrawal`.
 14. Only a steward can suspend or reinstate my station.
 15. No pass is added to a station while it's suspended.
+16. Correcting a withdrawn pass never adds a pass while another of that station, satellite and capture still stands.
 
 ## Other rules
 - A late upload that ties goes to the lower station. The credit moves, and its time stays the same.

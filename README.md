@@ -45,7 +45,7 @@ Upload a capture of one frame from a clock that's 1.5 ms fast, and see who holds
 | `GET /passes/:id/capture` | operator | Downloads the raw capture |
 | `GET /passes/:id/live` | operator | Sends a server-sent event, `changed`, when the pass or its credits may have changed |
 | `POST /passes/:id/withdraw` | its operator, or a steward | Takes a `reason`, and withdraws the pass. Returns the pass with 202, or with 200 if it had been withdrawn |
-| `POST /passes/:id/correct` | its operator | Takes `clock_offset_us` and a `reason`, withdraws the pass, and saves its capture with that offset. Returns the new pass's `id` with 202, or with 200 if there's one already |
+| `POST /passes/:id/correct` | its operator | Takes `clock_offset_us` and a `reason`, withdraws the pass, and saves its capture with that offset. Returns the new pass's `id` with 202, or with 200 if there's one already. It gets 409 if the pass is withdrawn and another stands in its place |
 | `GET /frames/:id/receptions` | operator | Lists each pass that heard a frame: earliest first, then by lower station, then by earlier upload |
 | `GET /leaderboard` | anyone | Ranks the stations by their credits |
 | `GET /leaderboard/live` | anyone | Sends `changed` when the leaderboard may have changed |
@@ -57,6 +57,8 @@ The lists of passes, frames and receptions, and the leaderboard, take `limit` (5
 A withdrawn pass stops being decoded, and gives up its receptions in the background, in its station's turns. Each credit that it held goes to the frame's first remaining reception, and a frame that has none leaves the pool until it's heard again. The pass stays listed, and its capture still downloads. Its `withdrawal`, which is null for other passes, has `by`, `at` and `reason`. A reason has up to 200 characters, and can't be blank. An upload that repeats a withdrawn pass gets 200 and the latest matching pass's id, and brings nothing back.
 
 A correction's new pass shows the old one's id as `corrects`, which is otherwise null. It counts toward the daily allowance and the station's quota, and if it's refused, the old pass stays as it was. A withdrawal uses neither, and refunds neither. If a pass with no `withdrawal` already has that station, satellite, offset and capture, none is added, and the old one is withdrawn unless it's that very pass. To undo a withdrawal, correct the pass to the offset that it had.
+
+Correcting a pass that already has a `withdrawal` gets 409 `already_corrected`, and changes nothing, if it would add a pass while another with no `withdrawal` has the same station, satellite and capture. The `message` has that one's id (the latest, if there are several), so correct that one. This comes after `not_your_pass` and `station_suspended`, and ahead of any refusal for allowance or quota.
 
 A correction doesn't read the capture's file. A withdrawn upload keeps a transcript of what it had heard, and any part of its capture that it hadn't decoded. A correction replays the one with its own offset, and decodes the other.
 

@@ -57,6 +57,7 @@ fn save(edit state: State, edit tx: Tx, id: Str, asked: Correction) -> (Text, Bo
   claim if succeeds { state.counts_its_passes(old state) }
 
   upload = Upload { ..own_upload(state, tx.user_id, id), clock_offset: asked.clock_offset_us }
+  was_withdrawn = state.is_withdrawn(id)
   standing = state.passes.find(it => it.fingerprint, upload.fingerprint()).map(found => found.0)
   if standing != some(id) {
     _ = withdrawals.withdraw_once(edit state, edit tx, id, asked.reason)
@@ -64,7 +65,21 @@ fn save(edit state: State, edit tx: Tx, id: Str, asked: Correction) -> (Text, Bo
 
   if standing is some(same) { return (same, false) }
 
+  access.check_not_suspended(state, upload.station)
+  if was_withdrawn { check_none_stands(state, upload) }
   (add_within_limits(edit state, edit tx, upload, id), true)
+}
+
+// Otherwise both passes would stand, and the one with the earlier offset would keep the credits.
+fn check_none_stands(state: State, upload: Upload) {
+  same = state.passes.all_with_key(it => it.standing, upload.recording())
+  latest = same.reversed().limit(1).keys().first() else return
+
+  // The id is the server's own, so the message has no text from outside.
+  fail error.conflict(
+    error.any_text("pass {latest} already stands for this capture, so correct that one"),
+    code: "already_corrected",
+  )
 }
 
 // Returns the new pass's id.
@@ -80,7 +95,6 @@ fn add_within_limits(edit state: State, edit tx: Tx, upload: Upload, corrects: S
   claim if succeeds { state.counts_its_passes(old state) }
   claim identical(state.stations, (old state).stations)
 
-  access.check_not_suspended(state, upload.station)
   uploads.spend_allowance(edit state, upload, tx.now)
   uploads.check_quota(state, upload)
   id = tx.new_id()
