@@ -1,6 +1,7 @@
 // Steps that the scripts share. run.stet says how those are run.
 import crc
 import exec
+import io
 import json { Json }
 import settings
 import tasks
@@ -35,6 +36,18 @@ pub fn start(stewards: Setting = "") -> exec.Child {
 
 pub fn stop(server: exec.Child) {
   if exec.stop(server, :term, 10s) is not :exited(0) { panic("the server didn't stop cleanly") }
+}
+
+// Runs `scene` on a server with no passes, and passes it Sue, who is a steward.
+pub fn on_fresh_server<T: Owned, E>(scene: fn(web.Client) -> T fails E) -> T {
+  var server = start()
+  sue = join("sue")
+  stop(server)
+  server = start(stewards: "sue")
+  outcome = scene(sue)
+  stop(server)
+  io.remove_tree("data")
+  outcome
 }
 
 fn client_with(token: Text) -> web.Client {
@@ -79,9 +92,10 @@ pub fn capture_of(count: Int) -> List<u8> {
   capture
 }
 
-pub fn upload(recorder: web.Client, capture: [u8], offset: Int) -> Text {
+pub fn upload(recorder: web.Client, capture: [u8], offset: Int, satellite: Int = 7) -> Text {
   body = web.Body.bytes("application/octet-stream", capture)
-  json.decode<Receipt>(recorder.post("/passes?satellite=7&clock_offset_us={offset}", body).body).id
+  reply = recorder.post("/passes?satellite={satellite}&clock_offset_us={offset}", body)
+  json.decode<Receipt>(reply.body).id
 }
 
 pub fn wait_for(operator: web.Client, id: Str, is_ready: fn(Pass) -> Bool) -> Pass {

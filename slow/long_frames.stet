@@ -1,0 +1,56 @@
+// Ann's 8 stations each have 16 MiB of the longest frames decoded, corrected and withdrawn, and
+// each of Bob's passes has to be decoded within a second meanwhile. run.sh says how this is run.
+import error
+import web
+import ../test/support/steps {
+  Leaderboard, Pass, Standing, correct, decoded, join, new_recorder, on_fresh_server, record,
+  upload, withdraw,
+}
+
+const station_count = 8
+const frame_count = 4_040
+
+fn long_capture() -> List<u8> {
+  var capture = List<u8>()
+  for stamp in 0..frame_count { capture.extend(record(stamp, Random.bytes(4_096))) }
+  capture
+}
+
+// Bob uploads one new frame after another, and counts them.
+type Bob { operator: web.Client, recorder: web.Client, sent: Int = 0 }
+
+fn Bob.upload_until(edit self, ids: [Text], status: Literal) {
+  while not ids.all(id => @operator.get_json<Pass>("/passes/{id}").status == status) {
+    began = Clock.monotonic()
+    _ = decoded(@operator, upload(@recorder, record(0, u32(@sent).be_bytes()), offset: 0))
+    waited = Clock.monotonic() - began
+    if waited > 1s {
+      fail error.other("Bob waited {waited}, before Ann's passes were {status}")
+    }
+
+    @sent += 1
+  }
+}
+
+fn run(sue: web.Client, is_corrected: Bool) {
+  (ann, operator) = (join("ann"), join("bob"))
+  var bob = Bob { recorder: new_recorder(operator), operator }
+  busy = List.filled_by(station_count, _ => (new_recorder(ann), long_capture()))
+  uploads = busy.map(((recorder, capture)) => upload(recorder, capture, offset: 0))
+  bob.upload_until(uploads, "decoded")
+
+  latest = if is_corrected { uploads.map(id => correct(ann, id, 5)) } else { uploads }
+  bob.upload_until(latest, "decoded")
+  if latest.any(id => decoded(ann, id).frames != frame_count) { panic("frames were lost") }
+
+  for id in latest { withdraw(sue, id) }
+  bob.upload_until(uploads + latest, "withdrawn")
+  stations: List<Standing> = [Standing { station: 1, credits: bob.sent }]
+  if ann.get_json<Leaderboard>("/leaderboard") != (Leaderboard { frames: bob.sent, stations }) {
+    panic("the pool has more than Bob's frames")
+  }
+}
+
+fn main() {
+  for is_corrected in [true, false] { on_fresh_server(sue => run(sue, is_corrected)) }
+}
