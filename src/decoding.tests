@@ -338,3 +338,77 @@ test "a pass that was saved before its station was suspended is still decoded" w
     expect is_decoded(ann, id) and scores(anonymous().get("/leaderboard")) == [(1, 200)]
   })
 }
+
+// Takes one turn of a pass, and returns the sizes of the frames whose receptions that changed.
+fn take_turn(edit state: State, edit tx: Tx, id: Str) -> List<Size> {
+  before = copy state.ledger
+  save_turn(edit state, edit tx, id, next_window(state, id).map(next => decode_window(id, next)))
+  var sizes = List<Size>()
+  _ = state.ledger.receptions.all_changes(before.receptions, ((_, frame), _, _) => {
+    saved = before.frames.get(frame) else state.ledger.frames.get(frame) else panic("it was heard")
+    sizes.push(saved.bytes.size)
+    true
+  })
+
+  sizes
+}
+
+// That's 16 KiB, and the rest of a frame that starts in it.
+fn is_one_window(frame_sizes: [Size]) -> Bool { frame_sizes.sum() < (16 << 10) + 4_096 }
+
+table FrameLength | bytes: Size {
+  short           | 4
+  medium          | 300
+  long            | 4_095
+  longest         | 4_096
+}
+
+test "no turn handles more frames than a window holds, whatever their length" (
+  runs: List<(FrameLength, u8)>,
+  is_withdrawn_first: Bool,
+) {
+  set_time_limit(2m)
+  var tx = saved_state.fake_tx("", Moment.epoch()), state = State {}
+  state.stations.put(1, Station { name: "Hilltop", operator: "ann" })
+  lengths = runs.first_items(4).flat_map(((length, n)) => List.filled(n % 16, length.bytes))
+  sent = List.filled_by(lengths.size, i => record(1, "{i}".pad_end(lengths[i]))).join("")
+  capture = fake_file("x".repeat(sent.size))
+  uploaded = Upload { station: 1, satellite: 7, clock_offset: 0, capture }
+  add_pass(edit state, edit tx, "p", uploaded, sent)
+  while state.passes.get("p") is some(pass) and not pass.is_finished() {
+    expect is_one_window(take_turn(edit state, edit tx, "p"))
+  }
+
+  withdraw_pass(edit state, edit tx, "p", Withdrawal { by: "ann", at: tx.now, reason: "typo" })
+  while is_withdrawn_first and state.ledger.receptions.size() > 0 {
+    expect is_one_window(take_turn(edit state, edit tx, "p"))
+  }
+
+  add_correction(edit state, edit tx, "q", Upload { ..uploaded, clock_offset: 2 }, "p")
+  while state.passes.get("q") is some(pass) and not pass.is_finished() {
+    expect is_one_window(take_turn(edit state, edit tx, "q"))
+  }
+
+  expect state.ledger.receptions.count_under("q") == lengths.size
+}
+
+test "a long part of a transcript, as an earlier build saved, is replayed a window at a time" {
+  var tx = saved_state.fake_tx("", Moment.epoch()), state = State {}
+  state.stations.put(1, Station { name: "Hilltop", operator: "ann" })
+  uploaded = Upload { station: 1, satellite: 7, clock_offset: 0, capture: fake_file("") }
+  add_pass(edit state, edit tx, "p", uploaded, [])
+  withdraw_pass(edit state, edit tx, "p", Withdrawal { by: "ann", at: tx.now, reason: "typo" })
+  counts = [each(0, 4, 5, 21), 9]
+  for part, count in counts {
+    state.transcripts.put(("p", part), List.filled_by(count, i => {
+      capture.Record { stamp: 1, frame: "{part} {i}".pad_end(4_096).into_bytes() }
+    }))
+  }
+
+  add_correction(edit state, edit tx, "q", Upload { ..uploaded, clock_offset: 2 }, "p")
+  while state.passes.get("q") is some(pass) and not pass.is_finished() {
+    expect is_one_window(take_turn(edit state, edit tx, "q"))
+  }
+
+  expect state.ledger.receptions.count_under("q") == counts.sum()
+}
