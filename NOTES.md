@@ -33,7 +33,7 @@ The ticket on suspensions says that a suspended station "puts nothing more into 
 - A wrapped capture is refused even if it repeats a pass that's already saved. A Content-Encoding is read as a list, in any letter case, so one that's empty or only says `identity` is accepted.
 - If one station hears a frame at the same time in two passes, the pass that's decoded first keeps the credit, even if the other is listed first among the frame's receptions.
 - A pass lists a frame once, at the earliest time that it heard it.
-- Busy stations take turns, each of which decodes 16 KiB of capture, or withdraws or corrects 1,000 receptions. Turns are per station: more passes earn a station no more of them, but each of an operator's stations has its own.
+- Busy stations take turns, each of which decodes 16 KiB of capture, or withdraws or corrects up to 1,000 receptions, and about 16 KiB of their frames. Turns are per station: more passes earn a station no more of them, but each of an operator's stations has its own.
 - Credits count as they're decoded, before their pass is finished.
 - Stations with equal credits share a rank, and are listed by number. One with none isn't listed.
 - While a pass is `withdrawing`, the receptions that it has left are still listed, and can hold or be handed a credit. One that has no frames is `withdrawn` at once.

@@ -6,6 +6,8 @@ Amateur ground stations upload their recordings of satellite passes. The service
 
     stet build && tmp/main
 
+The scripts in slow/ compare times, and take too long for `stet test --scripts`, so run them with `stet build && slow/run.sh`.
+
 It listens on `HOST` and `PORT` (127.0.0.1:8080), and keeps its data in the folder `DATA` (data/). Once it's deployed, set `HOSTS` to the names that it answers to. Give it at least 256 MiB of memory, and 1.4 KB more for each pass that it will keep, or up to 2.4 KB if that's withdrawn. With under 384 MiB, the largest capture may get 507 once a million frames have been decoded.
 
 **Stations are taken at their word.** Anyone may join, and nothing checks a station's stamps or offset. A newcomer can download any capture, upload it with an early offset, and hold its credits until that pass is withdrawn. A steward can suspend the station, so that it can't upload again or correct the pass that was withdrawn. **But a cheat can still register another station,** under the same account or a new one.
@@ -166,7 +168,8 @@ The proofs also rest on these checks, which panic and save nothing if they fail:
 - That a refused upload, withdrawal or correction changes no pass, credit or score.
 - That the stewards are those whom `STEWARDS` names, and that a `withdrawal` or a `suspension` shows who asked, when and why.
 - That a suspension survives a crash, and can be saved on a full disk. That its 403 comes ahead of the allowance and the quota, and that it refuses nothing that adds no pass.
-- That a withdrawal is finished after crashes and disk faults, and holds up no other station. test/withdrawing.stet withdraws a 16 MiB capture as it's decoded, and kills the built server partway through that work. The tests use short frames, and long ones do hold others up (REVIEWS.md).
+- That a withdrawal is finished after crashes and disk faults, and holds up no other station. test/withdrawing.stet withdraws a 16 MiB capture as it's decoded, and kills the built server partway through that work.
+- That no turn handles more frames than a window holds, whatever their length. slow/long_frames.stet times another operator's passes meanwhile.
 - That passes which an earlier build saved can be listed by frame, withdrawn and corrected, and its stations suspended. test/older_passes.stet runs on data that such a build wrote.
 - That each station has its own quota, of captures and of bytes, which its corrections count toward. The test lowers it from a million captures and 64 GiB.
 - That a pass's download is the capture that was sent.

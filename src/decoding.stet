@@ -23,6 +23,18 @@ const decodes_at_once = 4
 // That's about as many as a window can hold.
 const forgotten_per_turn = 1_000
 
+// Returns the items whose frames start in the first `window_bytes` of them all, so that a turn
+// which withdraws or replays those takes about as long as one that decodes a window.
+fn first_window<T>(items: [T], frame_size: fn(T) -> Size) -> [T] {
+  var bytes = 0
+  for at, item in items {
+    if bytes >= window_bytes { return items[..at] }
+    bytes += frame_size(item)
+  }
+
+  items
+}
+
 // Each job is a pass's id.
 data Decodes {}
 Decodes is jobs.Queue { name = "decodes" }
@@ -289,8 +301,7 @@ fn forget_some(edit state: State, id: Str) {
   claim if (old state).is_valid() { state.is_valid() }
 
   Pass { upload, corrects, .. } = state.passes.get(id) else panic("no pass is ever removed")
-  frames =
-    state.ledger.receptions.all().under(id).limit(forgotten_per_turn).keys().map(key => key.1)
+  frames = next_to_forget(state.ledger, id)
   if corrects is none {
     part = frames.map(frame => record_of(state.ledger, id, frame, upload))
     state.transcripts.insert((id, state.transcripts.count_under(id)), part)
@@ -309,6 +320,13 @@ fn forget_some(edit state: State, id: Str) {
   }
 
   state.announce(upload.satellite)
+}
+
+fn next_to_forget(all: Ledger, pass: Str) -> List<FrameId> {
+  frames = all.receptions.all().under(pass).limit(forgotten_per_turn).keys().map(key => key.1)
+  first_window(frames, id => {
+    all.frames.read(id, frame => frame.bytes.size) else panic("a reception is saved with its frame")
+  })
 }
 
 // The record that a pass's reception was decoded from.

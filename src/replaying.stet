@@ -78,9 +78,9 @@ fn replay_part(edit state: State, edit tx: Tx, id: Str) {
   var replay = pass.replay else panic("only a correction has a source")
   if not state.is_withdrawn(replay.source) { panic("a correction's source is withdrawn") }
 
-  if state.transcripts.get((replay.source, replay.parts_done)) is some(records) {
+  if next_to_replay(state, replay) is some((records, then)) {
     hear_records(edit state, id, pass.upload, records)
-    replay.parts_done += 1
+    replay = then
   } else if state.ledger.receptions.count_under(replay.source) > 0 {
     // The next part isn't written yet, so this turn writes it.
     forget_some(edit state, replay.source)
@@ -92,6 +92,24 @@ fn replay_part(edit state: State, edit tx: Tx, id: Str) {
   state.announce(pass.upload.satellite)
   if not pass.is_finished() { add_job(edit tx, pass.upload.station, id) }
   state.passes.put(id, pass)
+}
+
+// Returns a turn's records and how far they take the replay, or none if its next part isn't
+// written. That's the whole part, unless it was saved by an earlier build, whose parts had up to 4
+// MB.
+fn next_to_replay(state: State, replay: Replay) -> (List<capture.Record>, Replay)? {
+  state.transcripts.read((replay.source, replay.parts_done), part => {
+    records = first_window(part[replay.records_done..], record => record.frame.size)
+    records_done = replay.records_done + records.size
+    (
+      copy records,
+      if records_done < part.size {
+        Replay { ..replay, records_done }
+      } else {
+        Replay { ..replay, parts_done: replay.parts_done + 1, records_done: 0 }
+      },
+    )
+  })
 }
 
 fn hear_records(edit state: State, id: Str, upload: Upload, records: [capture.Record]) {

@@ -57,7 +57,12 @@ pub type Reason = Text where not it.is_blank() and it.char_count() <= 200
 pub data Withdrawal { by: Text, at: Moment, reason: Reason }
 
 // How far a correction has got through the transcript of `source`, the upload that it goes back to.
-pub data Replay { source: Text, parts_done: Int = 0, is_done: Bool = false }
+pub data Replay {
+  source: Text,
+  parts_done: Int = 0,
+  records_done: Int = 0,  // of the part after those
+  is_done: Bool = false,
+}
 
 // One station's recording of a satellite's pass.
 pub data Pass {
@@ -181,7 +186,7 @@ pub fn State.usage_key(self, station: StationNumber, at: Moment) -> (Text, Day) 
 // source's transcript still to replay.
 fn State.takes_over_from_its_source(self, pass: Pass) -> Bool {
   pass.replay is some(replay)
-    and replay == (Replay { source: replay.source })
+    and replay == (Replay { source: replay.source, records_done: 0 })
     and @passes.get(replay.source) is some(source)
     and source.withdrawal is not none
     and pass.upload.has_recording_of(source.upload)
