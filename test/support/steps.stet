@@ -92,6 +92,11 @@ pub fn capture_of(count: Int) -> List<u8> {
   capture
 }
 
+// The same, with frames of four bytes.
+pub fn short_frames(count: Int) -> List<u8> {
+  List.filled_by(count, n => record(n, u32(n).be_bytes())).join("")
+}
+
 pub fn upload(recorder: web.Client, capture: [u8], offset: Int, satellite: Int = 7) -> Text {
   body = web.Body.bytes("application/octet-stream", capture)
   reply = recorder.post("/passes?satellite={satellite}&clock_offset_us={offset}", body)
