@@ -1,3 +1,4 @@
+import random
 import tasks
 import server/scenarios { TestClient, set_disk_fault, wait }
 import ./recorder { record }
@@ -42,5 +43,47 @@ test "an operator's many stations get no more turns than another's one" with sce
     turns = turns_over(bob, 12s)
     (bobs, anns) = (turns_of(turns, ids[..1]), turns_of(turns, ids[1..]))
     expect bobs >= 8 and (anns - bobs).abs() <= 1
+  })
+}
+
+// A pass that has `turns` of work to do. `operator` and `recorder` are positions in a scene's
+// lists.
+data Backlog { operator: Int, recorder: Int, turns: Int }
+
+// Adds up the turns that the passes of each key had, and says whether they're as even as can be.
+fn is_even<K: Key + Copy + Owned>(had: [(Backlog, Int)], key: fn(Backlog) -> K) -> Bool {
+  totals = had.group_by(((pass, _)) => key(pass)).map((_, group) => group.sum(((_, n)) => n))
+  totals.all(total => totals.all(other => total - other <= 1))
+}
+
+test "operators get equal turns, and so do each one's stations" (seed: u32) with scenarios {
+  set_time_limit(2m)
+  with_server(() => {
+    var rng = random.new(seed), recorders = List<TestClient>(), passes = List<Backlog>()
+
+    // That may be more than there are decodes at once.
+    operators = List.filled_by(rng.between(2, 5), i => sign_up("operator{i}"))
+    for operator, client in operators {
+      station_count = rng.between(1, 3)
+      for _ in 0..station_count {
+        pass_count = rng.between(1, 3)
+        turns = 18.ceil_div(station_count * pass_count)
+        passes.grow_by(pass_count, Backlog { operator, recorder: recorders.size, turns })
+        recorders.push(new_recorder(client))
+      }
+    }
+
+    set_disk_fault(:slow(1s))
+    ids = tasks.map_index(passes.size, i => {
+      send_work(recorders[passes[i].recorder], passes[i].turns, i + 1)
+    })
+
+    turns = turns_over(operators[0], 10s)
+    had = List.filled_by(passes.size, i => (passes[i], turns_of(turns, [ids[i]])))
+    expect is_even(had, pass => pass.operator)
+    for operator in 0..operators.size {
+      own = had.filter(((pass, _)) => pass.operator == operator)
+      expect own.sum(((_, n)) => n) >= 4 and is_even(own, pass => pass.recorder)
+    }
   })
 }
