@@ -10,7 +10,7 @@ The ticket on suspensions says that a suspended station "puts nothing more into 
 2. A late upload never takes my credit with a later time, and never makes a credit disappear. Only withdrawing the pass that holds it may move it later, or end it.
 3. A corrected time is my station's time plus its offset, to the microsecond, and never overflows.
 4. No frame is counted twice, even if its capture is uploaded or decoded twice. My score is the number of frames credited to me.
-5. An upload that was acknowledged gets decoded, even after a crash, unless it's withdrawn. Another station's backlog, of decoding or withdrawing, doesn't hold it up.
+5. An upload that was acknowledged gets decoded, even after a crash, unless it's withdrawn. Another operator's work doesn't hold it up, however many stations they have or however long their frames are, and nor does the backlog of another of my stations.
 6. Only my station's keys can upload as my station, and only I can make or revoke them. Only my own correction adds a pass to my station without a key.
 7. A pass is saved with exactly the bytes that my recorder sent, and so is its correction.
 8. A refused upload, withdrawal or correction changes no pass, credit or score.
@@ -33,7 +33,7 @@ The ticket on suspensions says that a suspended station "puts nothing more into 
 - A wrapped capture is refused even if it repeats a pass that's already saved. A Content-Encoding is read as a list, in any letter case, so one that's empty or only says `identity` is accepted.
 - If one station hears a frame at the same time in two passes, the pass that's decoded first keeps the credit, even if the other is listed first among the frame's receptions.
 - A pass lists a frame once, at the earliest time that it heard it.
-- Busy stations take turns, each of which decodes 16 KiB of capture, or withdraws or corrects up to 1,000 receptions, and about 16 KiB of their frames. Turns are per station: more passes earn a station no more of them, but each of an operator's stations has its own.
+- Busy operators take turns, each of which decodes 16 KiB of capture, or withdraws or corrects up to 1,000 receptions, and about 16 KiB of their frames. More stations or passes earn an operator no more of them. An operator's busy stations share those turns equally, and a station's passes share its own.
 - Credits count as they're decoded, before their pass is finished.
 - Stations with equal credits share a rank, and are listed by number. One with none isn't listed.
 - While a pass is `withdrawing`, the receptions that it has left are still listed, and can hold or be handed a credit. One that has no frames is `withdrawn` at once.

@@ -1,9 +1,9 @@
 // Decodes passes in the background, one window of a capture at a time, and undoes that for a pass
 // that's withdrawn.
 //
-// A pass that isn't finished has one job, which is saved with its upload, its withdrawal or its
-// last turn. So a restart loses none, which it would in server/work_queue. Stations take turns, so
-// neither a backlog nor one long capture holds up the others.
+// A pass that has work left waits in `State.turns`. An operator with any such pass has one job, for
+// their next turn, and operators' jobs take turns. All of that is saved with the upload, withdrawal
+// or turn that left the work, so a restart loses none, which it would in server/work_queue.
 part replaying
 
 import server/http
@@ -12,9 +12,10 @@ import server/saved_state { Tx }
 import server/store
 import ./capture
 import ./clock { Stamp }
-import ./credit { Reception, StationNumber }
+import ./credit { Reception }
 import ./ledger { FrameId, Ledger }
 import ./state { database, Pass, Replay, State, Upload, window_bytes, Withdrawal }
+import ./turns { Line }
 
 expect window_bytes >= capture.lookahead_bytes  // so a record never reaches past the next window
 
@@ -35,18 +36,13 @@ fn first_window<T>(items: [T], frame_size: fn(T) -> Size) -> [T] {
   items
 }
 
-// Each job is a pass's id.
-data Decodes {}
-Decodes is jobs.Queue { name = "decodes" }
+// Each job is the id of the pass whose turn it is.
+data NextTurns {}
+NextTurns is jobs.Queue { name = "turns" }
 
 pub fn add_worker(edit router: http.Router<Text>) {
-  options = jobs.Options {
-    give_up: :not_ever,
-    max_concurrent: decodes_at_once,
-    max_concurrent_per_owner: 1,
-  }
-
-  router.background(() => Decodes {}.run(database, :exact, decode_next, save_turn, options))
+  options = jobs.Options { give_up: :not_ever, max_concurrent: decodes_at_once }
+  router.background(() => NextTurns {}.run(database, :exact, decode_next, save_turn, options))
 }
 
 // Saves a new pass, along with the work of decoding its capture's bytes.
@@ -56,7 +52,7 @@ pub fn add_pass(edit state: State, edit tx: Tx, id: Str, take upload: Upload, by
   claim state.has_one_more_pass(old state, old upload, (old tx).now)
   claim holds_windows(state, id, bytes, 0, bytes.size)
   claim if (old state).is_valid() { state.is_valid() }
-  claim (add_job(id: id) called) == (bytes.size > 0)
+  claim (line_up(id: id) called) == (bytes.size > 0)
 
   spec before = state.undecoded
   for index in 0..bytes.size.ceil_div(window_bytes) {
@@ -71,9 +67,8 @@ pub fn add_pass(edit state: State, edit tx: Tx, id: Str, take upload: Upload, by
     state.undecoded.insert((id, start), bytes[start..].first_items(window_bytes))
   }
 
-  pass = Pass { upload, uploaded_at: tx.now }
-  if not pass.is_decoded() { add_job(edit tx, pass.upload.station, id) }
-  state.passes.insert(id, pass)
+  state.passes.insert(id, Pass { upload, uploaded_at: tx.now })
+  if bytes.size > 0 { line_up(edit state, edit tx, id) }
 }
 
 // The pass's windows that start in `first..end` are saved, and are those parts of `bytes`.
@@ -86,10 +81,21 @@ spec fn holds_windows(state: State, id: Text, bytes: [u8], first: Size, end: Int
   }
 }
 
-inline fn add_job(edit tx: Tx, station: StationNumber, id: Str) {
-  claim jobs.Queue.add called
+// Has a pass wait for its turn, which is now if its operator had no other work.
+pub inline fn line_up(edit state: State, edit tx: Tx, id: Str) {
+  line = line_of(state, id)
+  has_job = state.turns.is_busy(line.operator)
+  state.turns.join(id, line)
+  if not has_job { add_job(edit state, edit tx, line.operator) }
+}
 
-  Decodes {}.add(edit tx, "{station}", id)
+fn line_of(state: State, id: Str) -> Line {
+  station = state.passes.read(id, pass => pass.upload.station) else panic("no pass is ever removed")
+  Line { operator: state.operator_of(station), station }
+}
+
+inline fn add_job(edit state: State, edit tx: Tx, operator: Str) {
+  if state.turns.give_next(operator) is some(id) { NextTurns {}.add(edit tx, operator, id) }
 }
 
 data Heard { id: FrameId, bytes: List<u8>, reception: Reception }
@@ -116,12 +122,27 @@ fn save_turn(edit state: State, edit tx: Tx, id: Text, window: Window?) {
   claim state.counts_its_passes(old state) and identical(state.stations, (old state).stations)
 
   // It may have been withdrawn while its window was being decoded.
-  if state.is_withdrawn(id) { return forget_receptions(edit state, edit tx, id) }
-  if state.passes.read(id, pass => pass.is_replaying()) == some(true) {
-    return replay_part(edit state, edit tx, id)
+  if state.is_withdrawn(id) {
+    forget_some(edit state, id)
+  } else if state.passes.read(id, pass => pass.is_replaying()) == some(true) {
+    replay_part(edit state, id)
+  } else {
+    save_window(edit state, id, window else panic("a pass with a job has a window left"))
   }
 
-  save_window(edit state, edit tx, id, window else panic("a pass with a job has a window left"))
+  end_turn(edit state, edit tx, id)
+}
+
+inline fn end_turn(edit state: State, edit tx: Tx, id: Str) {
+  line = line_of(state, id)
+  if has_work_left(state, id) { state.turns.join(id, line) } else { state.turns.leave(id) }
+  add_job(edit state, edit tx, line.operator)
+}
+
+fn has_work_left(state: State, id: Str) -> Bool {
+  pass = state.passes.get(id) else panic("no pass is ever removed")
+  if pass.withdrawal is none { return not pass.is_finished() }
+  state.ledger.receptions.count_under(id) > 0
 }
 
 // A pass's next window, and the one after it, where its last record may end.
@@ -218,20 +239,18 @@ spec fn only_adds(after: Ledger, before: Ledger, found: [Heard]) -> Bool {
   }
 }
 
-fn save_window(edit state: State, edit tx: Tx, id: Text, window: Window) {
+fn save_window(edit state: State, id: Text, window: Window) {
   // Every reception in the window is recorded, and nothing else is.
   claim every heard in window.heard { state.ledger.has_recorded(heard.id, heard.reception) }
   claim only_adds(state.ledger, (old state).ledger, window.heard)
   claim if (old state).is_valid() { state.is_valid() }
   claim state.counts_its_passes(old state) and identical(state.stations, (old state).stations)
 
-  // The pass moves on by just this window, and gets another job unless that was its last.
+  // The pass moves on by just this window.
   claim state.passes.row(id) is some(saved)
     and (old state).undecoded.row((id, window.pass.decoded_bytes)) is some(bytes)
     and saved.decoded_bytes == window.pass.decoded_bytes + bytes.size
     and saved.damaged_records == window.pass.damaged_records + window.damaged
-  claim (add_job(id: id) called)
-    == (state.passes.row(id)?.decoded_bytes != some(window.pass.upload.capture.blob.size))
 
   var pass = state.passes.get(id) else panic("no pass is ever removed")
   if id != window.id or pass != window.pass { panic("only a pass's own job changes it") }
@@ -251,8 +270,6 @@ fn save_window(edit state: State, edit tx: Tx, id: Text, window: Window) {
   state.undecoded.remove(key)
   pass.damaged_records += window.damaged
   state.announce(pass.upload.satellite)
-
-  if not pass.is_decoded() { add_job(edit tx, pass.upload.station, id) }
   state.passes.put(id, pass)
 }
 
@@ -260,17 +277,15 @@ fn save_window(edit state: State, edit tx: Tx, id: Text, window: Window) {
 pub fn withdraw_pass(edit state: State, edit tx: Tx, id: Str, take withdrawal: Withdrawal) {
   claim (old state).passes.row(id) is some(was)
     and state.passes.row(id) == some(Pass { ..was, withdrawal: old withdrawal })
-    and (add_job(id: id) called) == was.is_finished()
+  claim line_up(id: id) called
   claim state.passes.differs_only_at((old state).passes, id)
   claim if (old state).is_valid() { state.is_valid() }
 
   var pass = state.passes.get(id) else panic("no pass is ever removed")
-
-  // One that's decoding has its job already.
-  if pass.is_finished() { add_job(edit tx, pass.upload.station, id) }
   pass.withdrawal = withdrawal
   state.announce(pass.upload.satellite)
   state.passes.put(id, pass)
+  line_up(edit state, edit tx, id)
 }
 
 // Nothing differs but receptions of this pass that have gone, and frames whose credits it held.
@@ -283,15 +298,6 @@ spec fn only_forgets(after: Ledger, before: Ledger, pass: Str) -> Bool {
       after.frames.row(id) == before.frames.row(id)
         or (before.frames.row(id) is some(frame) and frame.credit.pass == pass)
     }
-}
-
-// One turn of a withdrawn pass's job.
-fn forget_receptions(edit state: State, edit tx: Tx, id: Str) {
-  claim (add_job(id: id) called) == (state.ledger.receptions.count_in(:under(id)) > 0)
-
-  forget_some(edit state, id)
-  station = state.passes.get(id)?.upload.station else panic("no pass is ever removed")
-  if state.ledger.receptions.count_under(id) > 0 { add_job(edit tx, station, id) }
 }
 
 // Moves some of a withdrawn pass's receptions out of the ledger, and into its transcript. One

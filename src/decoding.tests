@@ -98,9 +98,14 @@ fn frames_by_station(operator: TestClient, stations: Size) -> List<Int> {
 const window_frames = 17
 
 test "with more busy stations than decodes at once, each gets a window in turn" with scenarios {
+  set_time_limit(2m)
+  are_all_anns = each(false, true)
   with_server(() => {
     ann = sign_up("ann")
-    busy = List.filled_by(2 * decodes_at_once + 1, _ => new_recorder(ann))
+    busy = List.filled_by(2 * decodes_at_once + 1, i => {
+      new_recorder(if are_all_anns { ann } else { sign_up("operator{i}") })
+    })
+
     quiet = new_recorder(ann)
     set_disk_fault(:slow(100ms))
 
@@ -116,7 +121,7 @@ test "with more busy stations than decodes at once, each gets a window in turn" 
     when_decoded = frames_by_station(ann, busy.size + 1)
     for i in 0..busy.size { expect when_decoded[i] - at_upload[i] <= 2 * window_frames }
 
-    wait(3s)
+    wait(if are_all_anns { 8s } else { 3s })  // One operator has one turn at a time.
     later = frames_by_station(ann, busy.size + 1)
     gains = List.filled_by(busy.size, i => later[i] - when_decoded[i])
     expect gains.all(gain => gain >= 4 * window_frames)
@@ -141,7 +146,7 @@ fn decode_from(state: State) -> Window {
 test "a window's bytes are dropped once it has been decoded" {
   var tx = saved_state.fake_tx("", Moment.epoch()), state = state_with_a_pass(edit tx)
   for left in [1, 0] {
-    save_window(edit state, edit tx, "p", decode_from(state))
+    save_window(edit state, "p", decode_from(state))
     expect state.undecoded.size() == left
   }
 }
@@ -149,11 +154,11 @@ test "a window's bytes are dropped once it has been decoded" {
 test "a window that's saved twice can't make its pass skip the next" {
   var tx = saved_state.fake_tx("", Moment.epoch()), state = state_with_a_pass(edit tx)
   window = decode_from(state)
-  save_window(edit state, edit tx, "p", window)
+  save_window(edit state, "p", window)
   sim.allow_panics(1)
   expect tasks.isolated(() => {
-    var again = copy state, other_tx = saved_state.fake_tx("", Moment.epoch())
-    save_window(edit again, edit other_tx, "p", window)
+    var again = copy state
+    save_window(edit again, "p", window)
   }) fails tasks.StopReport { .. }
 }
 

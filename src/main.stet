@@ -51,6 +51,7 @@ fn add_routes(edit router: http.Router<Text>) {
   corrections.add_routes(edit router)
   leaderboard.add_routes(edit router)
   decoding.add_worker(edit router)
+  upgrading.add_worker(edit router)
   router.health("/healthz", () => true)
 }
 

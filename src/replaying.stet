@@ -11,7 +11,7 @@ pub fn add_correction(edit state: State, edit tx: Tx, id: Str, upload: Upload, c
   claim (old state).passes.row(id) is none and state.passes.differs_only_at((old state).passes, id)
   claim state.has_one_more_pass(old state, upload, (old tx).now)
   claim if (old state).is_valid() { state.is_valid() }
-  claim add_job(id: id) called
+  claim line_up(id: id) called
 
   source_id = state.source_of(corrects)
   source = state.passes.get(source_id) else panic("no pass is ever removed")
@@ -30,7 +30,7 @@ pub fn add_correction(edit state: State, edit tx: Tx, id: Str, upload: Upload, c
   })
 
   copy_windows(edit state, source_id, id)
-  add_job(edit tx, upload.station, id)
+  line_up(edit state, edit tx, id)
 }
 
 fn copy_windows(edit state: State, source: Str, id: Str) {
@@ -60,11 +60,10 @@ fn copy_windows(edit state: State, source: Str, id: Str) {
   }
 }
 
-// One turn of a correction's job, until it has caught up with its source.
-fn replay_part(edit state: State, edit tx: Tx, id: Str) {
-  // It gets another job unless it's finished, which it isn't while its source has more to give.
+// One turn of a correction, until it has caught up with its source.
+fn replay_part(edit state: State, id: Str) {
+  // It isn't done while its source has more to give.
   claim state.passes.row(id) is some(saved)
-    and (add_job(id: id) called) == not saved.is_finished()
     and saved.replay is some(now)
     and if now.is_done and (old state).passes.row(id)?.replay?.is_done == some(false) {
       state.transcripts.row((now.source, now.parts_done)) is none
@@ -90,7 +89,6 @@ fn replay_part(edit state: State, edit tx: Tx, id: Str) {
 
   pass.replay = replay
   state.announce(pass.upload.satellite)
-  if not pass.is_finished() { add_job(edit tx, pass.upload.station, id) }
   state.passes.put(id, pass)
 }
 

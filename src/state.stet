@@ -9,6 +9,7 @@ import ./clock { Offset }
 import ./credit { StationNumber }
 import ./ledger { FrameId, Ledger, Satellite }
 import ./stewards { Stewards }
+import ./turns { Turns }
 
 pub type StationName = Text where not it.is_blank() and it.char_count() <= 80
 
@@ -123,6 +124,7 @@ pub type State {
   pub stations: store.Table<StationNumber, Station, store.InMemory, StationIndexes> = store.Table(),
   pub passes: store.Table<Text, Pass, store.InMemory, PassIndexes> = store.Table(),
   pub ledger: Ledger = Ledger.new(),
+  pub turns: Turns = Turns.new(),
 
   // The windows of each capture that are still to be decoded, by pass and first byte. The pass's
   // attachment is the copy that's kept.
@@ -144,6 +146,10 @@ pub State is store.Tables
 
 pub fn State.station_name(self, number: StationNumber) -> Text {
   @stations.get(number)?.name else panic("no station is ever removed")
+}
+
+pub fn State.operator_of(self, number: StationNumber) -> Text {
+  @stations.get(number)?.operator else panic("no station is ever removed")
 }
 
 pub fn State.is_suspended(self, number: StationNumber) -> Bool {
@@ -330,7 +336,8 @@ pub State is saved_state.Stored {
   // A `keeps_rule` is proved for every route and job, as well as checked at each change.
   fn rules(before: State, after: State, edit tx: Tx) {
     // A new table won't compile until it's listed here.
-    State { stations, passes, ledger: _, undecoded, transcripts, revisions: _, usage } = after
+    State { stations, passes, ledger: _, turns: _, undecoded, transcripts, revisions: _, usage } =
+      after
 
     // These two let a withdrawn pass give up its own credits and receptions.
     only_improves = after.ledger.credits_only_improve(before.ledger, id => after.is_withdrawn(id))

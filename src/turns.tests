@@ -33,6 +33,12 @@ fn turns_of(turns: Map<Text, Int>, passes: [Text]) -> Int {
   passes.sum(id => turns.get(id) else panic("it was listed"))
 }
 
+// Operators' turns run side by side. One that just misses a sync of the disk waits for the next, so
+// an operator may get as few as half of another's, whatever stations they have.
+fn are_fair(by_operator: [Int]) -> Bool {
+  by_operator.all(turns => by_operator.all(other => turns <= 2 * other + 1))
+}
+
 test "an operator's many stations get no more turns than another's one" with scenarios {
   with_server(() => {
     (ann, bob) = (sign_up("ann"), sign_up("bob"))
@@ -42,7 +48,7 @@ test "an operator's many stations get no more turns than another's one" with sce
 
     turns = turns_over(bob, 12s)
     (bobs, anns) = (turns_of(turns, ids[..1]), turns_of(turns, ids[1..]))
-    expect bobs >= 8 and (anns - bobs).abs() <= 1
+    expect bobs >= 5 and are_fair([anns, bobs])
   })
 }
 
@@ -50,13 +56,15 @@ test "an operator's many stations get no more turns than another's one" with sce
 // lists.
 data Backlog { operator: Int, recorder: Int, turns: Int }
 
-// Adds up the turns that the passes of each key had, and says whether they're as even as can be.
-fn is_even<K: Key + Copy + Owned>(had: [(Backlog, Int)], key: fn(Backlog) -> K) -> Bool {
-  totals = had.group_by(((pass, _)) => key(pass)).map((_, group) => group.sum(((_, n)) => n))
-  totals.all(total => totals.all(other => total - other <= 1))
+// Adds up the turns that the passes of each key had.
+fn totals_by<K: Key + Copy + Owned>(had: [(Backlog, Int)], key: fn(Backlog) -> K) -> List<Int> {
+  had.group_by(((pass, _)) => key(pass)).map((_, group) => group.sum(((_, n)) => n))
 }
 
-test "operators get equal turns, and so do each one's stations" (seed: u32) with scenarios {
+fn are_even(totals: [Int]) -> Bool { totals.all(total => totals.all(other => total - other <= 1)) }
+
+test "operators take turns, and each one's stations share theirs equally" (seed: u32)
+    with scenarios {
   set_time_limit(2m)
   with_server(() => {
     var rng = random.new(seed), recorders = List<TestClient>(), passes = List<Backlog>()
@@ -64,7 +72,7 @@ test "operators get equal turns, and so do each one's stations" (seed: u32) with
     // That may be more than there are decodes at once.
     operators = List.filled_by(rng.between(2, 5), i => sign_up("operator{i}"))
     for operator, client in operators {
-      station_count = rng.between(1, 3)
+      station_count = [1, 2, 6][rng.below(3)]
       for _ in 0..station_count {
         pass_count = rng.between(1, 3)
         turns = 18.ceil_div(station_count * pass_count)
@@ -80,10 +88,28 @@ test "operators get equal turns, and so do each one's stations" (seed: u32) with
 
     turns = turns_over(operators[0], 10s)
     had = List.filled_by(passes.size, i => (passes[i], turns_of(turns, [ids[i]])))
-    expect is_even(had, pass => pass.operator)
+    expect are_fair(totals_by(had, pass => pass.operator))
     for operator in 0..operators.size {
       own = had.filter(((pass, _)) => pass.operator == operator)
-      expect own.sum(((_, n)) => n) >= 4 and is_even(own, pass => pass.recorder)
+      expect own.sum(((_, n)) => n) >= 4 and are_even(totals_by(own, pass => pass.recorder))
     }
+  })
+}
+
+test "an operator's work goes on, and takes in a new pass, after the clock is set back"
+    with scenarios {
+  with_server(() => {
+    ann = sign_up("ann")
+    recorder = new_recorder(ann)
+    set_disk_fault(:slow(1s))
+    first = send_work(recorder, 6, 1)
+    is_killed = each(false, true)
+    if is_killed { scenarios.kill() }
+    scenarios.move_clock(-48h)
+    set_disk_fault(:ok)
+    if is_killed { scenarios.start([]) }
+    second = send_work(recorder, 1, 2)
+    wait(30s)
+    expect scenes.is_decoded(ann, first) and scenes.is_decoded(ann, second)
   })
 }
