@@ -42,7 +42,7 @@ NextTurns is jobs.Queue { name = "turns" }
 
 pub fn add_worker(edit router: http.Router<Text>) {
   options = jobs.Options { give_up: :not_ever, max_concurrent: decodes_at_once }
-  router.background(() => NextTurns {}.run(database, :exact, decode_next, save_turn, options))
+  router.background(() => NextTurns {}.run(database, :exact, begin_turn, save_turn, options))
 }
 
 // Saves a new pass, along with the work of decoding its capture's bytes.
@@ -110,13 +110,24 @@ spec fn Heard.is_from(self, pass: Str, upload: Upload) -> Bool {
 type Window { id: Text, pass: Pass, heard: List<Heard>, damaged: Size }
   claim every heard in @heard { heard.is_from(@id, @pass.upload) }
 
-// Returns none if the pass's next turn isn't to decode a window.
-fn decode_next(job: jobs.Job<Text>) -> Window? {
+// A turn that's taken has no window if it's to withdraw or replay.
+type Turn = taken(Window?) | missed
+
+// A pass whose turn has failed misses it, and tries again at its next. Retrying the job instead
+// would hold up all of its operator's other passes.
+fn begin_turn(job: jobs.Job<Text>) -> Turn {
+  if job.earlier_tries > 0 { return :missed }
+
   next = store.read_state(database.state(), state => next_window(state, job.value))
-  decode_window(job.value, try next)
+  :taken(next.map(found => decode_window(job.value, found)))
 }
 
-fn save_turn(edit state: State, edit tx: Tx, id: Text, window: Window?) {
+fn save_turn(edit state: State, edit tx: Tx, id: Text, turn: Turn) {
+  if turn is :taken(window) { advance(edit state, id, window) }
+  end_turn(edit state, edit tx, id)
+}
+
+fn advance(edit state: State, id: Text, window: Window?) {
   // These split up the proof that every turn keeps `State.rules`.
   claim if (old state).is_valid() { state.is_valid() }
   claim state.counts_its_passes(old state) and identical(state.stations, (old state).stations)
@@ -129,8 +140,6 @@ fn save_turn(edit state: State, edit tx: Tx, id: Text, window: Window?) {
   } else {
     save_window(edit state, id, window else panic("a pass with a job has a window left"))
   }
-
-  end_turn(edit state, edit tx, id)
 }
 
 inline fn end_turn(edit state: State, edit tx: Tx, id: Str) {

@@ -1,12 +1,20 @@
+import error
+import settings
 import sim
+import system { FakeDisk }
 import tasks
 import server/attachments { fake_file }
+import server/rules
+import server/saved_state_disk
 import server/scenarios { TestClient, anonymous, consistently, kill, set_disk_fault, start, wait }
+import ./allowance { Allowance }
 import ./recorder { record, recording }
 import ./scenes {
   is_decoded, new_recorder, scores, settle, sign_up, status_of, upload, with_server, withdraw,
 }
 import ./state { Station }
+import ./stewards { Stewards }
+import ./uploads
 
 // Frames of about 1,000 bytes that all differ, so sixteen or so fill a window.
 fn long_capture(frames: Int, name: Str = "") -> List<u8> {
@@ -206,7 +214,7 @@ test "a window that was decoded before its pass was withdrawn isn't saved" {
     reason: "typo",
   })
 
-  save_turn(edit state, edit tx, "p", window)
+  advance(edit state, "p", window)
   expect window.heard.size == 1 and state.ledger.frames.size() == 0
 }
 
@@ -223,7 +231,7 @@ test "a withdrawn pass keeps what it heard as it was stamped, and the windows th
   }
 
   add_pass(edit state, edit tx, "p", uploaded, sent)
-  save_turn(edit state, edit tx, "p", decode_from(state))
+  advance(edit state, "p", decode_from(state))
   withdraw_pass(edit state, edit tx, "p", Withdrawal {
     by: "ann",
     at: Moment.epoch(),
@@ -231,7 +239,7 @@ test "a withdrawn pass keeps what it heard as it was stamped, and the windows th
   })
 
   expect next_window(state, "p") is none
-  save_turn(edit state, edit tx, "p", none)
+  advance(edit state, "p", none)
   expect state.transcripts.get(("p", 0)) == some([capture.Record { stamp: 5, frame: ['a'] }])
   expect state.undecoded.all().keys() == [("p", window_bytes)]
 }
@@ -310,7 +318,7 @@ test "a correction that's ahead of its source's withdrawal takes that work on" {
   }
 
   add_pass(edit state, edit tx, "p", uploaded, sent)
-  save_turn(edit state, edit tx, "p", decode_from(state))
+  advance(edit state, "p", decode_from(state))
   withdraw_pass(edit state, edit tx, "p", Withdrawal {
     by: "ann",
     at: Moment.epoch(),
@@ -319,7 +327,7 @@ test "a correction that's ahead of its source's withdrawal takes that work on" {
 
   add_correction(edit state, edit tx, "q", Upload { ..uploaded, clock_offset: 2 }, "p")
 
-  for _ in 0..3 { save_turn(edit state, edit tx, "q", none) }
+  for _ in 0..3 { advance(edit state, "q", none) }
   expect state.passes.get("q") is some(pass) and pass.is_finished()
   expect state.ledger.receptions.all().values() == [Reception { at: 7, station: 1, pass: "q" }]
 }
@@ -345,9 +353,9 @@ test "a pass that was saved before its station was suspended is still decoded" w
 }
 
 // Takes one turn of a pass, and returns the sizes of the frames whose receptions that changed.
-fn take_turn(edit state: State, edit tx: Tx, id: Str) -> List<Size> {
+fn take_turn(edit state: State, id: Str) -> List<Size> {
   before = copy state.ledger
-  save_turn(edit state, edit tx, id, next_window(state, id).map(next => decode_window(id, next)))
+  advance(edit state, id, next_window(state, id).map(next => decode_window(id, next)))
   var sizes = List<Size>()
   _ = state.ledger.receptions.all_changes(before.receptions, ((_, frame), _, _) => {
     saved = before.frames.get(frame) else state.ledger.frames.get(frame) else panic("it was heard")
@@ -381,17 +389,17 @@ test "no turn handles more frames than a window holds, whatever their length" (
   uploaded = Upload { station: 1, satellite: 7, clock_offset: 0, capture }
   add_pass(edit state, edit tx, "p", uploaded, sent)
   while state.passes.get("p") is some(pass) and not pass.is_finished() {
-    expect is_one_window(take_turn(edit state, edit tx, "p"))
+    expect is_one_window(take_turn(edit state, "p"))
   }
 
   withdraw_pass(edit state, edit tx, "p", Withdrawal { by: "ann", at: tx.now, reason: "typo" })
   while is_withdrawn_first and state.ledger.receptions.size() > 0 {
-    expect is_one_window(take_turn(edit state, edit tx, "p"))
+    expect is_one_window(take_turn(edit state, "p"))
   }
 
   add_correction(edit state, edit tx, "q", Upload { ..uploaded, clock_offset: 2 }, "p")
   while state.passes.get("q") is some(pass) and not pass.is_finished() {
-    expect is_one_window(take_turn(edit state, edit tx, "q"))
+    expect is_one_window(take_turn(edit state, "q"))
   }
 
   expect state.ledger.receptions.count_under("q") == lengths.size
@@ -412,8 +420,43 @@ test "a long part of a transcript, as an earlier build saved, is replayed a wind
 
   add_correction(edit state, edit tx, "q", Upload { ..uploaded, clock_offset: 2 }, "p")
   while state.passes.get("q") is some(pass) and not pass.is_finished() {
-    expect is_one_window(take_turn(edit state, edit tx, "q"))
+    expect is_one_window(take_turn(edit state, "q"))
   }
 
   expect state.ledger.receptions.count_under("q") == counts.sum()
+}
+
+test "a pass whose turns fail doesn't stop its operator's others, and is finished once they work"
+    with Fs, Disk, FileInfo, FileControl = FakeDisk.new() {
+  with settings.Given = settings.give(Allowance { passes: 2, bytes: 1 << 20 }),
+      settings.Given = settings.give(Stewards { ids: [] }),
+      saved_state.Store = saved_state_disk.open_in(database, "data") {
+    database.change(rules.no_caller(), (state, tx) => {
+      state.stations.put(1, Station { name: "Hilltop", operator: tx.user_id })
+      for id in ["bad", "good"] {
+        sent = id.repeat(window_bytes)
+        uploaded = Upload { station: 1, satellite: 7, clock_offset: 0, capture: fake_file(sent) }
+        uploads.spend_allowance(edit state, uploaded, tx.now)
+        add_pass(edit state, edit tx, id, uploaded, sent)
+      }
+    })
+
+    mended_at = Clock.now() + 1m
+    tasks.cancel_when(
+      () => {
+        _ = tasks.sleep(50s)
+        expect database.state().turns.places.all().keys() == ["bad"]
+        _ = tasks.sleep(15s)
+        expect database.state().passes.all().values().all(pass => pass.is_decoded())
+      },
+      () => NextTurns {}.run(database, :exact, job => {
+        turn = begin_turn(job)
+        if job.value == "bad" and turn is :taken(_) and Clock.now() < mended_at {
+          fail error.unavailable("its window can't be read")
+        }
+
+        turn
+      }, save_turn),
+    )
+  }
 }
