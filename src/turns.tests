@@ -52,6 +52,29 @@ test "an operator's many stations get no more turns than another's one" with sce
   })
 }
 
+test "a cheat's backlog doesn't stall a steward's withdrawal, and is still decoded" with scenarios {
+  (station_count, is_decoded_first) = (each(1, 4), each(true, false))
+  with_server(() => {
+    (sue, _) = scenes.appoint_stewards()
+    ann = sign_up("ann")
+    recorders = List.filled_by(station_count, _ => new_recorder(ann))
+    if not is_decoded_first { set_disk_fault(:slow(1s)) }
+    copied = send_work(recorders[0], 12, 1)
+    if is_decoded_first { scenes.settle(ann) } else { wait(3s) }
+
+    set_disk_fault(:slow(1s))
+    backlog = tasks.map_index(20, i => send_work(recorders[i % station_count], 2, i + 2))
+    expect scenes.suspend(sue, 1).status() == 200
+    reply = scenes.withdraw(sue, copied)
+    needed = reply.int_at("frames") / frames_per_turn
+    expect needed >= 3
+
+    // A turn takes a second.
+    turns = turns_over(sue, 2s * needed + 1s)
+    expect scenes.status_of(sue, copied) == "withdrawn" and turns_of(turns, backlog) >= needed - 1
+  })
+}
+
 // A pass that has `turns` of work to do. `operator` and `recorder` are positions in a scene's
 // lists.
 data Backlog { operator: Int, recorder: Int, turns: Int }
