@@ -1,4 +1,4 @@
-import random
+import random { Rng }
 import tasks
 import server/scenarios { TestClient, set_disk_fault, wait }
 import ./recorder { record }
@@ -77,7 +77,7 @@ test "a cheat's backlog doesn't stall a steward's withdrawal, and is still decod
 
 // A pass that has `turns` of work to do. `operator` and `recorder` are positions in a scene's
 // lists.
-data Backlog { operator: Int, recorder: Int, turns: Int }
+data Backlog { operator: Int, recorder: Int, is_withdrawn: Bool, turns: Int }
 
 // Adds up the turns that the passes of each key had.
 fn totals_by<K: Key + Copy + Owned>(had: [(Backlog, Int)], key: fn(Backlog) -> K) -> List<Int> {
@@ -86,8 +86,26 @@ fn totals_by<K: Key + Copy + Owned>(had: [(Backlog, Int)], key: fn(Backlog) -> K
 
 fn are_even(totals: [Int]) -> Bool { totals.all(total => totals.all(other => total - other <= 1)) }
 
-test "operators take turns, and each one's stations share theirs equally" (seed: u32)
-    with scenarios {
+// An operator's decoding, withdrawals or both, each from some of these recorders. There's enough to
+// keep them all busy for 18 turns.
+fn draw_backlog(edit rng: Rng, operator: Int, first_recorder: Int, count: Int) -> List<Backlog> {
+  kinds: List<Bool> = if rng.chance(0.5) { [false, true] } else { [rng.chance(0.5)] }
+  var passes = List<Backlog>()
+  for is_withdrawn in kinds {
+    station_count = if rng.chance(0.5) { count } else { rng.between(1, count) }
+    for recorder in first_recorder..first_recorder + station_count {
+      pass_count = rng.between(1, 3)
+      turns = 18.ceil_div(kinds.size * station_count * pass_count)
+      passes.grow_by(pass_count, Backlog { operator, recorder, is_withdrawn, turns })
+    }
+  }
+
+  passes
+}
+
+test "turns are shared among operators, then their kinds of work, and then their stations" (
+  seed: u32,
+) with scenarios {
   set_time_limit(2m)
   with_server(() => {
     var rng = random.new(seed), recorders = List<TestClient>(), passes = List<Backlog>()
@@ -96,25 +114,33 @@ test "operators take turns, and each one's stations share theirs equally" (seed:
     operators = List.filled_by(rng.between(2, 5), i => sign_up("operator{i}"))
     for operator, client in operators {
       station_count = [1, 2, 6][rng.below(3)]
-      for _ in 0..station_count {
-        pass_count = rng.between(1, 3)
-        turns = 18.ceil_div(station_count * pass_count)
-        passes.grow_by(pass_count, Backlog { operator, recorder: recorders.size, turns })
-        recorders.push(new_recorder(client))
-      }
+      passes.append(draw_backlog(edit rng, operator, recorders.size, station_count))
+      for _ in 0..station_count { recorders.push(new_recorder(client)) }
     }
 
+    decoded_first = List.filled_by(passes.size, i => {
+      Backlog { recorder, is_withdrawn, turns, .. } = passes[i]
+      if is_withdrawn { some(send_work(recorders[recorder], turns, i + 1)) } else { none }
+    })
+
+    scenes.settle(operators[0])
     set_disk_fault(:slow(1s))
-    ids = tasks.map_index(passes.size, i => {
-      send_work(recorders[passes[i].recorder], passes[i].turns, i + 1)
+    ids = tasks.map_index(passes.size, i => match decoded_first[i] {
+      some(id) => {
+        wait(3s)  // An upload takes that much longer to save.
+        scenes.withdraw(operators[passes[i].operator], id).text_at("id")
+      }
+      none => send_work(recorders[passes[i].recorder], passes[i].turns, i + 1)
     })
 
     turns = turns_over(operators[0], 10s)
     had = List.filled_by(passes.size, i => (passes[i], turns_of(turns, [ids[i]])))
     expect are_fair(totals_by(had, pass => pass.operator))
-    for operator in 0..operators.size {
-      own = had.filter(((pass, _)) => pass.operator == operator)
-      expect own.sum(((_, n)) => n) >= 4 and are_even(totals_by(own, pass => pass.recorder))
+    for _, own in had.group_by(((pass, _)) => pass.operator) {
+      expect own.sum(((_, n)) => n) >= 4 and are_even(totals_by(own, pass => pass.is_withdrawn))
+      for _, same_kind in own.group_by(((pass, _)) => pass.is_withdrawn) {
+        expect are_even(totals_by(same_kind, pass => pass.recorder))
+      }
     }
   })
 }
