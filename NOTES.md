@@ -33,7 +33,7 @@ The ticket on suspensions says that a suspended station "puts nothing more into 
 - A wrapped capture is refused even if it repeats a pass that's already saved. A Content-Encoding is read as a list, in any letter case, so one that's empty or only says `identity` is accepted.
 - If one station hears a frame at the same time in two passes, the pass that's decoded first keeps the credit, even if the other is listed first among the frame's receptions.
 - A pass lists a frame once, at the earliest time that it heard it.
-- Busy operators take turns, each of which decodes 16 KiB of capture, or withdraws or corrects up to 1,000 receptions, and about 16 KiB of their frames. More stations or passes earn an operator no more of them. An operator's busy stations share those turns equally, and a station's passes share its own.
+- Busy operators take turns, each of which decodes 16 KiB of capture, or withdraws or corrects up to 1,000 receptions, and about 16 KiB of their frames. More stations or passes earn an operator no more of them. While an operator has both kinds of work, every other one of their turns goes to withdrawing, and the rest to decoding, which includes corrections. The stations that have work of one kind share its turns equally, and a station's passes share its own. On a slow disk, one operator may get up to twice another's turns.
 - A pass whose turn fails, as when the disk can't be read, misses that turn, which costs its operator about a second. It's tried again at each of its later turns.
 - Credits count as they're decoded, before their pass is finished.
 - Stations with equal credits share a rank, and are listed by number. One with none isn't listed.

@@ -56,7 +56,7 @@ The lists of passes, frames and receptions, and the leaderboard, take `limit` (5
 
 ## Withdrawing and correcting
 
-A withdrawn pass stops being decoded, and gives up its receptions in the background, in its station's turns. Each credit that it held goes to the frame's first remaining reception, and a frame that has none leaves the pool until it's heard again. The pass stays listed, and its capture still downloads. Its `withdrawal`, which is null for other passes, has `by`, `at` and `reason`. A reason has up to 200 characters, and can't be blank. An upload that repeats a withdrawn pass gets 200 and the latest matching pass's id, and brings nothing back.
+A withdrawn pass stops being decoded, and gives up its receptions in the background. Its operator's withdrawals get as many turns as all of their decoding does, so a backlog doesn't stall it. Each credit that it held goes to the frame's first remaining reception, and a frame that has none leaves the pool until it's heard again. The pass stays listed, and its capture still downloads. Its `withdrawal`, which is null for other passes, has `by`, `at` and `reason`. A reason has up to 200 characters, and can't be blank. An upload that repeats a withdrawn pass gets 200 and the latest matching pass's id, and brings nothing back.
 
 A correction's new pass shows the old one's id as `corrects`, which is otherwise null. It counts toward the daily allowance and the station's quota, and if it's refused, the old pass stays as it was. A withdrawal uses neither, and refunds neither. If a pass with no `withdrawal` already has that station, satellite, offset and capture, none is added, and the old one is withdrawn unless it's that very pass. To undo a withdrawal, correct the pass to the offset that it had.
 

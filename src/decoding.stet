@@ -15,7 +15,7 @@ import ./clock { Stamp }
 import ./credit { Reception }
 import ./ledger { FrameId, Ledger }
 import ./state { database, Pass, Replay, State, Upload, window_bytes, Withdrawal }
-import ./turns { Line }
+import ./turns { Line, Work }
 
 expect window_bytes >= capture.lookahead_bytes  // so a record never reaches past the next window
 
@@ -91,7 +91,8 @@ pub inline fn line_up(edit state: State, edit tx: Tx, id: Str) {
 
 fn line_of(state: State, id: Str) -> Line {
   station = state.passes.read(id, pass => pass.upload.station) else panic("no pass is ever removed")
-  Line { operator: state.operator_of(station), station }
+  work: Work = if state.is_withdrawn(id) { :withdrawing } else { :decoding }
+  Line { operator: state.operator_of(station), work, station }
 }
 
 inline fn add_job(edit state: State, edit tx: Tx, operator: Str) {

@@ -1,18 +1,22 @@
-// Which of an operator's unfinished passes has their next turn. Their busy stations go round in the
-// order of their numbers, and each station's passes wait in a line.
+// Which of an operator's unfinished passes has their next turn. Decoding and withdrawing alternate.
+// For each of those, the busy stations go round in the order of their numbers, and a station's
+// passes wait in a line.
 import server/store
 import ./credit { StationNumber }
 
-pub data Line { operator: Text, station: StationNumber }
+// The names are saved in keys. Replaying a correction counts as decoding.
+pub type Work = decoding | withdrawing
+
+pub data Line { operator: Text, work: Work, station: StationNumber }
 
 // The lowest ticket is at the front of its line.
 pub data Place { line: Line, ticket: Int }
 
-pub data PlaceIndexes { order: store.Index<(Text, StationNumber, Int)> }
+pub data PlaceIndexes { order: store.Index<(Text, Text, StationNumber, Int)> }
 
 pub PlaceIndexes is store.Indexes<Text, Place> {
   fn add_keys(edit self, _pass: Text, place: Place) {
-    @order.add((place.line.operator, place.line.station, place.ticket))
+    @order.add((place.line.operator, place.line.work.name, place.line.station, place.ticket))
   }
 }
 
@@ -20,8 +24,9 @@ pub type Turns {
   // By pass. One keeps its place until its turn has been saved.
   pub readonly places: store.Table<Text, Place, store.InMemory, PlaceIndexes> = store.Table(),
 
-  // By operator, the station that had their last turn.
-  last_station: store.Table<Text, StationNumber> = store.Table(),
+  // What each operator's last turn was for, and which station had their last of each kind.
+  last_work: store.Table<Text, Work> = store.Table(),
+  last_station: store.Table<(Text, Text), StationNumber> = store.Table(),
 }
 
 pub Turns is store.Tables
@@ -34,7 +39,7 @@ pub fn Turns.is_busy(self, operator: Str) -> Bool {
 
 // Puts a pass at the back of a line, in place of wherever it was.
 pub fn Turns.join(edit self, pass: Str, line: Line) {
-  ahead = @places.all_by(it => it.order).under((line.operator, line.station))
+  ahead = @places.all_by(it => it.order).under((line.operator, line.work.name, line.station))
   last = ahead.reversed().limit(1).values().first()?.ticket else 0
   @places.put(pass, Place { line, ticket: last + 1 })
 }
@@ -43,15 +48,18 @@ pub fn Turns.leave(edit self, pass: Str) { @places.remove(pass) }
 
 // Gives out an operator's next turn, and returns the pass that has it.
 pub fn Turns.give_next(edit self, operator: Str) -> Text? {
-  (pass, place) =
-    try (@first_after(operator, @last_station.get(operator)) else @first_after(operator, none))
-  @last_station.put(operator, place.line.station)
+  last = @last_work.get(operator) else :decoding
+  other: Work = if last is :decoding { :withdrawing } else { :decoding }
+  (pass, place) = try (@next_for(operator, other) else @next_for(operator, last))
+  @last_work.put(operator, place.line.work)
+  @last_station.put((operator, place.line.work.name), place.line.station)
   pass
 }
 
-// The front of the first line after that station's, or with no station, of the first line of all.
-fn Turns.first_after(self, operator: Str, station: StationNumber?) -> (Text, Place)? {
-  var rest = @places.all_by(it => it.order).under(operator)
-  if station is some(number) { rest = rest.after((operator, number)) }
-  rest.limit(1).to_list().first()
+// The front of the next station's line, going back to the first station after the last.
+fn Turns.next_for(self, operator: Str, work: Work) -> (Text, Place)? {
+  last = @last_station.get((operator, work.name)) else 0
+  waiting = @places.all_by(it => it.order).under((operator, work.name))
+  waiting.after((operator, work.name, last)).limit(1).to_list().first()
+    else waiting.limit(1).to_list().first()
 }
