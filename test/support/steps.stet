@@ -50,7 +50,7 @@ pub fn on_fresh_server<T: Owned, E>(scene: fn(web.Client) -> T fails E) -> T {
   outcome
 }
 
-fn client_with(token: Text) -> web.Client {
+pub fn client_with(token: Text) -> web.Client {
   web.Client { site: web.site(url()), auth: web.bearer_from_secret(copy token, url()) }
 }
 
@@ -70,13 +70,20 @@ pub fn log_in(name: Str) -> web.Client {
   )
 }
 
-pub fn new_recorder(operator: web.Client) -> web.Client {
-  recorder_for(operator, operator.post_json<Registered>("/stations", `{"name":"Hilltop"}`).number)
+// Registers a station, and returns a key for it.
+pub fn new_key(operator: web.Client) -> Text {
+  key_for(operator, operator.post_json<Registered>("/stations", `{"name":"Hilltop"}`).number)
 }
 
-pub fn recorder_for(operator: web.Client, number: Int) -> web.Client {
+fn key_for(operator: web.Client, number: Int) -> Text {
   wanted = `{"label":"shed","password":"a long password"}`
-  client_with(operator.post_json<Issued>("/stations/{number}/keys", wanted).key)
+  operator.post_json<Issued>("/stations/{number}/keys", wanted).key
+}
+
+pub fn new_recorder(operator: web.Client) -> web.Client { client_with(new_key(operator)) }
+
+pub fn recorder_for(operator: web.Client, number: Int) -> web.Client {
+  client_with(key_for(operator, number))
 }
 
 pub fn record(stamp: Int, frame: [u8]) -> List<u8> {

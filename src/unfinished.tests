@@ -1,0 +1,92 @@
+import tasks
+import server/scenarios { Reply, TestClient, wait }
+import ./scenes { issue_key, new_recorder, register, sign_up, upload, with_server }
+
+const largest = 16 << 20
+
+fn new_key(operator: TestClient) -> Text {
+  issue_key(operator, register(operator, "Hilltop")).text_at("key")
+}
+
+// Sends just the head of an upload, on a connection of this name. With no length, it's chunked.
+fn begin(
+  link: Str,
+  key: Str,
+  length: Int?,
+  query: Str = "satellite=7&clock_offset_us=0",
+  more: Str = "",
+) -> Reply {
+  framing = if length is some(n) { "content-length: {n}" } else { "transfer-encoding: chunked" }
+  head = "POST /passes?{query} HTTP/1.1\r\nhost: localhost\r\n"
+    + "authorization: Bearer {key}\r\n{framing}\r\n{more}\r\n"
+  scenarios.write(link, head, 100ms)[0]
+}
+
+// The server is waiting for the body.
+fn is_let_in(reply: Reply) -> Bool { reply.end is :gave_up }
+
+fn is_one_too_many(reply: Reply) -> Bool {
+  reply.end is :status(429)
+    and reply.text_at("error") == "too_many_uploads"
+    and reply.header("retry-after").to_int() is some(1..=60)
+}
+
+// Begins 512 MiB of uploads, on the connections "0" to "31".
+fn fill_up(key: Str, length: Int? = largest) {
+  for link in 0..32 { expect is_let_in(begin("{link}", key, length)) }
+}
+
+test "an operator's unfinished uploads come to 512 MiB at most, and use no allowance"
+    with scenarios {
+  length: Int? = each(some(largest), none)
+  scenes.with_settings(["PASSES_PER_DAY=1"], () => {
+    (ann, bob) = (sign_up("ann"), sign_up("bob"))
+    (one, second, bobs) = (new_key(ann), new_recorder(ann), new_recorder(bob))
+    fill_up(one, length)
+    expect is_one_too_many(upload(second, "a"))
+    expect is_one_too_many(begin("33rd", one, length))
+    expect upload(bobs, "a").status() == 202
+
+    scenarios.close("0")
+    wait(1s)
+    expect upload(second, "a").status() == 202
+  })
+}
+
+test "a repeat and a suspended station's upload are one too many, like any other" with scenarios {
+  with_server(() => {
+    (sue, _) = scenes.appoint_stewards()
+    ann = sign_up("ann")
+    (one, two) = (new_key(ann), new_recorder(ann))
+    expect upload(two, "a").status() == 202
+    expect scenes.suspend(sue, 1).status() == 200
+    fill_up(one)
+    expect is_one_too_many(begin("33rd", one, none))
+    expect is_one_too_many(upload(two, "a"))
+  })
+}
+
+test "a refusal that the address and headers decide comes ahead of one too many" with scenarios {
+  with_server(() => {
+    key = new_key(sign_up("ann"))
+    fill_up(key)
+    expect begin("a", "{key}x", 1).status() == 401
+    expect begin("b", key, 1, query: "satellite=7").status() == 400
+    expect begin("c", key, largest + 1).status() == 413
+    expect begin("d", key, 1, more: "content-encoding: gzip\r\n").status() == 415
+    expect is_one_too_many(begin("e", key, 1))
+  })
+}
+
+test "uploads that go silent count until they're dropped" with scenarios {
+  with_server(() => {
+    ann = sign_up("ann")
+    (one, two) = (new_key(ann), new_recorder(ann))
+    fill_up(one)
+    wait(40s)
+    expect is_one_too_many(upload(two, "a"))
+    wait(25s)
+    at_once = tasks.map_index(33, i => begin("again {i}", one, largest))
+    expect at_once.count(is_let_in) == 32 and at_once.count(is_one_too_many) == 1
+  })
+}
