@@ -90,3 +90,56 @@ test "uploads that go silent count until they're dropped" with scenarios {
     expect at_once.count(is_let_in) == 32 and at_once.count(is_one_too_many) == 1
   })
 }
+
+type Length = Int where 0 <= it <= largest
+
+// Ann has stations 0 and 1, and Bob has station 2.
+type Station = Int where 0 <= it <= 2
+
+type Step =
+  | begin(Station, Length?)
+  | send(Station, u8)  // a whole upload of that many bytes
+  | cut_off(u8)
+
+test "an upload is refused just if it would take its own operator past 512 MiB" (
+  spare: u8,
+  steps: List<Step>,
+) with scenarios {
+  set_time_limit(2m)
+  with_server(() => {
+    (ann, bob) = (sign_up("ann"), sign_up("bob"))
+    keys = [new_key(ann), new_key(ann), new_key(bob)]
+
+    // Ann starts with just `spare` bytes to go, and Bob with about two uploads.
+    filling = List.filled(31, Step.begin(0, largest))
+      + [Step.begin(1, largest - Int(spare))]
+      + List.filled(30, Step.begin(2, none))
+
+    // Each upload that's still arriving: its connection, whether it's Ann's, and what it counts as.
+    var open = List<(Text, Bool, Int)>()
+    for at, step in filling + steps.first_items(30) {
+      (station, length) = match step {
+        :begin(station, length) => (station, length)
+        :send(station, length) => (station, some(Int(length)))
+        :cut_off(which) => {
+          scenarios.close(open.remove(Int(which) % open.size).0)
+          wait(100ms)
+          continue
+        }
+      }
+
+      (link, is_anns, bytes) = ("{at}", station < 2, length else largest)
+      reply = begin(link, keys[station], length)
+      if open.filter(it => it.1 == is_anns).sum(it => it.2) + bytes > 512 << 20 {
+        expect is_one_too_many(reply)
+      } else if bytes == 0 {
+        expect reply.status() is 200 | 202
+      } else if step is :send(_, _) {
+        expect scenarios.write(link, "x".repeat(bytes), 1s)[0].status() is 200 | 202
+      } else {
+        expect is_let_in(reply)
+        open.push((link, is_anns, bytes))
+      }
+    }
+  })
+}
