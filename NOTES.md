@@ -22,6 +22,7 @@ The ticket on suspensions says that a suspended station "puts nothing more into 
 14. Only a steward can suspend or reinstate my station.
 15. No pass is added to a station while it's suspended.
 16. Correcting a withdrawn pass never adds a pass while another of that station, satellite and capture still stands.
+17. My unfinished uploads never come to more than 512 MiB, and nobody else's count toward that.
 
 ## Other rules
 - A late upload that ties goes to the lower station. The credit moves, and its time stays the same.
@@ -49,4 +50,5 @@ The ticket on suspensions says that a suspended station "puts nothing more into 
 - Passes that were saved before there was a daily allowance don't count toward it.
 - If the allowance is lowered, what's been used that day still counts. An operator who is then past either limit can save no new pass, even an empty one.
 - If the server's clock is set back by up to a minute, the day doesn't go back with it. If it's set further back, an earlier day has what was left of its allowance.
+- The Retry-After of `too_many_uploads` is always 10 seconds, since nobody knows when another upload will end.
 - An upload may take hours. It's dropped after a minute of silence, or if it's under 16 KB a second while the server has no room for more requests. One that's cut off by a shutdown or a revoked key may get 504, and one that's damaged as it waits on disk gets 503. Either is safe to send again.

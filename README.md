@@ -40,7 +40,7 @@ Upload a capture of one frame from a clock that's 1.5 ms fast, and see who holds
 | `POST /stations/:number/reinstate` | a steward | Ends any suspension, and returns the station |
 | `POST`, `GET /stations/:number/keys` | its operator | Makes a recorder's key from `label` and `password`, or lists the keys |
 | `DELETE /stations/:number/keys/:id` | its operator | Revokes a key |
-| `POST /passes?satellite=&clock_offset_us=` | recorder | Uploads a capture of up to 16 MiB. Returns the pass's `id` with 202, or with 200 if it's a repeat. It gets 415 if it's wrapped, 403 if the station is suspended, and 429 past the daily allowance |
+| `POST /passes?satellite=&clock_offset_us=` | recorder | Uploads a capture of up to 16 MiB. Returns the pass's `id` with 202, or with 200 if it's a repeat. It gets 415 if it's wrapped, 403 if the station is suspended, and 429 past the daily allowance or the limit on unfinished uploads |
 | `GET /passes?satellite=&station=` | operator | Lists passes, latest upload first. Both filters are optional |
 | `GET /passes/:id` | operator | Shows a pass, whose `status` is `decoding`, `decoded`, `withdrawing` or `withdrawn` |
 | `GET /passes/:id/frames` | operator | Lists its frames in the order heard, each with who holds its `credit` |
@@ -80,7 +80,13 @@ Each operator may save 5,000 new passes a day, and 4 GiB of their captures, over
 
 An upload that would go past either limit saves nothing. It gets 429 `daily_limit`, with a Retry-After of the seconds until the next UTC midnight. Repeats and refused uploads use none of the allowance, and a repeat gets its 200 even when that's spent.
 
-Joining is open, so the allowance doesn't stop someone with many accounts. Nor does it count uploads that are still arriving, or decoded frames, which can take 15 times their capture's space on disk.
+Joining is open, so the allowance doesn't stop someone with many accounts. Nor does it count decoded frames, which can take 15 times their capture's space on disk.
+
+## Unfinished uploads
+
+An operator's unfinished uploads may come to 512 MiB at once, over all of their stations. Each counts as its Content-Length, or as 16 MiB if it has none, until it's answered or dropped.
+
+One that would go past that gets 429 `too_many_uploads` with a Retry-After, without waiting for its body, and uses no allowance. That's so even if it's a repeat or its station is suspended. A 401, 400, 413 or 415 that the address and headers alone decide comes first.
 
 ## The capture format
 

@@ -24,6 +24,7 @@ import ./state { database }
 import ./stations
 import ./stewards
 import ./suspensions
+import ./unfinished { Tally, Unfinished }
 import ./upgrading
 import ./withdrawals
 
@@ -74,6 +75,7 @@ fn serve(station_quota: attachments.Options) {
   store_options = saved_state.Options { files: station_quota }
   with settings.Given = settings.give(allowed),
       settings.Given = settings.give(station_quota),
+      Unfinished = Tally.new(),
       saved_state.Store = saved_state_disk.open(database, store_options) {
     with settings.Given = settings.give(stewards.from_settings(database.members())) {
       upgrading.place_older_receptions()

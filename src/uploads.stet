@@ -15,6 +15,7 @@ import ./clock { Offset }
 import ./decoding
 import ./ledger { Satellite }
 import ./state { database, State, Upload }
+import ./unfinished
 import ./wrapping
 
 // That's over a quarter of an hour at 115,200 baud.
@@ -59,16 +60,25 @@ fn receive(caller: SignedIn<Text>, edit out: http.Stream, request: Request, deta
   }
 
   wrapping.check_headers(request)
-  reply = file_changes.spool_with(database.upload_folder().path, max_held_bytes, spool => {
-    digest = spool_body(edit out, request, edit spool)
-    in_turn(spool.size, () => {
-      sent = read_back(edit spool, digest)
-      wrapping.check_body(sent)
-      save(caller, details, sent)
+  operator = database.state().operator_of(access.station_of(database.members(), caller))
+  reply = unfinished.counting(operator, most_bytes_in(request), () => {
+    file_changes.spool_with(database.upload_folder().path, max_held_bytes, spool => {
+      digest = spool_body(edit out, request, edit spool)
+      in_turn(spool.size, () => {
+        sent = read_back(edit spool, digest)
+        wrapping.check_body(sent)
+        save(caller, details, sent)
+      })
     })
   })
 
   out.send(reply)
+}
+
+fn most_bytes_in(request: Request) -> Size {
+  length = request.header("content-length") else return max_capture_bytes
+  Size.of(length.to_int() else panic("the library refuses a malformed length"))
+    else panic("the library refuses a length past `max_body`")
 }
 
 // Saving a capture takes several times its size in memory, so large ones take turns.
