@@ -54,7 +54,23 @@ fn save(edit state: State, edit tx: Tx, id: Str, asked: Correction) -> (Text, Bo
       and (result.0 == id or state.passes.row(id)?.withdrawal is not none)
   }
 
+  // A pass that was already withdrawn gains no correction while another of its recording stands.
+  claim every other: Text {
+    if succeeds
+        and (old state).passes.row(id) is some(was)
+        and was.withdrawal is not none
+        and (old state).passes.row(other) is some(rival)
+        and rival.withdrawal is none
+        and rival.upload.station == was.upload.station
+        and rival.upload.satellite == was.upload.satellite
+        and rival.upload.capture.sha256 == was.upload.capture.sha256 {
+      identical(state.passes, (old state).passes)
+    }
+  }
+
+  // These split up the proof that a correction keeps `State.rules`.
   claim if succeeds { state.counts_its_passes(old state) }
+  claim if succeeds and (old state).is_valid() { state.is_valid() }
 
   upload = Upload { ..own_upload(state, tx.user_id, id), clock_offset: asked.clock_offset_us }
   was_withdrawn = state.is_withdrawn(id)

@@ -27,6 +27,8 @@ const forgotten_per_turn = 1_000
 // Returns the items whose frames start in the first `window_bytes` of them all, so that a turn
 // which withdraws or replays those takes about as long as one that decodes a window.
 fn first_window<T>(items: [T], frame_size: fn(T) -> Size) -> [T] {
+  claim result.size <= items.size and (items.is_empty() or not result.is_empty())
+
   var bytes = 0
   for at, item in items {
     if bytes >= window_bytes { return items[..at] }
@@ -83,10 +85,21 @@ spec fn holds_windows(state: State, id: Text, bytes: [u8], first: Size, end: Int
 
 // Has a pass wait for its turn, which is now if its operator had no other work.
 pub inline fn line_up(edit state: State, edit tx: Tx, id: Str) {
+  claim state.turns.places.row(id) is not none
+  claim state.turns.places.differs_only_at((old state).turns.places, id)
+  claim (jobs.Queue.add called) == every other: Text { not waits_beside(old state, other, id) }
+
   line = line_of(state, id)
   has_job = state.turns.is_busy(line.operator)
   state.turns.join(id, line)
   if not has_job { add_job(edit state, edit tx, line.operator) }
+}
+
+// `other` is waiting for a turn of the operator whose pass `id` is.
+spec fn waits_beside(state: State, other: Text, id: Str) -> Bool {
+  state.passes.row(id) is some(pass)
+    and state.stations.row(pass.upload.station) is some(station)
+    and state.turns.is_waiting(other, station.operator)
 }
 
 fn line_of(state: State, id: Str) -> Line {
@@ -144,6 +157,18 @@ fn advance(edit state: State, id: Text, window: Window?) {
 }
 
 inline fn end_turn(edit state: State, edit tx: Tx, id: Str) {
+  // The pass waits for another turn just if it has work left, and no other loses its place.
+  claim state.passes.row(id) is some(pass)
+    and (state.turns.places.row(id) is not none)
+      == if pass.withdrawal is none {
+        not pass.is_finished()
+      } else {
+        state.ledger.receptions.count_in(:under(id)) > 0
+      }
+
+  claim state.turns.places.differs_only_at((old state).turns.places, id)
+  claim (jobs.Queue.add called) == any other: Text { waits_beside(state, other, id) }
+
   line = line_of(state, id)
   if has_work_left(state, id) { state.turns.join(id, line) } else { state.turns.leave(id) }
   add_job(edit state, edit tx, line.operator)

@@ -96,6 +96,11 @@ fn replay_part(edit state: State, id: Str) {
 // written. That's the whole part, unless it was saved by an earlier build, whose parts had up to 4
 // MB.
 fn next_to_replay(state: State, replay: Replay) -> (List<capture.Record>, Replay)? {
+  claim (result is none) == (state.transcripts.row((replay.source, replay.parts_done)) is none)
+  claim if result is some((_, then)) {
+    then.source == replay.source and then.is_done == replay.is_done
+  }
+
   state.transcripts.read((replay.source, replay.parts_done), part => {
     records = first_window(part[replay.records_done..], record => record.frame.size)
     records_done = replay.records_done + records.size

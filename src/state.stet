@@ -438,6 +438,7 @@ pub State is saved_state.Stored {
       tx.keeps_rule("a correction is its operator's copy of a withdrawn pass", is_whole)
     proved require corrections_kept
 
+    // `corrections.save` proves this, and nothing else adds a correction.
     stands_alone = passes.all_changes(before.passes, (_, was, now) => {
       pass = now else return true
       id = pass.corrects else return true
@@ -446,8 +447,7 @@ pub State is saved_state.Stored {
         or passes.count_by(it => it.standing, pass.upload.recording()) <= 1
     })
 
-    single_kept = tx.keeps_rule("a withdrawn pass's correction stands alone", stands_alone)
-    proved require single_kept
+    tx.guard_rule("a withdrawn pass's correction stands alone", stands_alone)
 
     // These two are proved below, since they rest on rows that a change doesn't read.
     can_go_on = passes.all_changes(before.passes, (id, _, now) => {

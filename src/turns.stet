@@ -33,12 +33,20 @@ pub Turns is store.Tables
 
 pub fn Turns.new() -> Turns { Turns {} }
 
+pub spec fn Turns.is_waiting(self, pass: Text, operator: Str) -> Bool {
+  @places.row(pass) is some(place) and place.line.operator == operator
+}
+
 pub fn Turns.is_busy(self, operator: Str) -> Bool {
-  @places.all_by(it => it.order).under(operator).count() > 0
+  claim result == any pass: Text { @is_waiting(pass, operator) }
+
+  @places.all_by(it => it.order).under(operator).limit(1).to_list().first() is not none
 }
 
 // Puts a pass at the back of a line, in place of wherever it was.
 pub fn Turns.join(edit self, pass: Str, line: Line) {
+  claim @places.row(pass)?.line == some(line) and @places.differs_only_at(old @places, pass)
+
   ahead = @places.all_by(it => it.order).under((line.operator, line.work.name, line.station))
   last = ahead.reversed().limit(1).values().first()?.ticket else 0
   @places.put(pass, Place { line, ticket: last + 1 })
@@ -48,6 +56,12 @@ pub fn Turns.leave(edit self, pass: Str) { @places.remove(pass) }
 
 // Gives out an operator's next turn, and returns the pass that has it.
 pub fn Turns.give_next(edit self, operator: Str) -> Text? {
+  claim identical(@places, old @places)
+  claim if result is some(pass) { @is_waiting(pass, operator) }
+  claim if result is none {
+    every pass: Text { not @is_waiting(pass, operator) }
+  }
+
   last = @last_work.get(operator) else :decoding
   other: Work = if last is :decoding { :withdrawing } else { :decoding }
   (pass, place) = try (@next_for(operator, other) else @next_for(operator, last))
@@ -58,6 +72,16 @@ pub fn Turns.give_next(edit self, operator: Str) -> Text? {
 
 // The front of the next station's line, going back to the first station after the last.
 fn Turns.next_for(self, operator: Str, work: Work) -> (Text, Place)? {
+  claim if result is some((pass, place)) {
+    @places.row(pass) == some(place) and place.line.operator == operator and place.line.work == work
+  }
+
+  claim every pass: Text {
+    if @is_waiting(pass, operator) and @places.row(pass)?.line.work == some(work) {
+      result is not none
+    }
+  }
+
   last = @last_station.get((operator, work.name)) else 0
   waiting = @places.all_by(it => it.order).under((operator, work.name))
   waiting.after((operator, work.name, last)).limit(1).to_list().first()

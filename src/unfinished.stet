@@ -10,7 +10,14 @@ const max_bytes_per_operator = 512 << 20
 
 data Counted { operator: Text, bytes: Size }
 
-pub type Tally { uploads: Map<Int, Counted> = Map(), last_id: Int = 0 }
+pub type Tally {
+  uploads: Map<Int, Counted> = Map(),
+  by_operator: Map<Text, Int> = Map(),
+  last_id: Int = 0,
+}
+  claim every operator: Text { 0 <= @bytes_of(operator) <= 536_870_912 }
+  claim every operator: Text { (@by_operator.get(operator) else 0) == @bytes_of(operator) }
+  claim every id, _ in @uploads { id <= @last_id }  // So a new upload never replaces another.
 
 pub fn Tally.new() -> Tally { Tally {} }
 
@@ -19,19 +26,32 @@ pub locked port Unfinished = Tally { add, remove }
 // An upload counts until this is dropped, however its request ends.
 unique type Share { id: Int } cleanup Unfinished.remove(id)
 
-fn Tally.bytes_of(self, operator: Str) -> Int {
+spec fn Tally.bytes_of(self, operator: Str) -> Int {
   @uploads.values().sum(upload => if upload.operator == operator { upload.bytes } else { 0 })
 }
 
 fn Tally.add(edit self, operator: Str, bytes: Size) -> Share? {
-  if bytes > max_bytes_per_operator - @bytes_of(operator) { return none }
+  // It's refused just if it would go past the limit, and counts toward nobody else's.
+  claim (result is none) == ((old self).bytes_of(operator) + bytes > 536_870_912)
+  claim every other: Text {
+    @bytes_of(other)
+      == (old self).bytes_of(other)
+        + if other == operator and result is not none { bytes } else { 0 }
+  }
 
+  held = @by_operator.get(operator) else 0
+  if bytes > max_bytes_per_operator - held { return none }
+
+  @by_operator[operator] = held + bytes
   @last_id += 1
   @uploads[@last_id] = Counted { operator, bytes }
   Share { id: @last_id }
 }
 
-fn Tally.remove(edit self, id: Int) { @uploads.swap_remove(id) }
+fn Tally.remove(edit self, id: Int) {
+  upload = @uploads.swap_remove(id) else return
+  @by_operator.get_or_insert(upload.operator, 0) -= upload.bytes
+}
 
 // Counts an upload toward its operator's limit while `receive` runs, or refuses it if it won't fit.
 pub inline fn counting<T: Owned, E>(operator: Str, bytes: Size, receive: fn() -> T fails E) -> T {

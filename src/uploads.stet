@@ -15,7 +15,7 @@ import ./clock { Offset }
 import ./decoding
 import ./ledger { Satellite }
 import ./state { database, State, Upload }
-import ./unfinished
+import ./unfinished { Unfinished }
 import ./wrapping
 
 // That's over a quarter of an hour at 115,200 baud.
@@ -58,6 +58,9 @@ fn receive(caller: SignedIn<Text>, edit out: http.Stream, request: Request, deta
       and sent.size == body_so_far().size
       and sha256.sha256_of(sent) == sha256.sha256_of(body_so_far())
   }
+
+  // No body is read until there's room for it among its operator's unfinished uploads.
+  claim before http.Stream.next_chunk(_, _) { Unfinished.add returned some(_) }
 
   wrapping.check_headers(request)
   operator = database.state().operator_of(access.station_of(database.members(), caller))
