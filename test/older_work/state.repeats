@@ -1,0 +1,1 @@
+ЯкрsqС]Љ7цк‘¶„ЪХЈЧ aШ¶ВйSвd!I
