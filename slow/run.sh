@@ -9,7 +9,8 @@ folder=$(mktemp -d)
 trap 'rm -rf "$folder"' EXIT
 [ $# -gt 0 ] || set -- "$top"/slow/*.stet
 for script in "$@"; do
-  stet build "$script" -o "$folder/script" > /dev/null
+  rm -rf "$folder/data"
+  stet build "$script" -o "$folder/script"
   (cd "$folder" && ./script 2> log) || { grep -v ' audit: ' "$folder/log"; exit 1; }
   echo "$(basename "$script") passed"
 done
