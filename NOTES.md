@@ -1,9 +1,7 @@
 # Notes
 
 ## Open questions
-The ticket on suspensions says that a suspended station "puts nothing more into the pool and wins no more credits". In two cases that clashes with a rule below, which the ticket doesn't name, so the rule is kept. In both, a steward can stop it by withdrawing the station's passes.
-- **Should a suspension hold up the passes that are still being decoded?** Today it doesn't. Rule 5 says that an acknowledged upload gets decoded unless it's withdrawn, and a suspension may never end. So a pass or a correction that was saved before the suspension is finished, and can add frames and win credits.
-- **Should a suspended station be passed over when a withdrawal hands a credit on?** Today it isn't. Rules 1 and 10 give the credit to the earliest reception that's left, so the station gains it if that's one of its own.
+- **Should a steward's withdrawal go ahead of an operator's own?** Today it doesn't. The ticket gives an operator's withdrawals half of their turns, and doesn't say how those are shared, so they go round by station and then by pass. A cheat who has 1,000 decoded passes can withdraw them all, and the steward's withdrawal then gets 1 in 2,000 of the cheat's turns until they're done.
 
 ## What must always hold
 1. Each unique frame is credited to exactly one reception: the one with the earliest corrected time, and of equal times, the lower station number.
@@ -44,6 +42,7 @@ The ticket on suspensions says that a suspended station "puts nothing more into 
 - A correction's frames appear as the pass that was first uploaded gives them up, so it's `decoding` until that one is `withdrawn`.
 - A bad field gets its 400 before a pass, or a station to suspend, is looked for, so before any 404 or 403. But a path whose station isn't a whole number gets 404 first.
 - An upload is judged by whether its station is suspended when it's saved, and not when it began. One that's malformed, too large or wrapped still gets its 400, 413 or 415.
+- A suspension only refuses new passes. A saved pass is still decoded and wins its credits, and a suspended station can be handed one.
 - A steward may suspend or reinstate their own station. Reinstating keeps no record of the suspension. Both still work when the store is too full for uploads, while its small reserve lasts.
 - STEWARDS is read when the server starts. Spaces around a name, and empty names, are ignored. A name that has a comma can't be listed.
 - Nothing deletes an operator, a station or a pass. A station may store 64 GiB in a million captures. A correction counts its capture again, though the two passes share one file.

@@ -72,7 +72,7 @@ A station shows its `number`, `name` and `suspension`, which is null or has `by`
 
 An upload or a correction that would add a pass to a suspended station gets 403 `station_suspended`, ahead of any refusal for allowance or quota. That includes an upload that was still arriving. One that adds no pass, such as a repeat, is answered as usual. The station's passes can still be read and withdrawn, and its keys made and revoked. Its operator's other stations aren't affected.
 
-**The passes that it already has still count.** They keep their credits until those are beaten, one that's being decoded is finished, and they can be handed a credit that a withdrawn pass gives up. To stop that, withdraw them too. NOTES.md has the open questions on this.
+**The passes that it already has still count.** They keep their credits until those are beaten, one that's being decoded is finished, and they can be handed a credit that a withdrawn pass gives up. To stop that, withdraw them too.
 
 ## The daily allowance
 
