@@ -8,11 +8,11 @@ Amateur ground stations upload their recordings of satellite passes. The service
 
 The scripts in slow/ compare times, and take too long for `stet test --scripts`, so run them with `stet build && slow/run.sh`.
 
-It listens on `HOST` and `PORT` (127.0.0.1:8080), and keeps its data in the folder `DATA` (data/). Once it's deployed, set `HOSTS` to the names that it answers to. Give it at least 256 MiB of memory, and 1.4 KB more for each pass that it will keep, or up to 2.4 KB if that's withdrawn. With under 384 MiB, the largest capture may get 507 once a million frames have been decoded.
+It listens on `HOST` and `PORT` (127.0.0.1:8080), and keeps its data in the folder `DATA` (data/). Once it's deployed, set `HOSTS` to the names that it answers to. Give it at least 256 MiB of memory, and 1.8 KB more for each pass that it will keep, or up to 2.4 KB if that's withdrawn. With under 384 MiB, the largest capture may get 507 once a million frames have been decoded.
 
 **Stations are taken at their word.** Anyone may join, and nothing checks a station's stamps or offset. A newcomer can download any capture, upload it with an early offset, and hold its credits until that pass is withdrawn. A steward can suspend the station, so that it can't upload again or correct the pass that was withdrawn. **But a cheat can still register another station,** under the same account or a new one.
 
-The first start on data from before passes could be withdrawn goes through its receptions once, which can take 10 s for each million. Take a backup first, since the earlier build won't start on the data after that. Going back to a build from before suspensions takes a backup too.
+The first start on data from before passes could be withdrawn goes through its receptions once, which can take 10 s for each million. Take a backup first, since the earlier build won't start on the data after that. Going back to a build from before suspensions, or from before turns were per operator, takes a backup too.
 
 Join, register a station, and make a key for its recorder. TOKEN, KEY and PASS stand for the `token`, `key` and `id` in the replies.
 
@@ -54,9 +54,13 @@ Upload a capture of one frame from a clock that's 1.5 ms fast, and see who holds
 
 The lists of passes, frames and receptions, and the leaderboard, take `limit` (50, up to 200) and `from`, which is the last page's `next`. `satellite` is a NORAD catalog number. Times that end in `_us` are microseconds, and `heard_at_us` counts from 1970 (UTC). `clock_offset_us` is *added* to the station's stamps, and is at most 2^52 either way.
 
+## Taking turns
+
+Busy operators take turns, and a turn decodes or withdraws about 16 KiB. More stations or passes earn an operator no more of them. While an operator has both kinds of work, half of their turns go to withdrawing, and half to decoding, which includes corrections. The stations that have work of one kind share its turns equally.
+
 ## Withdrawing and correcting
 
-A withdrawn pass stops being decoded, and gives up its receptions in the background. Its operator's withdrawals get as many turns as all of their decoding does, so a backlog doesn't stall it. Each credit that it held goes to the frame's first remaining reception, and a frame that has none leaves the pool until it's heard again. The pass stays listed, and its capture still downloads. Its `withdrawal`, which is null for other passes, has `by`, `at` and `reason`. A reason has up to 200 characters, and can't be blank. An upload that repeats a withdrawn pass gets 200 and the latest matching pass's id, and brings nothing back.
+A withdrawn pass stops being decoded, and gives up its receptions in the background, in its operator's turns. Each credit that it held goes to the frame's first remaining reception, and a frame that has none leaves the pool until it's heard again. The pass stays listed, and its capture still downloads. Its `withdrawal`, which is null for other passes, has `by`, `at` and `reason`. A reason has up to 200 characters, and can't be blank. An upload that repeats a withdrawn pass gets 200 and the latest matching pass's id, and brings nothing back.
 
 A correction's new pass shows the old one's id as `corrects`, which is otherwise null. It counts toward the daily allowance and the station's quota, and if it's refused, the old pass stays as it was. A withdrawal uses neither, and refunds neither. If a pass with no `withdrawal` already has that station, satellite, offset and capture, none is added, and the old one is withdrawn unless it's that very pass. To undo a withdrawal, correct the pass to the offset that it had.
 
@@ -80,7 +84,7 @@ Each operator may save 5,000 new passes a day, and 4 GiB of their captures, over
 
 An upload that would go past either limit saves nothing. It gets 429 `daily_limit`, with a Retry-After of the seconds until the next UTC midnight. Repeats and refused uploads use none of the allowance, and a repeat gets its 200 even when that's spent.
 
-Joining is open, so the allowance doesn't stop someone with many accounts. Nor does it count decoded frames, which can take 15 times their capture's space on disk.
+Joining is open, so someone with many accounts has an allowance, turns and a limit on unfinished uploads for each. The allowance doesn't count decoded frames, which can take 15 times their capture's space on disk.
 
 ## Unfinished uploads
 
@@ -130,9 +134,9 @@ The rules on which credits, scores, receptions, frames and windows are saved (`S
 ### Proved of each step, from upload to credit
 
 - An upload is saved for the station whose key the library found, with the satellite and offset that were sent. No other route calls the function that adds an upload's pass, and only a correction calls the one that adds its own.
+- No body is read until its upload has been counted among the unfinished ones. An upload is counted just if its operator's would then come to no more than 512 MiB, and it adds to nobody else's. That it's counted with the right operator and length, and for as long as it's unfinished, is only tested.
 - It's saved with the bytes that were sent, all of them and in order: what's saved has their length and their SHA-256. The prover can't see through the file where an upload waits, so this rests on a check that's made on every upload (below).
 - Its windows are exactly those bytes, and so is what the library is given to keep as its capture.
-- Saving the upload, or a window, adds a job just when there's more to decode. That the job names its pass is only tested.
 - Decoding a window finds every whole record that starts in it, even one that ends in the next, whatever damage is around it. It makes none up, and no bytes can crash or hang the code that finds them.
 - Each record becomes a reception of its frame, at exactly its stamp plus the offset, which can't overflow.
 - Saving a window records all of its receptions and no others, and moves the pass on by just that window. A pass keeps its earliest reception of each frame.
@@ -141,14 +145,22 @@ The rules on which credits, scores, receptions, frames and windows are saved (`S
 
 ### Proved of withdrawing and correcting
 
-- A turn of a withdrawal removes only that pass's receptions, and changes no frame but those whose credits it held. It adds another job just when the pass has receptions left. That it removes any is only tested.
+- A turn of a withdrawal removes only that pass's receptions, and changes no frame but those whose credits it held. That it removes any is only tested.
 - A credit that's handed on goes to the earliest remaining reception, then the lower station, and then the pass with the lower id. That ids follow the order of upload is the library's word.
 - A pass shows as `withdrawn` only when it has no reception left. A frame's credited station and time follow from its receptions alone, so they're then as if that pass had never been uploaded.
 - A correction succeeds only for the pass's operator. It returns a pass that has no `withdrawal`, and that matches the old one with the new offset. The old one is withdrawn, unless it's that very pass. That "matches" means the same station, satellite, offset and bytes is only tested.
+- Correcting a withdrawn pass adds no pass while another with no `withdrawal` has the same station, satellite and capture. The 409, the pass that it names and its place among the refusals are only tested.
 - A correction is one change, and the library saves all of a change or none of it.
-- A correction gets a copy of the windows that its source had left. Replaying a part of a transcript records each of its frames at exactly its stamp plus the new offset, and nothing else. The replay doesn't end while there's a next part, or the source has a reception left.
+- A correction gets a copy of the windows that its source had left. Replaying some of a transcript records each of those frames at exactly its stamp plus the new offset, and nothing else. The replay doesn't end while there's a next part, or the source has a reception left.
 
 That a correction hears just what decoding its capture would is only tested. The proofs don't say that a transcript has all that its pass gave up, or that all of it is replayed.
+
+### Proved of taking turns
+
+- A pass is put in line when it's uploaded with anything to decode, when it's withdrawn, and when it's saved as a correction. That adds a job just if none of its operator's passes was in line.
+- After its turn, a pass is still in line just if it has work left, and no other pass has lost its place. Another job is added just if one of its operator's passes is in line.
+
+That the job names the right pass and operator, and how the turns are shared, is only tested.
 
 ### Proved of suspending
 
@@ -158,7 +170,7 @@ That each route does the right one of those, to the station that was named, is o
 
 ### Checked as it runs
 
-The store refuses a change that takes an operator past 100 stations. It also checks the rows that each change edits against most of the rules in the first list.
+The store refuses a change that takes an operator past 100 stations, or that corrects a withdrawn pass beside another that stands. It also checks the rows that each change edits against most of the rules in the first list.
 
 An upload is hashed as it arrives, and again when it's read back from disk. If the two differ, it gets 503 and saves nothing.
 
@@ -176,13 +188,15 @@ The proofs also rest on these checks, which panic and save nothing if they fail:
 - That a suspension survives a crash, and can be saved on a full disk. That its 403 comes ahead of the allowance and the quota, and that it refuses nothing that adds no pass.
 - That a withdrawal is finished after crashes and disk faults, and holds up no other station. test/withdrawing.stet withdraws a 16 MiB capture as it's decoded, and kills the built server partway through that work.
 - That no turn handles more frames than a window holds, whatever their length. slow/long_frames.stet times another operator's passes meanwhile.
-- That passes which an earlier build saved can be listed by frame, withdrawn and corrected, and its stations suspended. test/older_passes.stet runs on data that such a build wrote.
+- That passes which an earlier build saved can be listed by frame, withdrawn and corrected, and its stations suspended. test/older_passes.stet runs on data that such a build wrote, and test/older_work.stet finishes the work that one left.
 - That each station has its own quota, of captures and of bytes, which its corrections count toward. The test lowers it from a million captures and 64 GiB.
 - That a pass's download is the capture that was sent.
 - That a revoked key stops working, even partway through an upload.
 - That an acknowledged upload is finished after crashes and disk faults. The gate tries a sample of the possible faults, and `stet test --for` tries more. test/run.stet sends the built server a 16 MiB capture of a million frames, and kills it partway through decoding.
+- That an upload past the limit on unfinished ones gets its 429, and no other does. src/unfinished.tests compares drawn uploads with a plain sum, and test/unfinished_uploads.stet stalls 512 MiB on the built server.
 - That slow uploads don't crowd each other out. test/slow_links.stet sends 20 of the largest at once to a server that has less memory than that.
-- That stations take turns, even with more of them busy than there are decodes at once.
+- That turns are shared among operators, then between decoding and withdrawing, and then among stations, even with more busy than there are decodes at once. src/turns.tests counts the turns of drawn backlogs, and slow/many_stations.stet and slow/cheats_backlog.stet time them at full size.
+- That a pass whose turns fail doesn't stop its operator's others.
 - That nobody else can tell whether a station has a key, and that keys and passwords aren't saved or logged.
 
 Two different frames, or captures, are assumed never to have the same SHA-256.
