@@ -93,8 +93,7 @@ fn replay_part(edit state: State, id: Str) {
 }
 
 // Returns a turn's records and how far they take the replay, or none if its next part isn't
-// written. That's the whole part, unless it was saved by an earlier build, whose parts had up to 4
-// MB.
+// written. A turn takes a whole part, except for the longer ones that earlier builds saved.
 fn next_to_replay(state: State, replay: Replay) -> (List<capture.Record>, Replay)? {
   claim (result is none) == (state.transcripts.row((replay.source, replay.parts_done)) is none)
   claim if result is some((_, then)) {
