@@ -24,6 +24,10 @@ fn frames_by_pass(operator: TestClient) -> Map<Text, Int> {
 fn turns_over(operator: TestClient, time: Duration) -> Map<Text, Int> {
   before = frames_by_pass(operator)
   wait(time)
+  turns_since(operator, before)
+}
+
+fn turns_since(operator: TestClient, before: Map<Text, Int>) -> Map<Text, Int> {
   Map.of_pairs(frames_by_pass(operator).map((id, frames) => {
     (copy id, (frames - (before.get(id) else panic("it was listed"))).abs() / frames_per_turn)
   }))
@@ -133,11 +137,18 @@ test "turns are shared among operators, then their kinds of work, and then their
       none => send_work(recorders[passes[i].recorder], passes[i].turns, i + 1)
     })
 
-    turns = turns_over(operators[0], 10s)
-    had = List.filled_by(passes.size, i => (passes[i], turns_of(turns, [ids[i]])))
+    // This counts until every operator has had four turns, which takes longer if there are more.
+    before = frames_by_pass(operators[0])
+    var had = List<(Backlog, Int)>()
+    expect scenarios.becomes_true(20s, () => {
+      turns = turns_since(operators[0], before)
+      had = List.filled_by(passes.size, i => (passes[i], turns_of(turns, [ids[i]])))
+      totals_by(had, pass => pass.operator).all(total => total >= 4)
+    })
+
     expect are_fair(totals_by(had, pass => pass.operator))
     for _, own in had.group_by(((pass, _)) => pass.operator) {
-      expect own.sum(((_, n)) => n) >= 4 and are_even(totals_by(own, pass => pass.is_withdrawn))
+      expect are_even(totals_by(own, pass => pass.is_withdrawn))
       for _, same_kind in own.group_by(((pass, _)) => pass.is_withdrawn) {
         expect are_even(totals_by(same_kind, pass => pass.recorder))
       }
