@@ -1,6 +1,6 @@
 # Volunteer pass decode service
 
-Amateur ground stations upload their recordings of satellite passes. The service decodes them in the background, credits each unique frame to the station that heard it first by corrected time, and keeps a live leaderboard. NOTES.md has the open questions.
+Amateur ground stations upload their recordings of satellite passes. The service decodes them in the background, credits each unique frame to the station that heard it first by corrected time, and keeps a live leaderboard.
 
 ## Running it
 
@@ -8,7 +8,9 @@ Amateur ground stations upload their recordings of satellite passes. The service
 
 The scripts in slow/ compare times, and take too long for `stet test --scripts`, so run them with `stet build && slow/run.sh`.
 
-It listens on `HOST` and `PORT` (127.0.0.1:8080), and keeps its data in the folder `DATA` (data/). Once it's deployed, set `HOSTS` to the names that it answers to. Give it at least 256 MiB of memory, and 1.8 KB more for each pass that it will keep, or up to 2.4 KB if that's withdrawn. With under 384 MiB, the largest capture may get 507 once a million frames have been decoded.
+It listens on `HOST` and `PORT` (127.0.0.1:8080), and keeps its data in the folder `DATA` (data/). Once it's deployed, set `HOSTS` to the names that it answers to. The server needs 384 MiB of memory to keep taking large captures. With 256 MiB, a capture of 16 MB got 507 once 1.1 million frames had been decoded. Add 1.8 KB for each pass that it will keep, or up to 2.4 KB if that's withdrawn.
+
+On a full disk, an upload gets 507 even if it's a repeat, and so does a withdrawal. If a capture's file is lost from the data folder, its download gets 503. Sending the capture again doesn't replace the file, since that upload is a repeat.
 
 **Stations are taken at their word.** Anyone may join, and nothing checks a station's stamps or offset. A newcomer can download any capture, upload it with an early offset, and hold its credits until that pass is withdrawn. A steward can suspend the station, so that it can't upload again or correct the pass that was withdrawn. **But a cheat can still register another station,** under the same account or a new one.
 
@@ -52,11 +54,13 @@ Upload a capture of one frame from a clock that's 1.5 ms fast, and see who holds
 | `GET /leaderboard` | anyone | Ranks the stations by their credits |
 | `GET /leaderboard/live` | anyone | Sends `changed` when the leaderboard may have changed |
 
-The lists of passes, frames and receptions, and the leaderboard, take `limit` (50, up to 200) and `from`, which is the last page's `next`. `satellite` is a NORAD catalog number. Times that end in `_us` are microseconds, and `heard_at_us` counts from 1970 (UTC). `clock_offset_us` is *added* to the station's stamps, and is at most 2^52 either way.
+The lists of passes, frames and receptions, and the leaderboard, take `limit` (50, up to 200) and `from`, which is the last page's `next`. A `from` that's nonsense, or from another kind of list, gives the first page. `satellite` is a NORAD catalog number. Times that end in `_us` are microseconds, and `heard_at_us` counts from 1970 (UTC). `clock_offset_us` is *added* to the station's stamps, and is at most 2^52 either way.
 
 ## Taking turns
 
 Busy operators take turns, and a turn decodes or withdraws about 16 KiB. More stations or passes earn an operator no more of them. While an operator has both kinds of work, half of their turns go to withdrawing, and half to decoding, which includes corrections. The stations that have work of one kind share its turns equally.
+
+A steward's withdrawal doesn't go ahead of the operator's own, so a cheat who withdraws many passes delays it.
 
 ## Withdrawing and correcting
 
