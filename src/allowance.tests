@@ -3,20 +3,21 @@ import system { FakeEnv }
 import tasks
 import time
 import server/scenarios {
-  Reply, TestClient, anonymous, checkpoint, count_files_containing, move_clock, power_loss, start,
+  Reply, TestClient, checkpoint, count_files_containing, move_clock, power_loss, start,
 }
 import ./main
 import ./recorder { recording, three_frames }
-import ./scenes { decoded, new_recorder, scores, sign_up, upload, with_settings }
+import ./scenes {
+  board, decoded, is_receipt, is_refusal, new_recorder, pass_count, scores, sign_up, upload,
+  with_settings,
+}
 
 // Ann has stations 1 and 2, and Bob has station 3.
 fn three_stations(ann: TestClient) -> (TestClient, TestClient, TestClient) {
   (new_recorder(ann), new_recorder(ann), new_recorder(sign_up("bob")))
 }
 
-fn is_over_limit(reply: Reply) -> Bool {
-  reply.status() == 429 and reply.text_at("error") == "daily_limit"
-}
+fn is_over_limit(reply: Reply) -> Bool { is_refusal(reply, 429, "daily_limit") }
 
 // Sets the server's clock to a time in UTC. A scene starts on the morning of 2027-03-01.
 fn set_clock(to: Str) {
@@ -38,14 +39,14 @@ test "an operator's stations share a day's passes, which midnight renews and a r
     expect is_over_limit(upload(two, capture, -5, 25544))
 
     repeat = upload(one, capture, 1, 25544)
-    expect repeat.status() == 200 and repeat.text_at("id") == accepted[1].text_at("id")
+    expect is_receipt(repeat, 200, accepted[1].text_at("id"))
     bobs = upload(three, capture, 7, 25544)
     expect bobs.status() == 202
 
     for reply in accepted { _ = decoded(ann, reply) }
     _ = decoded(ann, bobs)
-    expect ann.get("/passes").int_at("passes.size") == 4
-    expect scores(anonymous().get("/leaderboard")) == [(1, 3)]
+    expect pass_count(ann) == 4
+    expect scores(board()) == [(1, 3)]
 
     power_loss()
     start([])
@@ -57,7 +58,7 @@ test "an operator's stations share a day's passes, which midnight renews and a r
     renewed = upload(two, capture, -5, 25544)
     expect renewed.status() == 202
     _ = decoded(ann, renewed)
-    expect scores(anonymous().get("/leaderboard")) == [(2, 3)]
+    expect scores(board()) == [(2, 3)]
   })
 }
 
@@ -84,7 +85,7 @@ test "stations that upload at once get no more than the allowance between them" 
     })
 
     expect replies.count(reply => reply.status() == 202) == 5 and replies.count(is_over_limit) == 15
-    expect ann.get("/passes").int_at("passes.size") == 5
+    expect pass_count(ann) == 5
   })
 }
 
@@ -150,7 +151,7 @@ test "uploads are accepted or refused as a plain model says, even if the clock g
         pass => (pass.station, pass.offset, pass.bytes) == (station, offset, bytes)
       )?.id
       if earlier is some(id) {
-        expect reply.status() == 200 and reply.text_at("id") == id
+        expect is_receipt(reply, 200, id)
       } else if today.size + 1 > max_passes or today.sum(pass => pass.bytes) + bytes > max_bytes {
         expect is_over_limit(reply) and reply.header("retry-after") == seconds_left
       } else {
@@ -158,7 +159,7 @@ test "uploads are accepted or refused as a plain model says, even if the clock g
         saved.push(Saved { id: reply.text_at("id"), station, offset, bytes, day })
       }
 
-      expect ann.get("/passes").int_at("passes.size") == saved.size
+      expect pass_count(ann) == saved.size
     }
   })
 }

@@ -1,17 +1,13 @@
 import tasks
 import server/scenarios { Reply, anonymous, wait }
 import ./rivals { capture_c, Rivals, satellite, with_c, with_c_corrected, with_rivals, without_c }
-import ./scenes { scores, settle, status_of, upload, withdraw }
-
-fn names(reply: Reply, status: Int, id: Str) -> Bool {
-  reply.status() == status and reply.text_at("id") == id
+import ./scenes {
+  board, is_receipt, is_refusal, pass_count, scores, settle, status_of, upload, withdraw,
 }
 
 // The refusal says to correct this pass instead.
 fn points_to(reply: Reply, id: Str) -> Bool {
-  reply.status() == 409
-    and reply.text_at("error") == "already_corrected"
-    and reply.text_at("message").contains(id)
+  is_refusal(reply, 409, "already_corrected") and reply.text_at("message").contains(id)
 }
 
 test "a correction replaces a pass, and another can undo it" with scenarios {
@@ -33,12 +29,12 @@ test "a correction replaces a pass, and another can undo it" with scenarios {
       and old_pass.text_at("withdrawal.reason") == "slip"
 
     expect rivals.credits() == with_c_corrected
-    board = anonymous().get("/leaderboard")
-    expect scores(board) == [(3, 2), (1, 1), (2, 1)]
-    expect [0, 1, 2].map(i => board.int_at("stations.{i}.rank")) == [1, 2, 2]
+    ranking = board()
+    expect scores(ranking) == [(3, 2), (1, 1), (2, 1)]
+    expect [0, 1, 2].map(i => ranking.int_at("stations.{i}.rank")) == [1, 2, 2]
 
-    for pass in [c, d] { expect names(scenes.correct(cy, pass, -500), 200, d) }
-    expect status_of(cy, d) == "decoded" and cy.get("/passes").int_at("passes.size") == 4
+    for pass in [c, d] { expect is_receipt(scenes.correct(cy, pass, -500), 200, d) }
+    expect status_of(cy, d) == "decoded" and pass_count(cy) == 4
 
     undone = scenes.correct(cy, d, -5_000)
     e = undone.text_at("id")
@@ -50,9 +46,9 @@ test "a correction replaces a pass, and another can undo it" with scenarios {
       expect cy.get("/passes/{e}/frames").text_at("frames.{i}.credit.pass") == e
     }
 
-    expect names(upload(three, capture_c(), -5_000, satellite), 200, e)
+    expect is_receipt(upload(three, capture_c(), -5_000, satellite), 200, e)
     expect withdraw(cy, e).status() == 202
-    expect names(upload(three, capture_c(), -5_000, satellite), 200, e)
+    expect is_receipt(upload(three, capture_c(), -5_000, satellite), 200, e)
   })
 }
 
@@ -62,7 +58,7 @@ test "only its operator corrects a pass, even once a steward has withdrawn it" w
     before = cy.get("/passes").body
     for other in [bob, sue] {
       refused = scenes.correct(other, c, each(-500, -5_000))
-      expect refused.status() == 403 and refused.text_at("error") == "not_your_pass"
+      expect is_refusal(refused, 403, "not_your_pass")
     }
 
     for stranger in [three, anonymous()] {
@@ -98,11 +94,11 @@ test "a correction needs the allowance only if it adds a pass" with scenarios {
     Rivals { cy, three, c, .. } = rivals
     d = scenes.decoded(cy, upload(three, capture_c(), -500, satellite))
     refused = scenes.correct(cy, c, -400)
-    expect refused.status() == 429 and refused.text_at("error") == "daily_limit"
+    expect is_refusal(refused, 429, "daily_limit")
     expect refused.header("retry-after").to_int() is not none
     expect status_of(cy, c) == "decoded" and rivals.credits() == with_c
 
-    expect names(scenes.correct(cy, c, -500), 200, d)
+    expect is_receipt(scenes.correct(cy, c, -500), 200, d)
     settle(cy)
     expect status_of(cy, c) == "withdrawn" and rivals.credits() == with_c_corrected
     expect upload(three, "new").status() == 429
@@ -154,7 +150,7 @@ test "a pass that's been corrected can't be corrected again while that stands" w
     for offset in [-50, -5_000] { expect points_to(scenes.correct(cy, c, offset), d) }
     expect cy.get("/passes").body == before.body and before.int_at("passes.size") == 4
     expect rivals.credits() == with_c_corrected
-    expect names(scenes.correct(cy, c, -500), 200, d)
+    expect is_receipt(scenes.correct(cy, c, -500), 200, d)
 
     again = scenes.correct(cy, d, -50)
     expect again.status() == 202
@@ -191,7 +187,7 @@ test "of twenty corrections of one pass at once, one is saved" with scenarios {
     replies = tasks.map_index(20, i => scenes.correct(cy, c, i + 1))
     saved = replies.first_where(reply => reply.status() == 202) else panic("none was saved")
     expect replies.count(reply => points_to(reply, saved.text_at("id"))) == 19
-    expect cy.get("/passes").int_at("passes.size") == 4
+    expect pass_count(cy) == 4
   })
 }
 

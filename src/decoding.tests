@@ -10,7 +10,8 @@ import server/scenarios { TestClient, anonymous, consistently, kill, set_disk_fa
 import ./allowance { Allowance }
 import ./recorder { record, recording }
 import ./scenes {
-  is_decoded, new_recorder, scores, settle, sign_up, status_of, upload, with_server, withdraw,
+  board, is_decoded, new_recorder, scores, settle, sign_up, status_of, upload, with_server,
+  withdraw,
 }
 import ./state { Station }
 import ./stewards { Stewards }
@@ -72,7 +73,7 @@ test "credits count, and open pages are told, before a pass is finished" with sc
     pages = [anonymous().stream("/leaderboard/live"), ann.stream("/passes/{id}/live")]
     for page in pages { expect page.read_for(4s).size > 1 }  // The first is sent as it opens.
 
-    expect scores(anonymous().get("/leaderboard")) is [(1, credits)] and 0 < credits < 200
+    expect scores(board()) is [(1, credits)] and 0 < credits < 200
     expect not is_decoded(ann, id)
   })
 }
@@ -191,7 +192,7 @@ test "a pass that's withdrawn as it decodes goes no further, even after a crash"
       () => ann.get("/passes/{id}").int_at("frames") <= reply.int_at("frames"),
     )
     expect status_of(ann, id) == "withdrawn"
-    expect anonymous().get("/leaderboard").body == `{"frames":0,"stations":[],"next":null}`
+    expect board().body == `{"frames":0,"stations":[],"next":null}`
   })
 }
 
@@ -262,15 +263,15 @@ test "a long withdrawal holds up no other station, and its scores always add up"
     // Each turn is announced.
     live = anonymous().stream("/leaderboard/live")
     expect live.read_for(3s).size > 1
-    board = anonymous().get("/leaderboard")
-    expect scores(board).sum(((_, credits)) => credits) == board.int_at("frames") < frames
+    ranking = board()
+    expect scores(ranking).sum(((_, credits)) => credits) == ranking.int_at("frames") < frames
     expect status_of(ann, id) == "withdrawing"
 
     kill()
     set_disk_fault(:ok)
     start([])
     settle(ann)
-    expect scores(anonymous().get("/leaderboard")) == [(2, 300), (3, 1)]
+    expect scores(board()) == [(2, 300), (3, 1)]
   })
 }
 
@@ -302,7 +303,7 @@ test "a correction hears the whole capture, however far the passes before it had
     first = ann.get("/passes/{id}/frames?limit=1")
     expect first.int_at("frames.0.heard_at_us") == 100
       and first.text_at("frames.0.credit.pass") == id
-    expect scores(anonymous().get("/leaderboard")) == [(1, frames)]
+    expect scores(board()) == [(1, frames)]
   })
 }
 
@@ -348,7 +349,7 @@ test "a pass that was saved before its station was suspended is still decoded" w
     set_disk_fault(:ok)
     if is_killed { start([]) }
     settle(ann)
-    expect is_decoded(ann, id) and scores(anonymous().get("/leaderboard")) == [(1, 200)]
+    expect is_decoded(ann, id) and scores(board()) == [(1, 200)]
   })
 }
 

@@ -1,9 +1,7 @@
 import tasks
-import server/scenarios { Reply, anonymous, wait }
+import server/scenarios { anonymous, wait }
 import ./recorder { recording }
-import ./scenes { decoded, new_recorder, scores, sign_up, upload, with_server }
-
-fn board() -> Reply { anonymous().get("/leaderboard") }
+import ./scenes { board, decoded, new_recorder, pass_count, scores, sign_up, upload, with_server }
 
 test "stations are ranked by their credits, and a late upload moves them" with scenarios {
   with_server(() => {
@@ -83,7 +81,7 @@ test "whatever fails, an acknowledged upload is decoded and a retry counts nothi
       expect pass.int_at("frames") == i + 2 and pass.int_at("damaged_records") == 1
     }
 
-    expect ann.get("/passes").int_at("passes.size") == 3
+    expect pass_count(ann) == 3
     expect scores(board()) == [(3, 2), (1, 1), (2, 1)] and board().int_at("frames") == 4
   })
 }

@@ -3,8 +3,8 @@ import server/request_search
 import server/scenarios { TestClient, anonymous, as_user }
 import ./recorder { recording }
 import ./scenes {
-  appoint_stewards, correct, status_of, withdraw, issue_key, new_recorder, recorder_with, register,
-  sign_up, upload, with_server,
+  appoint_stewards, correct, is_barred, is_refusal, issue_key, new_recorder, pass_count,
+  recorder_with, register, sign_up, status_of, upload, with_server, withdraw,
 }
 
 fn with_stewards(scene: fn()) {
@@ -72,8 +72,8 @@ test "a station that has used up its quota leaves the others theirs" with scenar
     expect upload(one, "a".repeat(size)).status() == 202
     expect upload(one, "b".repeat(size)).status() == 202
     refused = upload(one, "c".repeat(size))
-    expect refused.status() == status and refused.text_at("error") == code
-    expect ann.get("/passes").int_at("passes.size") == 2
+    expect is_refusal(refused, status, code)
+    expect pass_count(ann) == 2
     expect upload(one, "b".repeat(size)).status() == 200
 
     expect upload(two, "a".repeat(size)).status() == 202
@@ -90,7 +90,7 @@ test "a correction counts toward its station's quota, and a withdrawal refunds n
     first = upload(one, "a".repeat(size)).text_at("id")
     second = scenes.decoded(ann, correct(ann, first, 1))
     refused = correct(ann, second, 2)
-    expect refused.status() == status and refused.text_at("error") == code
+    expect is_refusal(refused, status, code)
     expect status_of(ann, second) == "decoded"
     expect correct(ann, first, 1).status() == 200
 
@@ -111,7 +111,7 @@ test "a suspended station is told so, even if it has used up its quota" with sce
 
     expect scenes.suspend(sue, 1).status() == 200
     for refused in [upload(one, "c".repeat(size)), correct(ann, first, 1)] {
-      expect refused.status() == 403 and refused.text_at("error") == "station_suspended"
+      expect is_barred(refused)
     }
 
     expect scenes.reinstate(sue, 1).status() == 200

@@ -4,11 +4,11 @@ import codec
 import json { Json }
 import random { Rng }
 import tasks
-import server/scenarios { Reply, TestClient, anonymous, power_loss, start }
+import server/scenarios { TestClient, anonymous, power_loss, start }
 import ./recorder { record }
 import ./scenes {
-  appoint_stewards, correct, new_recorder, reinstate, settle, sign_up, suspend, upload, with_server,
-  withdraw,
+  appoint_stewards, board, correct, is_barred, is_receipt, is_refusal, new_recorder, reinstate,
+  settle, sign_up, suspend, upload, with_server, withdraw,
 }
 
 const station_count = 3
@@ -163,11 +163,7 @@ fn compare_leaderboard(passes: [Pass]) {
 
   expect read_list<Standing>(anonymous(), "/leaderboard", "stations")
     == expected.sorted_by(standing => (standing.rank, standing.station))
-  expect anonymous().get("/leaderboard").int_at("frames") == holders.size
-}
-
-fn is_barred(reply: Reply) -> Bool {
-  reply.status() == 403 and reply.text_at("error") == "station_suspended"
+  expect board().int_at("frames") == holders.size
 }
 
 // Suspends or reinstates a station, whose passes may still be decoding. No credit depends on that.
@@ -205,12 +201,12 @@ fn amend(
   })
 
   if standing.first_where(other => other.sent == sent)?.id is some(same) {
-    expect reply.status() == 200 and reply.text_at("id") == same
+    expect is_receipt(reply, 200, same)
   } else if suspended.has(sent.station) {
     expect is_barred(reply)
     return
   } else if pass.is_withdrawn and not standing.is_empty() {
-    expect reply.status() == 409 and reply.text_at("error") == "already_corrected"
+    expect is_refusal(reply, 409, "already_corrected")
 
     // Uploads that were sent together may have been saved in any order.
     listed = read_list<Listed>(operator, "/passes", "passes")

@@ -43,6 +43,20 @@ pub fn new_recorder(operator: TestClient) -> TestClient {
   recorder_with(issue_key(operator, register(operator, "Hilltop")))
 }
 
+// Registers a station, and returns a key for it.
+pub fn new_key(operator: TestClient) -> Text {
+  issue_key(operator, register(operator, "Hilltop")).text_at("key")
+}
+
+pub const usual_query = "satellite=7&clock_offset_us=0"
+
+// The head of an upload that a scene sends by hand. `lines` are its last headers, with CR LF
+// between.
+pub fn upload_head(key: Str, lines: [u8], query: Str = usual_query) -> List<u8> {
+  opening = "POST /passes?{query} HTTP/1.1\r\nhost: localhost\r\nauthorization: Bearer {key}\r\n"
+  concat([opening, lines, "\r\n\r\n"])
+}
+
 pub fn upload(recorder: TestClient, capture: [u8], offset: Int = 0, satellite: Int = 7) -> Reply {
   recorder.call_with_bytes(
     "POST",
@@ -50,6 +64,20 @@ pub fn upload(recorder: TestClient, capture: [u8], offset: Int = 0, satellite: I
     capture,
   )
 }
+
+// The reply has this status, and is about this pass.
+pub fn is_receipt(reply: Reply, status: Int, pass: Str) -> Bool {
+  reply.status() == status and reply.text_at("id") == pass
+}
+
+pub fn is_refusal(reply: Reply, status: Int, code: Str) -> Bool {
+  reply.status() == status and reply.text_at("error") == code
+}
+
+pub fn is_barred(reply: Reply) -> Bool { is_refusal(reply, 403, "station_suspended") }
+
+// This counts only the list's first page, of 50.
+pub fn pass_count(operator: TestClient) -> Int { operator.get("/passes").int_at("passes.size") }
 
 pub fn is_decoded(operator: TestClient, pass: Str) -> Bool {
   status_of(operator, pass) == "decoded"
@@ -62,10 +90,12 @@ pub fn decoded(operator: TestClient, uploaded: Reply) -> Text {
   id
 }
 
+pub fn board() -> Reply { anonymous().get("/leaderboard") }
+
 // Each station on a leaderboard, and its credits.
-pub fn scores(board: Reply) -> List<(Int, Int)> {
-  List.filled_by(board.int_at("stations.size"), i => {
-    (board.int_at("stations.{i}.station"), board.int_at("stations.{i}.credits"))
+pub fn scores(ranking: Reply) -> List<(Int, Int)> {
+  List.filled_by(ranking.int_at("stations.size"), i => {
+    (ranking.int_at("stations.{i}.station"), ranking.int_at("stations.{i}.credits"))
   })
 }
 

@@ -4,22 +4,13 @@ import server/scenarios { Reply, TestClient, anonymous, checkpoint, kill, start,
 import ./recorder { recording }
 import ./rivals { capture_c, Rivals, satellite, with_c, with_c_corrected, with_rivals, without_c }
 import ./scenes {
-  correct, issue_key, new_recorder, recorder_with, scores, settle, status_of, upload, withdraw,
+  board, correct, is_barred, is_receipt, is_refusal, issue_key, new_recorder, pass_count,
+  recorder_with, scores, settle, status_of, upload, withdraw,
 }
-
-fn is_refusal(reply: Reply, status: Int, code: Str) -> Bool {
-  reply.status() == status and reply.text_at("error") == code
-}
-
-fn is_barred(reply: Reply) -> Bool { is_refusal(reply, 403, "station_suspended") }
 
 fn capture_v() -> List<u8> { recording([(15_000, "v")]) }
 
 fn upload_v(recorder: TestClient) -> Reply { upload(recorder, capture_v(), 0, satellite) }
-
-fn pass_count(operator: TestClient) -> Int { operator.get("/passes").int_at("passes.size") }
-
-fn board() -> List<(Int, Int)> { scores(anonymous().get("/leaderboard")) }
 
 fn is_suspended(operator: TestClient, station: Int) -> Bool {
   operator.get("/stations/{station}").json_at("suspension") != "null"
@@ -129,13 +120,13 @@ test "a suspended station adds no pass, and keeps its credits until they're beat
     expect scenes.suspend(sue, 3).status() == 200
     expect is_barred(upload_v(three)) and is_barred(upload(three, []))
     repeat = upload(three, capture_c(), -5_000, satellite)
-    expect repeat.status() == 200 and repeat.text_at("id") == c
+    expect is_receipt(repeat, 200, c)
     settle(cy)
-    expect pass_count(cy) == 3 and board() == [(3, 4)] and rivals.credits() == with_c
+    expect pass_count(cy) == 3 and scores(board()) == [(3, 4)] and rivals.credits() == with_c
     expect cy.get("/passes/{c}/capture").bytes() == capture_c()
 
     _ = scenes.decoded(cy, upload(one, recording([(1_000, "x")]), 0, satellite))
-    expect board() == [(3, 3), (1, 1)]
+    expect scores(board()) == [(3, 3), (1, 1)]
   })
 }
 
@@ -145,13 +136,13 @@ test "a suspended station can't undo a withdrawal until it's reinstated" with sc
     first = scenes.suspend(sue, 3, "bad clock")
     expect is_barred(correct(cy, c, -500))
     same = correct(cy, c, -5_000)
-    expect same.status() == 200 and same.text_at("id") == c
+    expect is_receipt(same, 200, c)
     settle(cy)
     expect status_of(cy, c) == "decoded" and cy.get("/passes/{c}").json_at("withdrawal") == "null"
 
     expect withdraw(sue, c).status() == 202
     settle(cy)
-    expect board() == [(2, 2), (1, 1)]
+    expect scores(board()) == [(2, 2), (1, 1)]
     expect is_barred(correct(cy, c, -5_000))
     expect upload(three, capture_c(), -5_000, satellite).status() == 200
     settle(cy)
@@ -183,7 +174,7 @@ test "a suspended station's correction to a pass that it has still withdraws the
     d = scenes.decoded(cy, upload(three, capture_c(), -500, satellite))
     expect scenes.suspend(sue, 3).status() == 200
     reply = correct(cy, c, -500)
-    expect reply.status() == 200 and reply.text_at("id") == d
+    expect is_receipt(reply, 200, d)
     settle(cy)
     expect status_of(cy, c) == "withdrawn" and rivals.credits() == with_c_corrected
     expect withdraw(cy, d).status() == 202
@@ -197,7 +188,7 @@ test "a withdrawn credit goes to the earliest reception, even a suspended statio
     expect scenes.suspend(sue, 2).status() == 200
     expect withdraw(sue, c).status() == 202
     settle(sue)
-    expect rivals.credits() == without_c and board() == [(2, 2), (1, 1)]
+    expect rivals.credits() == without_c and scores(board()) == [(2, 2), (1, 1)]
   })
 }
 

@@ -1,33 +1,27 @@
 import tasks
-import server/scenarios { Reply, TestClient, wait }
-import ./scenes { issue_key, new_recorder, register, sign_up, upload, with_server }
+import server/scenarios { Reply, wait }
+import ./scenes { is_refusal, new_key, new_recorder, sign_up, upload, upload_head, with_server }
 
 const largest = 16 << 20
-
-fn new_key(operator: TestClient) -> Text {
-  issue_key(operator, register(operator, "Hilltop")).text_at("key")
-}
 
 // Sends just the head of an upload, on a connection of this name. With no length, it's chunked.
 fn begin(
   link: Str,
   key: Str,
   length: Int?,
-  query: Str = "satellite=7&clock_offset_us=0",
+  query: Str = scenes.usual_query,
   more: Str = "",
 ) -> Reply {
   framing = if length is some(n) { "content-length: {n}" } else { "transfer-encoding: chunked" }
-  head = "POST /passes?{query} HTTP/1.1\r\nhost: localhost\r\n"
-    + "authorization: Bearer {key}\r\n{framing}\r\n{more}\r\n"
-  scenarios.write(link, head, 100ms)[0]
+  scenarios.write(link, upload_head(key, "{more}{framing}", query).utf8_lossy(), 100ms)[0]
 }
 
 // The server is waiting for the body.
 fn is_let_in(reply: Reply) -> Bool { reply.end is :gave_up }
 
 fn is_one_too_many(reply: Reply) -> Bool {
-  reply.end is :status(429)
-    and reply.text_at("error") == "too_many_uploads"
+  not is_let_in(reply)
+    and is_refusal(reply, 429, "too_many_uploads")
     and reply.header("retry-after").to_int() is some(1..=60)
 }
 

@@ -1,7 +1,10 @@
 import tasks
 import server/scenarios { TestClient, anonymous, power_loss, start, wait }
 import ./recorder { recording }
-import ./scenes { issue_key, new_recorder, recorder_with, register, sign_up, upload, with_server }
+import ./scenes {
+  issue_key, new_key, new_recorder, pass_count, recorder_with, register, sign_up, upload,
+  upload_head, with_server,
+}
 
 fn sample() -> List<u8> { recording([(1_000, "hello")]) }
 
@@ -65,7 +68,7 @@ test "an upload needs a satellite and a whole offset, both in range" with scenar
     }
 
     expect upload(recorder, sample(), satellite: 0).status() == 400
-    expect sign_up("bo").get("/passes").int_at("passes.size") == 0
+    expect pass_count(sign_up("bo")) == 0
   })
 }
 
@@ -86,7 +89,7 @@ test "only a live key can upload, even if it's revoked partway through" with sce
 
     expect slow.status() == 401
     expect upload(recorder_with(key), sample()).status() == 401
-    expect sign_up("bo").get("/passes").int_at("passes.size") == 0
+    expect pass_count(sign_up("bo")) == 0
   })
 }
 
@@ -99,10 +102,8 @@ test "a capture over 16 MiB is refused" with scenarios {
 // Sends just the head of an upload of 120,000 bytes, on the connection "link". Each write waits for
 // a reply, which comes only after the last.
 fn begin_upload(operator: TestClient) {
-  key = issue_key(operator, register(operator, "Hilltop")).text_at("key")
-  head = "POST /passes?satellite=7&clock_offset_us=0 HTTP/1.1\r\nhost: localhost\r\n"
-    + "authorization: Bearer {key}\r\ncontent-length: 120000\r\n\r\n"
-  _ = scenarios.write("link", head, 30s)
+  head = upload_head(new_key(operator), "content-length: 120000")
+  _ = scenarios.write("link", head.utf8_lossy(), 30s)
 }
 
 test "an upload may trickle in for an hour" with scenarios {
@@ -119,7 +120,7 @@ test "an upload that goes silent for a minute is dropped, and saves no pass" wit
     begin_upload(ann)
     expect scenarios.write("link", "x".repeat(1_000), 55s)[0].end is :gave_up
     expect scenarios.write("link", "", 10s)[0].status() == 408
-    expect ann.get("/passes").int_at("passes.size") == 0
+    expect pass_count(ann) == 0
   })
 }
 
@@ -131,7 +132,7 @@ test "a long upload is refused by a full disk, and saved byte for byte once ther
     scenarios.set_disk_fault(:full)
     expect upload(recorder, sent).status() == 507
     scenarios.set_disk_fault(:ok)
-    expect ann.get("/passes").int_at("passes.size") == 0
+    expect pass_count(ann) == 0
 
     id = upload(recorder.with_slow_body(10s), sent).text_at("id")
     expect ann.get("/passes/{id}/capture").bytes() == sent
@@ -158,7 +159,7 @@ test "an upload that's damaged as it waits on disk saves nothing, and can be sen
     )
 
     expect damaged.status() == 503
-    expect ann.get("/passes").int_at("passes.size") == 0
+    expect pass_count(ann) == 0
 
     id = upload(recorder, sent).text_at("id")
     expect ann.get("/passes/{id}/capture").bytes() == sent

@@ -3,7 +3,7 @@ import time
 import server/scenarios { anonymous, checkpoint, set_disk_fault, wait }
 import ./recorder { recording }
 import ./rivals { capture_c, Rivals, satellite, with_c, with_rivals, without_c }
-import ./scenes { scores, settle, upload }
+import ./scenes { board, is_receipt, is_refusal, pass_count, scores, settle, upload }
 
 test "a withdrawn pass gives its credits back, and stays listed" with scenarios {
   with_rivals([], rivals => {
@@ -15,13 +15,13 @@ test "a withdrawn pass gives its credits back, and stays listed" with scenarios 
 
     asked_at = Moment.from_ms(checkpoint().at)
     reply = scenes.withdraw(cy, c, "typo")
-    expect reply.status() == 202 and reply.text_at("id") == c
+    expect is_receipt(reply, 202, c)
     expect reply.text_at("status") == "withdrawing"
     settle(cy)
 
     expect rivals.credits() == without_c
-    board = anonymous().get("/leaderboard")
-    expect board.int_at("frames") == 3 and scores(board) == [(2, 2), (1, 1)]
+    ranking = board()
+    expect ranking.int_at("frames") == 3 and scores(ranking) == [(2, 2), (1, 1)]
     expect cy.get("/frames/{w}/receptions").status() == 404
     for page in pages { expect not page.read_for(2s).is_empty() }
 
@@ -36,9 +36,9 @@ test "a withdrawn pass gives its credits back, and stays listed" with scenarios 
     expect again.status() == 200 and again.body == shown.body
 
     repeat = upload(three, capture_c(), -5_000, satellite)
-    expect repeat.status() == 200 and repeat.text_at("id") == c
+    expect is_receipt(repeat, 200, c)
     settle(cy)
-    expect rivals.credits() == without_c and cy.get("/passes").int_at("passes.size") == 3
+    expect rivals.credits() == without_c and pass_count(cy) == 3
   })
 }
 
@@ -47,7 +47,7 @@ test "a refused withdrawal changes nothing" with scenarios {
     Rivals { bob, cy, three, c, .. } = rivals
     before = cy.get("/passes").body
     refused = scenes.withdraw(bob, c)
-    expect refused.status() == 403 and refused.text_at("error") == "not_your_pass"
+    expect is_refusal(refused, 403, "not_your_pass")
     for stranger in [three, anonymous()] { expect scenes.withdraw(stranger, c).status() == 401 }
     for reason in ["", " \t\u{3000}", "x".repeat(201)] {
       expect scenes.withdraw(cy, c, reason).status() == 400
@@ -87,7 +87,7 @@ test "a steward can empty the pool, and a frame that's heard again has its old i
     }
 
     settle(sue)
-    expect anonymous().get("/leaderboard").body == `{"frames":0,"stations":[],"next":null}`
+    expect board().body == `{"frames":0,"stations":[],"next":null}`
 
     id = scenes.decoded(sue, upload(one, recording([(20_000, "w")]), 0, satellite))
     expect rivals.credits() == ["w@20000 by 1"]
@@ -119,7 +119,6 @@ test "whatever fails, an acknowledged withdrawal is finished" with scenarios {
     settle(cy)
     is_withdrawn = reply.end is :status(202) or scenes.status_of(cy, c) == "withdrawn"
     expect rivals.credits() == if is_withdrawn { without_c } else { with_c }
-    expect scores(anonymous().get("/leaderboard"))
-      == if is_withdrawn { [(2, 2), (1, 1)] } else { [(3, 4)] }
+    expect scores(board()) == if is_withdrawn { [(2, 2), (1, 1)] } else { [(3, 4)] }
   })
 }

@@ -1,8 +1,11 @@
 import gzip
 import random { Rng }
-import server/scenarios { anonymous }
+import server/scenarios
 import ./recorder { recording, three_frames }
-import ./scenes { decoded, issue_key, new_recorder, register, sign_up, upload, with_server }
+import ./scenes {
+  board, decoded, is_refusal, new_key, new_recorder, pass_count, sign_up, upload, upload_head,
+  with_server,
+}
 
 // What `curl -F capture=@file` sends, with the boundary "x".
 fn in_form(capture: [u8]) -> List<u8> {
@@ -32,8 +35,8 @@ test "a capture that's in a form or compressed is refused, and saves nothing" wi
       expect reply.text_at("message").contains("--data-binary")
     }
 
-    expect ann.get("/passes").int_at("passes.size") == 0
-    expect anonymous().get("/leaderboard").int_at("frames") == 0
+    expect pass_count(ann) == 0
+    expect board().int_at("frames") == 0
   })
 }
 
@@ -97,7 +100,7 @@ test "however a capture is sent, all its frames are kept, or it's refused" (seed
 
       reply = upload(sender, body, offset: round)
       if is_gzipped or is_form or is_encoded {
-        expect reply.status() == 415 and reply.text_at("error") == "not_a_raw_capture"
+        expect is_refusal(reply, 415, "not_a_raw_capture")
       } else {
         pass = ann.get("/passes/{decoded(ann, reply)}")
         expect pass.int_at("frames") == heard.size and pass.int_at("damaged_records") == 0
@@ -105,19 +108,17 @@ test "however a capture is sent, all its frames are kept, or it's refused" (seed
         frames += heard.size
       }
 
-      expect ann.get("/passes").int_at("passes.size") == passes
-      expect anonymous().get("/leaderboard").int_at("frames") == frames
+      expect pass_count(ann) == passes
+      expect board().int_at("frames") == frames
     }
   })
 }
 
 // Uploads a raw capture with just these header lines, and returns the response's status.
 fn status_with(lines: [u8]) -> Int {
-  ann = sign_up("ann")
-  key = issue_key(ann, register(ann, "Hilltop")).text_at("key")
-  head = "POST /passes?satellite=7&clock_offset_us=0 HTTP/1.1\r\nhost: localhost\r\n"
-    + "authorization: Bearer {key}\r\ncontent-length: {three_frames().size}\r\n"
-  response = scenarios.write_bytes("link", concat([head, lines, "\r\n\r\n", three_frames()]), 5s)
+  length = "content-length: {three_frames().size}\r\n"
+  head = upload_head(new_key(sign_up("ann")), concat([length, lines]))
+  response = scenarios.write_bytes("link", head + three_frames(), 5s)
   response.bytes()[9..12].parse_digits(10) else panic("a response starts with its status")
 }
 
