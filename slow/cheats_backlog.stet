@@ -1,10 +1,9 @@
 // Times a steward's withdrawal of a copied pass, on an idle server and behind 1,000 more of the
 // cheat's passes. run.sh says how this is run.
 import error
-import json
 import tasks
 import ../test/support/steps {
-  Leaderboard, decoded, join, new_recorder, on_fresh_server, short_frames, upload, withdraw,
+  decoded, join, leaderboard, new_recorder, short_frames, suspend, upload, with_steward, withdraw,
   withdrawn,
 }
 
@@ -12,7 +11,7 @@ const frame_count = 100_000
 
 // Ann's other passes come from this many of her stations.
 fn time_to_withdraw(station_count: Int, pass_count: Int) -> Duration {
-  on_fresh_server(sue => {
+  with_steward(sue => {
     (ann, bob, copied) = (join("ann"), join("bob"), short_frames(frame_count))
     (one, two) = (new_recorder(ann), new_recorder(bob))
     _ = decoded(bob, upload(two, copied, offset: 0))
@@ -26,12 +25,12 @@ fn time_to_withdraw(station_count: Int, pass_count: Int) -> Duration {
       max_tasks: 4,
       i => _ = upload(busy[i % busy.size], capture, 0, 100 + i),
     )
-    _ = sue.post_json<json.RawJson>("/stations/1/suspend", `{"reason":"copying"}`)
+    _ = suspend(sue, 1)
 
-    (before, began) = (sue.get_json<Leaderboard>("/leaderboard"), Clock.monotonic())
+    (before, began) = (leaderboard(sue), Clock.monotonic())
     withdraw(sue, id)
     _ = withdrawn(sue, id)
-    (taken, after) = (Clock.monotonic() - began, sue.get_json<Leaderboard>("/leaderboard"))
+    (taken, after) = (Clock.monotonic() - began, leaderboard(sue))
     if after.stations.first_where(it => it.station == 2)?.credits != some(frame_count) {
       panic("Bob's credits didn't come back")
     }

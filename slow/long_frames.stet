@@ -3,8 +3,8 @@
 import error
 import web
 import ../test/support/steps {
-  Leaderboard, Pass, Standing, correct, decoded, join, new_recorder, on_fresh_server, record,
-  upload, withdraw,
+  check_leaderboard, correct, decoded, join, new_recorder, read_pass, record, upload, with_steward,
+  withdraw,
 }
 
 const station_count = 8
@@ -20,7 +20,7 @@ fn long_capture() -> List<u8> {
 type Bob { operator: web.Client, recorder: web.Client, sent: Int = 0 }
 
 fn Bob.upload_until(edit self, ids: [Text], status: Literal) {
-  while not ids.all(id => @operator.get_json<Pass>("/passes/{id}").status == status) {
+  while not ids.all(id => read_pass(@operator, id).status == status) {
     began = Clock.monotonic()
     _ = decoded(@operator, upload(@recorder, record(0, u32(@sent).be_bytes()), offset: 0))
     waited = Clock.monotonic() - began
@@ -45,12 +45,9 @@ fn run(sue: web.Client, is_corrected: Bool) {
 
   for id in latest { withdraw(sue, id) }
   bob.upload_until(uploads + latest, "withdrawn")
-  stations: List<Standing> = [Standing { station: 1, credits: bob.sent }]
-  if ann.get_json<Leaderboard>("/leaderboard") != (Leaderboard { frames: bob.sent, stations }) {
-    panic("the pool has more than Bob's frames")
-  }
+  check_leaderboard(ann, bob.sent, [(1, bob.sent)])
 }
 
 fn main() {
-  for is_corrected in [true, false] { on_fresh_server(sue => run(sue, is_corrected)) }
+  for is_corrected in [true, false] { with_steward(sue => run(sue, is_corrected)) }
 }

@@ -3,7 +3,7 @@
 import error
 import tasks
 import web
-import ../test/support/steps { decoded, join, new_recorder, on_fresh_server, short_frames, upload }
+import ../test/support/steps { decoded, join, new_recorder, short_frames, upload, with_steward }
 
 fn time_to_decode(operator: web.Client, recorder: web.Client, frames: Int) -> Duration {
   (capture, began) = (short_frames(frames), Clock.monotonic())
@@ -16,7 +16,7 @@ fn time_to_decode(operator: web.Client, recorder: web.Client, frames: Int) -> Du
 
 // How long Bob's 60,000 frames take, once this many of Ann's stations have each sent 100,000.
 fn time_beside(station_count: Int) -> Duration {
-  on_fresh_server(_ => {
+  with_steward(_ => {
     (ann, bob, capture) = (join("ann"), join("bob"), short_frames(100_000))
     (busy, quiet) = (List.filled_by(station_count, _ => new_recorder(ann)), new_recorder(bob))
     tasks.each_index(station_count, max_tasks: 4, i => _ = upload(busy[i], capture, 0, 100 + i))
@@ -30,7 +30,7 @@ fn main() {
     fail error.other("Bob waited {beside_many} beside 100 stations, and {beside_one} beside one")
   }
 
-  on_fresh_server(_ => {
+  with_steward(_ => {
     (ann, capture) = (join("ann"), short_frames(50_000))
     (busy, quiet) = (new_recorder(ann), new_recorder(ann))
     tasks.each_index(200, max_tasks: 4, i => _ = upload(busy, capture, 0, 100 + i))

@@ -1,10 +1,9 @@
 // Sends the built server the largest capture, with about as many frames as fit in it, and kills the
 // server while that's being decoded. It starts in an empty folder, with the program's path in
 // PROGRAM, a free port in PORT, and its address in URL.
-import exec
 import ./support/steps {
-  Leaderboard, Pass, Standing, capture_of, decoded, join, max_capture_bytes, new_recorder, start,
-  stop, upload,
+  Pass, check_leaderboard, decoded, join, kill, max_capture_bytes, new_recorder, read_pass,
+  short_frames, start, stop, upload,
 }
 
 const frame_count = 1_040_000
@@ -14,29 +13,19 @@ fn main() {
   ann = join("ann")
   (busy, quiet) = (new_recorder(ann), new_recorder(ann))
 
-  var largest = capture_of(frame_count)
+  var largest = short_frames(frame_count, frame_bytes: 3)
   largest.grow_to(max_capture_bytes, 0xc0)
   id = upload(busy, largest, offset: 0)
 
-  _ = decoded(ann, upload(quiet, capture_of(10), offset: -1))
-  if ann.get_json<Pass>("/passes/{id}").status != "decoding" {
-    panic("the quiet station had to wait")
-  }
+  _ = decoded(ann, upload(quiet, short_frames(10, frame_bytes: 3), offset: -1))
+  if read_pass(ann, id).status != "decoding" { panic("the quiet station had to wait") }
 
-  _ = exec.stop(server, :kill, 0s)
+  kill(server)
   server = start()
   if decoded(ann, id) != (Pass { status: "decoded", frames: frame_count, damaged_records: 0 }) {
     panic("frames were lost")
   }
 
-  stations: List<Standing> = [
-    Standing { station: 1, credits: frame_count - 10 },
-    Standing { station: 2, credits: 10 },
-  ]
-
-  if ann.get_json<Leaderboard>("/leaderboard") != (Leaderboard { frames: frame_count, stations }) {
-    panic("the credits are wrong")
-  }
-
+  check_leaderboard(ann, frame_count, [(1, frame_count - 10), (2, 10)])
   stop(server)
 }

@@ -5,7 +5,7 @@ import settings
 import tasks
 import web
 import ./support/steps {
-  client_with, join, max_capture_bytes, new_key, new_recorder, record, start, stop,
+  client_with, join, max_capture_bytes, new_key, new_recorder, record, send_capture, start, stop,
 }
 
 const short_by = 100
@@ -29,10 +29,8 @@ fn is_accepted_once_finished(link: net.Conn) -> Bool {
   is_answered(link, 202)
 }
 
-fn send_a_frame(recorder: web.Client) -> Int? {
-  request = web.Request { method: "POST", body: :bytes("application/octet-stream", record(1, "a")) }
-  recorder.send("/passes?satellite=7&clock_offset_us=0", request).status().map(it => Int(it))
-}
+// Returns the reply's status.
+fn send_a_frame(recorder: web.Client) -> Int { send_capture(recorder, record(1, "a"), offset: 0).0 }
 
 fn main() {
   server = start()
@@ -41,13 +39,13 @@ fn main() {
   (one, second, bobs) = (keys[0], client_with(keys[1]), new_recorder(bob))
   var links =
     List.filled_by(32, i => begin(one, i + 1, max_capture_bytes, max_capture_bytes - short_by))
-  if send_a_frame(second) != some(429) { panic("Ann's second station wasn't refused") }
+  if send_a_frame(second) != 429 { panic("Ann's second station wasn't refused") }
   if not is_answered(begin(one, 33, max_capture_bytes, 0), 429) { panic("a 33rd wasn't refused") }
-  if send_a_frame(bobs) != some(202) { panic("Bob was refused") }
+  if send_a_frame(bobs) != 202 { panic("Bob was refused") }
 
   _ = links.pop()
   _ = tasks.sleep(3s)
-  if send_a_frame(second) != some(202) { panic("an upload that was dropped still counts") }
+  if send_a_frame(second) != 202 { panic("an upload that was dropped still counts") }
   if not is_accepted_once_finished(links[0]) { panic("a finished upload wasn't accepted") }
 
   links.clear()

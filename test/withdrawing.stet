@@ -1,13 +1,8 @@
 // Withdraws the largest capture partway through its decoding, and kills the built server before
 // that work is done. Then it corrects that capture. run.stet says how this is run.
-import exec
 import ./support/steps {
-  Leaderboard, Pass, Standing, capture_of, correct, decoded, join, max_capture_bytes, new_recorder,
-  record, start, stop, upload, wait_for, withdraw, withdrawn,
-}
-
-fn recording(heard: [(Int, Str)]) -> List<u8> {
-  heard.flat_map(((stamp, frame)) => record(stamp, frame))
+  check_leaderboard, correct, decoded, join, kill, max_capture_bytes, new_recorder, read_pass,
+  record, recording, short_frames, start, stop, upload, wait_for, withdraw, withdrawn,
 }
 
 fn main() {
@@ -19,7 +14,7 @@ fn main() {
   heard_by_three = recording([(11_600, "x"), (12_300, "y"), (13_500, "z"), (14_500, "w")])
   _ = decoded(cy, upload(three, heard_by_three, -5_000))
 
-  var largest = record(1, "x") + capture_of(1_040_000)
+  var largest = record(1, "x") + short_frames(1_040_000, frame_bytes: 3)
   largest.grow_to(max_capture_bytes, 0xc0)
   id = upload(two, largest, offset: 0)
   if wait_for(bob, id, pass => pass.frames >= 150_000).status != "decoding" {
@@ -28,20 +23,12 @@ fn main() {
 
   withdraw(bob, id)
   _ = decoded(ann, upload(one, recording([(15_000, "v")]), 0))
-  if bob.get_json<Pass>("/passes/{id}").status != "withdrawing" {
-    panic("the other station had to wait")
-  }
+  if read_pass(bob, id).status != "withdrawing" { panic("the other station had to wait") }
 
-  _ = exec.stop(server, :kill, 0s)
+  kill(server)
   server = start()
   if withdrawn(bob, id).frames != 0 { panic("frames were left") }
-  stations: List<Standing> = [
-    Standing { station: 3, credits: 4 },
-    Standing { station: 1, credits: 1 },
-  ]
-  if ann.get_json<Leaderboard>("/leaderboard") != (Leaderboard { frames: 5, stations }) {
-    panic("the credits are wrong")
-  }
+  check_leaderboard(ann, 5, [(3, 4), (1, 1)])
 
   if bob.get("/passes/{correct(bob, id, 1)}/capture").body != largest {
     panic("the correction has another capture")

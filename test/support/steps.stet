@@ -4,6 +4,7 @@ import exec
 import io
 import json { Json }
 import settings
+import system
 import tasks
 import web
 
@@ -12,6 +13,10 @@ data Registered is Json { number: Int }
 data Issued is Json { key: Text }
 pub data Receipt is Json { id: Text }
 pub data Pass is Json { status: Text, frames: Int, damaged_records: Int }
+data Passes is Json { passes: List<Receipt> }
+pub data Reception is Json { station: Int, pass: Text, heard_at_us: Int }
+pub data Frame is Json { id: Text, credit: Reception }
+data Frames is Json { frames: List<Frame> }
 pub data Standing is Json { station: Int, credits: Int }
 pub data Leaderboard is Json { frames: Int, stations: List<Standing> }
 
@@ -20,12 +25,12 @@ pub const max_capture_bytes = 16 << 20
 fn url() -> Url { settings.url("URL") else panic("URL isn't set") }
 
 // Starts the server, and waits until it says that it's ready.
-pub fn start(stewards: Setting = "") -> exec.Child {
+pub fn start(take given: List<exec.EnvVar> = []) -> exec.Child {
   program = settings.program("PROGRAM") else panic("PROGRAM isn't set")
   options = exec.Start {
     output: :pipe,
     error: :inherit,
-    settings: [exec.EnvVar { name: "STEWARDS", value: stewards }],
+    settings: given,
     overrides: exec.any_environment(),
   }
 
@@ -38,12 +43,22 @@ pub fn stop(server: exec.Child) {
   if exec.stop(server, :term, 10s) is not :exited(0) { panic("the server didn't stop cleanly") }
 }
 
-// Runs `scene` on a server with no passes, and passes it Sue, who is a steward.
-pub fn on_fresh_server<T: Owned, E>(scene: fn(web.Client) -> T fails E) -> T {
+pub fn kill(server: exec.Child) { _ = exec.stop(server, :kill, 0s) }
+
+// Fills the server's data folder with a copy of one that an earlier build saved.
+pub fn unpack(saved: [(Str, [u8])]) {
+  io.make_folders("data/blobs")
+  io.make_folders("data/store")
+  for (name, bytes) in saved { io.save(system.any_path("data/{name}"), bytes) }
+}
+
+// Runs `scene` on a server where Sue has joined and is a steward, and passes it Sue. It then
+// removes the data, so the next server starts with none.
+pub fn with_steward<T: Owned, E>(scene: fn(web.Client) -> T fails E) -> T {
   var server = start()
   sue = join("sue")
   stop(server)
-  server = start(stewards: "sue")
+  server = start([exec.EnvVar { name: "STEWARDS", value: "sue" }])
   outcome = scene(sue)
   stop(server)
   io.remove_tree("data")
@@ -92,27 +107,46 @@ pub fn record(stamp: Int, frame: [u8]) -> List<u8> {
   concat([[0xc0], plain.replace([0xdb], [0xdb, 0xdd]).replace([0xc0], [0xdb, 0xdc])])
 }
 
-// Frame n is the three bytes of n, and is stamped n.
-pub fn capture_of(count: Int) -> List<u8> {
+// A capture of these stamps and frames.
+pub fn recording(heard: [(Int, Str)]) -> List<u8> {
+  heard.flat_map(((stamp, frame)) => record(stamp, frame))
+}
+
+// Frame n is the last `frame_bytes` of n's four bytes, and is stamped n.
+pub fn short_frames(count: Int, frame_bytes: Size = 4) -> List<u8> {
   var capture = List<u8>()
-  for n in 0..count { capture.extend(record(n, u32(n).be_bytes()[1..])) }
+  for n in 0..count {
+    capture.extend(record(n, u32(n).be_bytes().last_items(frame_bytes)))
+  }
+
   capture
 }
 
-// The same, with frames of four bytes.
-pub fn short_frames(count: Int) -> List<u8> {
-  List.filled_by(count, n => record(n, u32(n).be_bytes())).join("")
+// Uploads a capture that may be refused, and returns the reply's status and body.
+pub fn send_capture(
+  recorder: web.Client,
+  capture: [u8],
+  offset: Int,
+  satellite: Int = 7,
+) -> (Int, List<u8>) {
+  path: Url = "/passes?satellite={satellite}&clock_offset_us={offset}"
+  request = web.Request { method: "POST", body: :bytes("application/octet-stream", capture) }
+  :response(reply) = recorder.send(path, request) else panic("the server didn't answer")
+  (reply.status, reply.body)
 }
 
+// Returns the pass's id.
 pub fn upload(recorder: web.Client, capture: [u8], offset: Int, satellite: Int = 7) -> Text {
   body = web.Body.bytes("application/octet-stream", capture)
   reply = recorder.post("/passes?satellite={satellite}&clock_offset_us={offset}", body)
   json.decode<Receipt>(reply.body).id
 }
 
+pub fn read_pass(operator: web.Client, id: Str) -> Pass { operator.get_json<Pass>("/passes/{id}") }
+
 pub fn wait_for(operator: web.Client, id: Str, is_ready: fn(Pass) -> Bool) -> Pass {
   for _ in 0..3_000 {
-    pass = operator.get_json<Pass>("/passes/{id}")
+    pass = read_pass(operator, id)
     if is_ready(pass) { return pass }
     _ = tasks.sleep(100ms)
   }
@@ -136,4 +170,37 @@ pub fn withdraw(operator: web.Client, id: Str) {
 pub fn correct(operator: web.Client, id: Str, offset: Int) -> Text {
   body = json.object().put("clock_offset_us", offset).put("reason", "slip").finish()
   operator.post_json<Receipt>("/passes/{id}/correct", body).id
+}
+
+// Returns the station, as JSON.
+pub fn suspend(steward: web.Client, station: Int) -> Text {
+  steward.post_json<json.RawJson>("/stations/{station}/suspend", `{"reason":"bad clock"}`).text()
+}
+
+// The latest upload comes first.
+pub fn pass_ids(operator: web.Client) -> List<Text> {
+  operator.get_json<Passes>("/passes").passes.map(pass => pass.id)
+}
+
+pub fn frames_of(operator: web.Client, id: Str) -> List<Frame> {
+  operator.get_json<Frames>("/passes/{id}/frames").frames
+}
+
+// `expected` has the station and time that hold the credit for each of the pass's frames, in the
+// order that it heard them.
+pub fn check_credits(operator: web.Client, id: Str, expected: [(Int, Int)]) {
+  found = frames_of(operator, id).map(frame => (frame.credit.station, frame.credit.heard_at_us))
+  if found != expected { panic("a credit went astray") }
+}
+
+pub fn leaderboard(operator: web.Client) -> Leaderboard {
+  operator.get_json<Leaderboard>("/leaderboard")
+}
+
+// `scores` has each station and its credits, in the order of their ranks.
+pub fn check_leaderboard(operator: web.Client, frames: Int, scores: [(Int, Int)]) {
+  board = leaderboard(operator)
+  if board.frames != frames or board.stations.map(it => (it.station, it.credits)) != scores {
+    panic("the leaderboard is wrong")
+  }
 }
