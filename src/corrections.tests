@@ -1,8 +1,10 @@
 import tasks
 import server/scenarios { Reply, anonymous, wait }
+import ./recorder { long_capture, recording }
 import ./rivals { capture_c, Rivals, satellite, with_c, with_c_corrected, with_rivals, without_c }
 import ./scenes {
-  board, is_receipt, is_refusal, pass_count, scores, settle, status_of, upload, withdraw,
+  board, is_receipt, is_refusal, new_recorder, pass_count, scores, settle, sign_up, status_of,
+  upload, with_server, withdraw,
 }
 
 // The refusal says to correct this pass instead.
@@ -195,9 +197,61 @@ test "a pass of another station, satellite or capture doesn't stop a correction"
   with_rivals([], rivals => {
     Rivals { cy, three, c, .. } = rivals
     expect withdraw(cy, c).status() == 202
-    expect upload(scenes.new_recorder(cy), capture_c(), 0, satellite).status() == 202
+    expect upload(new_recorder(cy), capture_c(), 0, satellite).status() == 202
     expect upload(three, capture_c(), 0, satellite + 1).status() == 202
     expect upload(three, capture_c() + [0xc0], 0, satellite).status() == 202
     expect scenes.correct(cy, c, -500).status() == 202
+  })
+}
+
+test "a withdrawn pass keeps its count of damaged records, and its correction has the same"
+    with scenarios {
+  with_rivals([], rivals => {
+    Rivals { cy, three, .. } = rivals
+    id = scenes.decoded(cy, upload(three, concat([recording([(100, "v")]), [0xc0], "static"])))
+    expect withdraw(cy, id).status() == 202
+    settle(cy)
+    old_pass = cy.get("/passes/{id}")
+    expect old_pass.text_at("status") == "withdrawn"
+    expect old_pass.int_at("frames") == 0 and old_pass.int_at("damaged_records") == 1
+
+    reply = scenes.correct(cy, id, -101)
+    expect reply.status() == 202
+    path = "/passes/{scenes.decoded(cy, reply)}"
+    expect cy.get(path).int_at("frames") == 1 and cy.get(path).int_at("damaged_records") == 1
+    expect cy.get("{path}/frames").int_at("frames.0.heard_at_us") == -1
+  })
+}
+
+test "a correction to a pass that's already saved withdraws the old one, and leaves that as it is"
+    with scenarios {
+  with_rivals([], rivals => {
+    Rivals { cy, three, c, .. } = rivals
+    uploaded = upload(three, capture_c(), -500, satellite)
+    expect uploaded.status() == 202
+    d = scenes.decoded(cy, uploaded)
+
+    expect is_receipt(scenes.correct(cy, c, -500, "slip"), 200, d)
+    settle(cy)
+    expect status_of(cy, c) == "withdrawn"
+    expect cy.get("/passes/{c}").text_at("withdrawal.reason") == "slip"
+    expect cy.get("/passes/{d}").json_at("corrects") == "null"
+  })
+}
+
+test "a capture's lost file isn't replaced by sending it again, and a correction doesn't need it"
+    with scenarios {
+  with_server(() => {
+    ann = sign_up("ann")
+    (recorder, sent) = (new_recorder(ann), long_capture(100))
+    id = scenes.decoded(ann, upload(recorder, sent))
+    scenarios.main_host().edit_disk(disk => disk.files.retain((_, it) => not it.starts_with(sent)))
+    expect ann.get("/passes/{id}/capture").status() == 503
+    expect is_receipt(upload(recorder, sent), 200, id)
+    expect ann.get("/passes/{id}/capture").status() == 503
+
+    reply = scenes.correct(ann, id, 5)
+    expect reply.status() == 202
+    expect ann.get("/passes/{scenes.decoded(ann, reply)}").int_at("frames") == 100
   })
 }

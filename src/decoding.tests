@@ -8,7 +8,7 @@ import server/rules
 import server/saved_state_disk
 import server/scenarios { TestClient, anonymous, consistently, kill, set_disk_fault, start, wait }
 import ./allowance { Allowance }
-import ./recorder { record, recording }
+import ./recorder { long_capture, record, recording }
 import ./scenes {
   board, is_decoded, new_recorder, scores, settle, sign_up, status_of, upload, with_server,
   withdraw,
@@ -16,13 +16,6 @@ import ./scenes {
 import ./state { Station }
 import ./stewards { Stewards }
 import ./uploads
-
-// Frames of about 1,000 bytes that all differ, so sixteen or so fill a window.
-fn long_capture(frames: Int, name: Str = "") -> List<u8> {
-  var bytes = List<u8>()
-  for i in 0..frames { bytes.extend(record(u64(i), "{name}{i}".pad_end(1_000))) }
-  bytes
-}
 
 test "a pass counts its unique frames and its damaged records" with scenarios {
   with_server(() => {

@@ -25,3 +25,10 @@ pub fn recording(heard: [(Int, Str)]) -> List<u8> {
 pub fn three_frames() -> List<u8> {
   recording([(1_000, "one"), (2_000, "two"), (3_000, "three")])
 }
+
+// Frames of about 1,000 bytes that all differ, so sixteen or so fill a window.
+pub fn long_capture(frames: Int, name: Str = "") -> List<u8> {
+  var bytes = List<u8>()
+  for i in 0..frames { bytes.extend(record(u64(i), "{name}{i}".pad_end(1_000))) }
+  bytes
+}

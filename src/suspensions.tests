@@ -5,7 +5,7 @@ import ./recorder { recording }
 import ./rivals { capture_c, Rivals, satellite, with_c, with_c_corrected, with_rivals, without_c }
 import ./scenes {
   board, correct, is_barred, is_receipt, is_refusal, issue_key, new_recorder, pass_count,
-  recorder_with, scores, settle, status_of, upload, withdraw,
+  recorder_with, scores, settle, sign_up, status_of, upload, with_server, withdraw,
 }
 
 fn capture_v() -> List<u8> { recording([(15_000, "v")]) }
@@ -265,5 +265,19 @@ test "whatever fails, an acknowledged suspension holds" with scenarios {
     } else {
       expect upload_v(three).status() == 202
     }
+  })
+}
+
+test "a steward can suspend and reinstate their own station" with scenarios {
+  with_server(() => {
+    (ann, bob, cy) = (sign_up("ann"), sign_up("bob"), sign_up("cy"))
+    (_, _, three) = (new_recorder(ann), new_recorder(bob), new_recorder(cy))
+    kill()
+    start(["STEWARDS=cy"])
+
+    expect scenes.suspend(cy, 3).text_at("suspension.by") == "cy"
+    expect is_barred(upload(three, recording([(100, "v")])))
+    expect scenes.reinstate(cy, 3).status() == 200
+    expect upload(three, recording([(100, "v")])).status() == 202
   })
 }

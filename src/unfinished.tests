@@ -85,6 +85,27 @@ test "uploads that go silent count until they're dropped" with scenarios {
   })
 }
 
+test "an empty upload fits beside 512 MiB, and one byte is told to wait ten seconds"
+    with scenarios {
+  with_server(() => {
+    key = new_key(sign_up("ann"))
+    fill_up(key)
+    refused = begin("one byte", key, 1)
+    expect is_one_too_many(refused) and refused.header("retry-after") == "10"
+    expect begin("empty", key, 0).status() == 202
+  })
+}
+
+test "a Content-Length may have leading zeros, but no sign" with scenarios {
+  (length, status) = each(("+5", 400), ("-5", 400), ("005", 202))
+  with_server(() => {
+    (anns, bobs) = (new_key(sign_up("ann")), new_key(sign_up("bob")))
+    fill_up(anns)
+    head = upload_head(bobs, "content-length: {length}").utf8_lossy()
+    expect scenarios.write("link", "{head}hello", 1s)[0].status() == status
+  })
+}
+
 type Length = Int where 0 <= it <= largest
 
 // Ann has stations 0 and 1, and Bob has station 2.

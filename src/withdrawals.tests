@@ -76,6 +76,16 @@ test "a withdrawal uses none of the allowance, and refunds none" with scenarios 
   })
 }
 
+test "a full disk refuses a withdrawal, and even an upload that's a repeat" with scenarios {
+  with_rivals([], rivals => {
+    Rivals { cy, sue, three, c, .. } = rivals
+    scenarios.main_host().edit_disk(disk => disk.free_bytes = 0)
+    for asker in [cy, sue] { expect scenes.withdraw(asker, c).status() == 507 }
+    expect upload(three, capture_c(), -5_000, satellite).status() == 507
+    expect rivals.credits() == with_c
+  })
+}
+
 test "a steward can empty the pool, and a frame that's heard again has its old id" with scenarios {
   with_rivals([], rivals => {
     Rivals { sue, one, a, b, c, .. } = rivals

@@ -6,14 +6,13 @@
 import json { Json }
 import web
 import ./support/steps {
-  Receipt, Reception, check_credits, check_leaderboard, correct, decoded, frames_of, log_in,
-  max_capture_bytes, pass_ids, record, recorder_for, send_capture, suspend, unpack, upload,
+  Receipt, check_credits, check_leaderboard, correct, decoded, frames_of, log_in, max_capture_bytes,
+  pass_ids, receptions_of, record, recorder_for, send_capture, suspend, unpack, upload,
   with_steward, withdraw, withdrawn,
 }
 
 const older_data = embed "older_data/"
 
-data Receptions is Json { receptions: List<Reception> }
 data Upload is Json { satellite: Int }
 data Refusal is Json { error: Text }
 
@@ -63,7 +62,7 @@ fn check_suspension(cy: web.Client, c: Str) {
 fn main() {
   on_older_data((cy, a, b, c) => {
     x = frames_of(cy, a)[0].id
-    heard = cy.get_json<Receptions>("/frames/{x}/receptions").receptions
+    heard = receptions_of(cy, x)
     if heard.map(it => (it.pass, it.heard_at_us)) != [(c, 6_600), (a, 11_000), (b, 11_000)] {
       panic("the receptions of x are wrong")
     }

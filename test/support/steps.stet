@@ -17,6 +17,7 @@ data Passes is Json { passes: List<Receipt> }
 pub data Reception is Json { station: Int, pass: Text, heard_at_us: Int }
 pub data Frame is Json { id: Text, credit: Reception }
 data Frames is Json { frames: List<Frame> }
+data Receptions is Json { receptions: List<Reception>, next: Text? }
 pub data Standing is Json { station: Int, credits: Int }
 pub data Leaderboard is Json { frames: Int, stations: List<Standing> }
 
@@ -184,6 +185,16 @@ pub fn pass_ids(operator: web.Client) -> List<Text> {
 
 pub fn frames_of(operator: web.Client, id: Str) -> List<Frame> {
   operator.get_json<Frames>("/passes/{id}/frames").frames
+}
+
+// Reads all of a frame's receptions, in pages of this size.
+pub fn receptions_of(operator: web.Client, frame: Str, limit: Int = 50) -> List<Reception> {
+  var found = List<Reception>(), from = ""
+  loop {
+    page = operator.get_json<Receptions>("/frames/{frame}/receptions?limit={limit}&from={from}")
+    found.extend(page.receptions)
+    from = page.next else return found
+  }
 }
 
 // `expected` has the station and time that hold the credit for each of the pass's frames, in the
