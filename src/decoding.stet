@@ -170,14 +170,9 @@ inline fn end_turn(edit state: State, edit tx: Tx, id: Str) {
   claim (jobs.Queue.add called) == any other: Text { waits_beside(state, other, id) }
 
   line = line_of(state, id)
-  if has_work_left(state, id) { state.turns.join(id, line) } else { state.turns.leave(id) }
+  status = state.status_of(id, state.passes.get(id) else panic("no pass is ever removed"))
+  if status.has_work_left { state.turns.join(id, line) } else { state.turns.leave(id) }
   add_job(edit state, edit tx, line.operator)
-}
-
-fn has_work_left(state: State, id: Str) -> Bool {
-  pass = state.passes.get(id) else panic("no pass is ever removed")
-  if pass.withdrawal is none { return not pass.is_finished() }
-  state.ledger.receptions.count_under(id) > 0
 }
 
 // A pass's next window, and the one after it, where its last record may end.
@@ -274,6 +269,28 @@ spec fn only_adds(after: Ledger, before: Ledger, found: [Heard]) -> Bool {
   }
 }
 
+fn hear_all(edit state: State, found: [Heard]) {
+  claim every heard in found { state.ledger.has_recorded(heard.id, heard.reception) }
+  claim only_adds(state.ledger, (old state).ledger, found)
+  claim if (old state).is_valid() and are_from_saved_passes(old state, found) { state.is_valid() }
+
+  spec before = state.ledger
+  spec stays_valid = state.is_valid() and are_from_saved_passes(state, found)
+  for heard in found {
+    invariant if stays_valid { state.is_valid() }
+    invariant only_adds(state.ledger, before, found)
+
+    state.ledger.hear(heard.id, heard.bytes, heard.reception)
+  }
+}
+
+spec fn are_from_saved_passes(state: State, found: [Heard]) -> Bool {
+  every heard in found {
+    state.passes.row(heard.reception.pass) is some(pass)
+      and heard.is_from(heard.reception.pass, pass.upload)
+  }
+}
+
 fn save_window(edit state: State, id: Text, window: Window) {
   // Every reception in the window is recorded, and nothing else is.
   claim every heard in window.heard { state.ledger.has_recorded(heard.id, heard.reception) }
@@ -290,15 +307,7 @@ fn save_window(edit state: State, id: Text, window: Window) {
   var pass = state.passes.get(id) else panic("no pass is ever removed")
   if id != window.id or pass != window.pass { panic("only a pass's own job changes it") }
 
-  spec before = state.ledger
-  spec was_valid = state.is_valid()
-  for heard in window.heard {
-    invariant if was_valid { state.is_valid() }
-    invariant only_adds(state.ledger, before, window.heard)
-
-    state.ledger.hear(heard.id, heard.bytes, heard.reception)
-  }
-
+  hear_all(edit state, window.heard)
   key = (id, pass.decoded_bytes)
   pass.decoded_bytes += state.undecoded.read(key, bytes => bytes.size)
     else panic("it was just decoded")

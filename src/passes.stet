@@ -9,7 +9,7 @@ import ./clock { Corrected }
 import ./credit { Reception, StationNumber }
 import ./ledger { FrameId, Satellite }
 import ./paging { Paging }
-import ./state { any_number, database, Pass, State, Withdrawal }
+import ./state { Pass, State, Status, Withdrawal, any_number, database }
 
 pub fn add_routes(edit router: http.Router<Text>) {
   router.read("GET /passes", list)
@@ -17,21 +17,6 @@ pub fn add_routes(edit router: http.Router<Text>) {
   router.read("GET /passes/:id/frames", list_frames)
   router.stream("GET /passes/:id/live", watch)
   router.read("GET /frames/:id/receptions", list_receptions)
-}
-
-pub type Status = decoding | decoded | withdrawing | withdrawn
-
-fn status_of(state: State, id: Str, pass: Pass) -> Status {
-  // By the time that it shows as withdrawn, nothing that it heard is left.
-  claim every frame: FrameId {
-    if result is :withdrawn { state.ledger.receptions.row((id, frame)) is none }
-  }
-
-  if pass.withdrawal is none {
-    return if pass.is_finished() { :decoded } else { :decoding }
-  }
-
-  if state.ledger.receptions.count_under(id) > 0 { :withdrawing } else { :withdrawn }
 }
 
 pub data PassView {
@@ -58,7 +43,7 @@ pub fn pass_view(state: State, id: Str, pass: Pass) -> PassView {
     clock_offset_us: pass.upload.clock_offset,
     uploaded_at: pass.uploaded_at,
     capture_bytes: pass.upload.capture.blob.size,
-    status: status_of(state, id, pass),
+    status: state.status_of(id, pass),
     frames: state.ledger.receptions.count_under(id),
     damaged_records: pass.damaged_records,
     withdrawal: pass.withdrawal,

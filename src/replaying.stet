@@ -131,13 +131,5 @@ fn hear_records(edit state: State, id: Str, upload: Upload, records: [capture.Re
     state.is_valid()
   }
 
-  found = records.map(record => heard_in(id, upload, record))
-  spec before = state.ledger
-  spec was_valid = state.is_valid() and state.passes.row(id)?.upload == some(upload)
-  for heard in found {
-    invariant if was_valid { state.is_valid() }
-    invariant only_adds(state.ledger, before, found)
-
-    state.ledger.hear(heard.id, heard.bytes, heard.reception)
-  }
+  hear_all(edit state, records.map(record => heard_in(id, upload, record)))
 }

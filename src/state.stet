@@ -86,6 +86,13 @@ pub fn Pass.wants_window(self) -> Bool {
   @withdrawal is none and not @is_replaying() and not @is_decoded()
 }
 
+pub table Status | has_work_left: Bool {
+  decoding       | true
+  decoded        | false
+  withdrawing    | true
+  withdrawn      | false
+}
+
 // A pass is in `fingerprint` and `standing` until it's withdrawn, and then in `withdrawn`. `filter`
 // is a satellite and a station, where `any_number` stands for all of them. `stored` adds up each
 // station's captures.
@@ -177,6 +184,19 @@ pub fn State.is_withdrawn(self, id: Str) -> Bool {
   claim result == (@passes.row(id)?.withdrawal is not none)
 
   @passes.read(id, pass => pass.withdrawal is not none) == some(true)
+}
+
+pub fn State.status_of(self, id: Str, pass: Pass) -> Status {
+  // By the time that it shows as withdrawn, nothing that it heard is left.
+  claim every frame: FrameId {
+    if result is :withdrawn { @ledger.receptions.row((id, frame)) is none }
+  }
+
+  if pass.withdrawal is none {
+    return if pass.is_finished() { :decoded } else { :decoding }
+  }
+
+  if @ledger.receptions.count_under(id) > 0 { :withdrawing } else { :withdrawn }
 }
 
 // The uploaded pass that this one goes back to, which is itself unless it's a correction.
