@@ -199,7 +199,7 @@ The proofs also rest on these checks, which panic and save nothing if they fail:
 - That an acknowledged upload is finished after crashes and disk faults. The gate tries a sample of the possible faults, and `stet test --for` tries more. test/run.stet sends the built server a 16 MiB capture of a million frames, and kills it partway through decoding.
 - That an upload past the limit on unfinished ones gets its 429, and no other does. src/unfinished.tests compares drawn uploads with a plain sum, and test/unfinished_uploads.stet stalls 512 MiB on the built server.
 - That slow uploads don't crowd each other out. test/slow_links.stet sends 20 of the largest at once to a server that has less memory than that.
-- That turns are shared among operators, then between decoding and withdrawing, and then among stations, even with more busy than there are decodes at once. src/turns.tests counts the turns of drawn backlogs, and slow/many_stations.stet and slow/cheats_backlog.stet time them at full size.
+- That turns are shared among operators, then between decoding and withdrawing, and then among stations, even with more busy than there are turns at once. src/turns.tests counts the turns of drawn backlogs, and slow/many_stations.stet and slow/cheats_backlog.stet time them at full size.
 - That a pass whose turns fail doesn't stop its operator's others.
 - That nobody else can tell whether a station has a key, and that keys and passwords aren't saved or logged.
 

@@ -9,5 +9,5 @@ limits src/main.stet
   nobody may use saved_state.Tx.skip_proof
   // The claims in src/main.stet cover the other ways to revoke a key.
   nobody may use api_keys.revoke_team_keys
-  // A pass whose job was removed would never be finished.
+  // If an operator's job were removed, none of their passes would have another turn.
   nobody may use jobs.Queue.cancel, jobs.Queue.remove_for

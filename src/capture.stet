@@ -67,7 +67,7 @@ pub fn decode(bytes: [u8], window: Size) -> Decoded {
     }
   }
 
-  // A job is tried until it works, so a capture that crashed this would never be finished.
+  // A failed turn is only tried again, so a capture that crashed this would never be finished.
   claim never panics
   claim terminates
 

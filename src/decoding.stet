@@ -19,7 +19,7 @@ import ./turns { Line, Work }
 
 expect window_bytes >= capture.lookahead_bytes  // so a record never reaches past the next window
 
-const decodes_at_once = 4
+const turns_at_once = 4
 
 // That's about as many as a window can hold.
 const forgotten_per_turn = 1_000
@@ -43,7 +43,7 @@ data NextTurns {}
 NextTurns is jobs.Queue { name = "turns" }
 
 pub fn add_worker(edit router: http.Router<Text>) {
-  options = jobs.Options { give_up: :not_ever, max_concurrent: decodes_at_once }
+  options = jobs.Options { give_up: :not_ever, max_concurrent: turns_at_once }
   router.background(() => NextTurns {}.run(database, :exact, begin_turn, save_turn, options))
 }
 
@@ -124,35 +124,44 @@ spec fn Heard.is_from(self, pass: Str, upload: Upload) -> Bool {
 type Window { id: Text, pass: Pass, heard: List<Heard>, damaged: Size }
   claim every heard in @heard { heard.is_from(@id, @pass.upload) }
 
-// A turn that's taken has no window if it's to withdraw or replay.
-type Turn = taken(Window?) | missed
+// What a turn does to its pass. A window is decoded before its change begins, so that other writers
+// don't wait for that.
+type Turn = decode(Window) | replay | withdraw | missed
 
 // A pass whose turn has failed misses it, and tries again at its next. Retrying the job instead
 // would hold up all of its operator's other passes.
 fn begin_turn(job: jobs.Job<Text>) -> Turn {
   if job.earlier_tries > 0 { return :missed }
 
-  next = store.read_state(database.state(), state => next_window(state, job.value))
-  :taken(next.map(found => decode_window(job.value, found)))
+  store.read_state(database.state(), state => next_turn(state, job.value))
+}
+
+fn next_turn(state: State, id: Str) -> Turn {
+  if state.is_withdrawn(id) { return :withdraw }
+  if state.passes.read(id, pass => pass.is_replaying()) == some(true) { return :replay }
+
+  next = next_window(state, id) else panic("a pass that's in line has work left")
+  :decode(decode_window(id, next))
 }
 
 fn save_turn(edit state: State, edit tx: Tx, id: Text, turn: Turn) {
-  if turn is :taken(window) { advance(edit state, id, window) }
+  advance(edit state, id, turn)
   end_turn(edit state, edit tx, id)
 }
 
-fn advance(edit state: State, id: Text, window: Window?) {
+fn advance(edit state: State, id: Text, turn: Turn) {
   // These split up the proof that every turn keeps `State.rules`.
   claim if (old state).is_valid() { state.is_valid() }
   claim state.counts_its_passes(old state) and identical(state.stations, (old state).stations)
 
-  // It may have been withdrawn while its window was being decoded.
-  if state.is_withdrawn(id) {
-    forget_some(edit state, id)
-  } else if state.passes.read(id, pass => pass.is_replaying()) == some(true) {
-    replay_part(edit state, id)
-  } else {
-    save_window(edit state, id, window else panic("a pass with a job has a window left"))
+  match turn {
+    :missed => {}
+    :withdraw => forget_some(edit state, id)
+
+    // The pass was withdrawn after its turn began.
+    _ if state.is_withdrawn(id) => forget_some(edit state, id)
+    :replay => replay_part(edit state, id)
+    :decode(window) => save_window(edit state, id, window)
   }
 }
 
@@ -305,7 +314,7 @@ fn save_window(edit state: State, id: Text, window: Window) {
     and saved.damaged_records == window.pass.damaged_records + window.damaged
 
   var pass = state.passes.get(id) else panic("no pass is ever removed")
-  if id != window.id or pass != window.pass { panic("only a pass's own job changes it") }
+  if id != window.id or pass != window.pass { panic("a pass moves on only in its own turn") }
 
   hear_all(edit state, window.heard)
   key = (id, pass.decoded_bytes)
@@ -347,6 +356,7 @@ spec fn only_forgets(after: Ledger, before: Ledger, pass: Str) -> Bool {
 // Moves some of a withdrawn pass's receptions out of the ledger, and into its transcript. One
 // that's a correction needs none, since it heard only what its upload did.
 fn forget_some(edit state: State, id: Str) {
+  require state.is_withdrawn(id)
   claim only_forgets(state.ledger, (old state).ledger, id)
   claim if (old state).is_valid() { state.is_valid() }
 

@@ -99,12 +99,12 @@ fn frames_by_station(operator: TestClient, stations: Size) -> List<Int> {
 // At most this many of `long_capture`'s frames start in one window.
 const window_frames = 17
 
-test "with more busy stations than decodes at once, each gets a window in turn" with scenarios {
+test "with more busy stations than turns at once, each gets a window in turn" with scenarios {
   set_time_limit(2m)
   are_all_anns = each(false, true)
   with_server(() => {
     ann = sign_up("ann")
-    busy = List.filled_by(2 * decodes_at_once + 1, i => {
+    busy = List.filled_by(2 * turns_at_once + 1, i => {
       new_recorder(if are_all_anns { ann } else { sign_up("operator{i}") })
     })
 
@@ -208,7 +208,7 @@ test "a window that was decoded before its pass was withdrawn isn't saved" {
     reason: "typo",
   })
 
-  advance(edit state, "p", window)
+  advance(edit state, "p", :decode(window))
   expect window.heard.size == 1 and state.ledger.frames.size() == 0
 }
 
@@ -225,7 +225,7 @@ test "a withdrawn pass keeps what it heard as it was stamped, and the windows th
   }
 
   add_pass(edit state, edit tx, "p", uploaded, sent)
-  advance(edit state, "p", decode_from(state))
+  advance(edit state, "p", next_turn(state, "p"))
   withdraw_pass(edit state, edit tx, "p", Withdrawal {
     by: "ann",
     at: Moment.epoch(),
@@ -233,7 +233,7 @@ test "a withdrawn pass keeps what it heard as it was stamped, and the windows th
   })
 
   expect next_window(state, "p") is none
-  advance(edit state, "p", none)
+  advance(edit state, "p", next_turn(state, "p"))
   expect state.transcripts.get(("p", 0)) == some([capture.Record { stamp: 5, frame: ['a'] }])
   expect state.undecoded.all().keys() == [("p", window_bytes)]
 }
@@ -312,7 +312,7 @@ test "a correction that's ahead of its source's withdrawal takes that work on" {
   }
 
   add_pass(edit state, edit tx, "p", uploaded, sent)
-  advance(edit state, "p", decode_from(state))
+  advance(edit state, "p", next_turn(state, "p"))
   withdraw_pass(edit state, edit tx, "p", Withdrawal {
     by: "ann",
     at: Moment.epoch(),
@@ -321,7 +321,7 @@ test "a correction that's ahead of its source's withdrawal takes that work on" {
 
   add_correction(edit state, edit tx, "q", Upload { ..uploaded, clock_offset: 2 }, "p")
 
-  for _ in 0..3 { advance(edit state, "q", none) }
+  for _ in 0..3 { advance(edit state, "q", next_turn(state, "q")) }
   expect state.passes.get("q") is some(pass) and pass.is_finished()
   expect state.ledger.receptions.all().values() == [Reception { at: 7, station: 1, pass: "q" }]
 }
@@ -349,7 +349,7 @@ test "a pass that was saved before its station was suspended is still decoded" w
 // Takes one turn of a pass, and returns the sizes of the frames whose receptions that changed.
 fn take_turn(edit state: State, id: Str) -> List<Size> {
   before = copy state.ledger
-  advance(edit state, id, next_window(state, id).map(next => decode_window(id, next)))
+  advance(edit state, id, next_turn(state, id))
   var sizes = List<Size>()
   _ = state.ledger.receptions.all_changes(before.receptions, ((_, frame), _, _) => {
     saved = before.frames.get(frame) else state.ledger.frames.get(frame) else panic("it was heard")
@@ -445,7 +445,7 @@ test "a pass whose turns fail doesn't stop its operator's others, and is finishe
       },
       () => NextTurns {}.run(database, :exact, job => {
         turn = begin_turn(job)
-        if job.value == "bad" and turn is :taken(_) and Clock.now() < mended_at {
+        if job.value == "bad" and turn is not :missed and Clock.now() < mended_at {
           fail error.unavailable("its window can't be read")
         }
 

@@ -114,7 +114,7 @@ test "turns are shared among operators, then their kinds of work, and then their
   with_server(() => {
     var rng = random.new(seed), recorders = List<TestClient>(), passes = List<Backlog>()
 
-    // That may be more than there are decodes at once.
+    // That may be more than there are turns at once.
     operators = List.filled_by(rng.between(2, 5), i => sign_up("operator{i}"))
     for operator, client in operators {
       station_count = [1, 2, 6][rng.below(3)]
