@@ -121,12 +121,12 @@ spec fn Heard.is_from(self, pass: Str, upload: Upload) -> Bool {
 }
 
 // What was found in the next window of `pass`, which is that row as it was read.
-type Window { id: Text, pass: Pass, heard: List<Heard>, damaged: Size }
+pub type Window { id: Text, pass: Pass, heard: List<Heard>, damaged: Size }
   claim every heard in @heard { heard.is_from(@id, @pass.upload) }
 
 // What a turn does to its pass. A window is decoded before its change begins, so that other writers
 // don't wait for that.
-type Turn = decode(Window) | replay | withdraw | missed
+pub type Turn = decode(Window) | replay | withdraw | missed
 
 // A pass whose turn has failed misses it, and tries again at its next. Retrying the job instead
 // would hold up all of its operator's other passes.
@@ -136,7 +136,7 @@ fn begin_turn(job: jobs.Job<Text>) -> Turn {
   store.read_state(database.state(), state => next_turn(state, job.value))
 }
 
-fn next_turn(state: State, id: Str) -> Turn {
+pub fn next_turn(state: State, id: Str) -> Turn {
   if state.is_withdrawn(id) { return :withdraw }
   if state.passes.read(id, pass => pass.is_replaying()) == some(true) { return :replay }
 
@@ -149,7 +149,7 @@ fn save_turn(edit state: State, edit tx: Tx, id: Text, turn: Turn) {
   end_turn(edit state, edit tx, id)
 }
 
-fn advance(edit state: State, id: Text, turn: Turn) {
+pub fn advance(edit state: State, id: Text, turn: Turn) {
   // These split up the proof that every turn keeps `State.rules`.
   claim if (old state).is_valid() { state.is_valid() }
   claim state.counts_its_passes(old state) and identical(state.stations, (old state).stations)

@@ -3,11 +3,13 @@ import settings
 import sim
 import system { FakeDisk }
 import tasks
-import server/attachments { fake_file }
 import server/rules
 import server/saved_state_disk
 import server/scenarios { TestClient, anonymous, consistently, kill, set_disk_fault, start, wait }
 import ./allowance { Allowance }
+import ./by_hand {
+  correct_p, state_with_p, take_turn, take_turns_until_decoded, upload_of, withdraw_p,
+}
 import ./recorder { long_capture, record, recording }
 import ./scenes {
   board, is_decoded, new_recorder, scores, settle, sign_up, status_of, upload, with_server,
@@ -132,21 +134,14 @@ test "with more busy stations than turns at once, each gets a window in turn" wi
 }
 
 // Pass "p" has a whole window to decode, and then one more byte.
-fn state_with_a_pass(edit tx: Tx) -> State {
-  var state = State {}
-  state.stations.put(1, Station { name: "Hilltop", operator: "ann" })
-  sent = "x".repeat(window_bytes + 1)
-  uploaded = Upload { station: 1, satellite: 7, clock_offset: 0, capture: fake_file(sent) }
-  add_pass(edit state, edit tx, "p", uploaded, sent)
-  state
-}
+fn state_with_two_windows() -> State { state_with_p("x".repeat(window_bytes + 1)) }
 
 fn decode_from(state: State) -> Window {
   decode_window("p", next_window(state, "p") else panic("a window is left"))
 }
 
 test "a window's bytes are dropped once it has been decoded" {
-  var tx = saved_state.fake_tx("", Moment.epoch()), state = state_with_a_pass(edit tx)
+  var state = state_with_two_windows()
   for left in [1, 0] {
     save_window(edit state, "p", decode_from(state))
     expect state.undecoded.size() == left
@@ -154,7 +149,7 @@ test "a window's bytes are dropped once it has been decoded" {
 }
 
 test "a window that's saved twice can't make its pass skip the next" {
-  var tx = saved_state.fake_tx("", Moment.epoch()), state = state_with_a_pass(edit tx)
+  var state = state_with_two_windows()
   window = decode_from(state)
   save_window(edit state, "p", window)
   sim.allow_panics(1)
@@ -190,50 +185,23 @@ test "a pass that's withdrawn as it decodes goes no further, even after a crash"
 }
 
 test "a window that was decoded before its pass was withdrawn isn't saved" {
-  var tx = saved_state.fake_tx("", Moment.epoch()), state = State {}
-  state.stations.put(1, Station { name: "Hilltop", operator: "ann" })
-  sent = recording([(1, "a")])
-  capture = fake_file("x".repeat(sent.size))
-  add_pass(
-    edit state,
-    edit tx,
-    "p",
-    Upload { station: 1, satellite: 7, clock_offset: 0, capture },
-    sent,
-  )
-  window = decode_from(state)
-  withdraw_pass(edit state, edit tx, "p", Withdrawal {
-    by: "ann",
-    at: Moment.epoch(),
-    reason: "typo",
-  })
-
-  advance(edit state, "p", :decode(window))
-  expect window.heard.size == 1 and state.ledger.frames.size() == 0
+  var state = state_with_p(recording([(1, "a")]))
+  turn = next_turn(state, "p")
+  withdraw_p(edit state)
+  advance(edit state, "p", turn)
+  expect turn is :decode(window) and window.heard.size == 1
+  expect state.ledger.frames.size() == 0
 }
 
 test "a withdrawn pass keeps what it heard as it was stamped, and the windows that it had left" {
-  var tx = saved_state.fake_tx("", Moment.epoch()), state = State {}
-  state.stations.put(1, Station { name: "Hilltop", operator: "ann" })
   var sent = recording([(9, "a"), (5, "a")])
   sent.grow_to(window_bytes + 1, 0xc0)
-  uploaded = Upload {
-    station: 1,
-    satellite: 7,
-    clock_offset: -40,
-    capture: fake_file("x".repeat(sent.size)),
-  }
-
-  add_pass(edit state, edit tx, "p", uploaded, sent)
-  advance(edit state, "p", next_turn(state, "p"))
-  withdraw_pass(edit state, edit tx, "p", Withdrawal {
-    by: "ann",
-    at: Moment.epoch(),
-    reason: "typo",
-  })
+  var state = state_with_p(sent, offset: -40)
+  take_turn(edit state, "p")
+  withdraw_p(edit state)
 
   expect next_window(state, "p") is none
-  advance(edit state, "p", next_turn(state, "p"))
+  take_turn(edit state, "p")
   expect state.transcripts.get(("p", 0)) == some([capture.Record { stamp: 5, frame: ['a'] }])
   expect state.undecoded.all().keys() == [("p", window_bytes)]
 }
@@ -301,27 +269,12 @@ test "a correction hears the whole capture, however far the passes before it had
 }
 
 test "a correction that's ahead of its source's withdrawal takes that work on" {
-  var tx = saved_state.fake_tx("", Moment.epoch()), state = State {}
-  state.stations.put(1, Station { name: "Hilltop", operator: "ann" })
-  sent = recording([(5, "a")])
-  uploaded = Upload {
-    station: 1,
-    satellite: 7,
-    clock_offset: 0,
-    capture: fake_file("x".repeat(sent.size)),
-  }
+  var state = state_with_p(recording([(5, "a")]))
+  take_turn(edit state, "p")
+  withdraw_p(edit state)
+  correct_p(edit state, offset: 2)
 
-  add_pass(edit state, edit tx, "p", uploaded, sent)
-  advance(edit state, "p", next_turn(state, "p"))
-  withdraw_pass(edit state, edit tx, "p", Withdrawal {
-    by: "ann",
-    at: Moment.epoch(),
-    reason: "typo",
-  })
-
-  add_correction(edit state, edit tx, "q", Upload { ..uploaded, clock_offset: 2 }, "p")
-
-  for _ in 0..3 { advance(edit state, "q", next_turn(state, "q")) }
+  for _ in 0..3 { take_turn(edit state, "q") }
   expect state.passes.get("q") is some(pass) and pass.is_finished()
   expect state.ledger.receptions.all().values() == [Reception { at: 7, station: 1, pass: "q" }]
 }
@@ -346,23 +299,6 @@ test "a pass that was saved before its station was suspended is still decoded" w
   })
 }
 
-// Takes one turn of a pass, and returns the sizes of the frames whose receptions that changed.
-fn take_turn(edit state: State, id: Str) -> List<Size> {
-  before = copy state.ledger
-  advance(edit state, id, next_turn(state, id))
-  var sizes = List<Size>()
-  _ = state.ledger.receptions.all_changes(before.receptions, ((_, frame), _, _) => {
-    saved = before.frames.get(frame) else state.ledger.frames.get(frame) else panic("it was heard")
-    sizes.push(saved.bytes.size)
-    true
-  })
-
-  sizes
-}
-
-// That's 16 KiB, and the rest of a frame that starts in it.
-fn is_one_window(frame_sizes: [Size]) -> Bool { frame_sizes.sum() < (16 << 10) + 4_096 }
-
 table FrameLength | bytes: Size {
   short           | 4
   medium          | 300
@@ -375,36 +311,23 @@ test "no turn handles more frames than a window holds, whatever their length" (
   is_withdrawn_first: Bool,
 ) {
   set_time_limit(2m)
-  var tx = saved_state.fake_tx("", Moment.epoch()), state = State {}
-  state.stations.put(1, Station { name: "Hilltop", operator: "ann" })
   lengths = runs.first_items(4).flat_map(((length, n)) => List.filled(n % 16, length.bytes))
   sent = List.filled_by(lengths.size, i => record(1, "{i}".pad_end(lengths[i]))).join("")
-  capture = fake_file("x".repeat(sent.size))
-  uploaded = Upload { station: 1, satellite: 7, clock_offset: 0, capture }
-  add_pass(edit state, edit tx, "p", uploaded, sent)
-  while state.passes.get("p") is some(pass) and not pass.is_finished() {
-    expect is_one_window(take_turn(edit state, "p"))
-  }
 
-  withdraw_pass(edit state, edit tx, "p", Withdrawal { by: "ann", at: tx.now, reason: "typo" })
-  while is_withdrawn_first and state.ledger.receptions.size() > 0 {
-    expect is_one_window(take_turn(edit state, "p"))
-  }
+  // `take_turn` checks each turn.
+  var state = state_with_p(sent)
+  take_turns_until_decoded(edit state, "p")
+  withdraw_p(edit state)
+  while is_withdrawn_first and state.ledger.receptions.size() > 0 { take_turn(edit state, "p") }
 
-  add_correction(edit state, edit tx, "q", Upload { ..uploaded, clock_offset: 2 }, "p")
-  while state.passes.get("q") is some(pass) and not pass.is_finished() {
-    expect is_one_window(take_turn(edit state, "q"))
-  }
-
+  correct_p(edit state, offset: 2)
+  take_turns_until_decoded(edit state, "q")
   expect state.ledger.receptions.count_under("q") == lengths.size
 }
 
 test "a long part of a transcript, as an earlier build saved, is replayed a window at a time" {
-  var tx = saved_state.fake_tx("", Moment.epoch()), state = State {}
-  state.stations.put(1, Station { name: "Hilltop", operator: "ann" })
-  uploaded = Upload { station: 1, satellite: 7, clock_offset: 0, capture: fake_file("") }
-  add_pass(edit state, edit tx, "p", uploaded, [])
-  withdraw_pass(edit state, edit tx, "p", Withdrawal { by: "ann", at: tx.now, reason: "typo" })
+  var state = state_with_p([])
+  withdraw_p(edit state)
   counts = [each(0, 4, 5, 21), 9]
   for part, count in counts {
     state.transcripts.put(("p", part), List.filled_by(count, i => {
@@ -412,11 +335,8 @@ test "a long part of a transcript, as an earlier build saved, is replayed a wind
     }))
   }
 
-  add_correction(edit state, edit tx, "q", Upload { ..uploaded, clock_offset: 2 }, "p")
-  while state.passes.get("q") is some(pass) and not pass.is_finished() {
-    expect is_one_window(take_turn(edit state, "q"))
-  }
-
+  correct_p(edit state, offset: 2)
+  take_turns_until_decoded(edit state, "q")
   expect state.ledger.receptions.count_under("q") == counts.sum()
 }
 
@@ -429,9 +349,8 @@ test "a pass whose turns fail doesn't stop its operator's others, and is finishe
       state.stations.put(1, Station { name: "Hilltop", operator: tx.user_id })
       for id in ["bad", "good"] {
         sent = id.repeat(window_bytes)
-        uploaded = Upload { station: 1, satellite: 7, clock_offset: 0, capture: fake_file(sent) }
-        uploads.spend_allowance(edit state, uploaded, tx.now)
-        add_pass(edit state, edit tx, id, uploaded, sent)
+        uploads.spend_allowance(edit state, upload_of(sent), tx.now)
+        add_pass(edit state, edit tx, id, upload_of(sent), sent)
       }
     })
 
