@@ -5,6 +5,7 @@ import server/saved_state { Tx }
 import ./clock { Offset }
 import ./decoding
 import ./state { State, Station, Upload, Withdrawal }
+import ./turns
 
 // Nothing runs the jobs that are added to this.
 fn unsaved_tx() -> Tx { saved_state.fake_tx("", Moment.epoch()) }
@@ -39,7 +40,7 @@ pub fn correct_p(edit state: State, offset: Offset) {
 // Takes one turn of a pass, and checks that it handles no more frames than a window holds.
 pub fn take_turn(edit state: State, id: Str) {
   before = copy state.ledger
-  decoding.advance(edit state, id, decoding.next_turn(state, id))
+  turns.advance(edit state, id, turns.next_turn(state, id))
   var frame_bytes = 0
   _ = state.ledger.receptions.all_changes(before.receptions, ((_, frame), _, _) => {
     saved = before.frames.get(frame) else state.ledger.frames.get(frame) else panic("it was heard")

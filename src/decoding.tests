@@ -1,23 +1,13 @@
-import error
-import settings
 import sim
-import system { FakeDisk }
 import tasks
-import server/rules
-import server/saved_state_disk
-import server/scenarios { TestClient, anonymous, consistently, kill, set_disk_fault, start, wait }
-import ./allowance { Allowance }
-import ./by_hand {
-  correct_p, state_with_p, take_turn, take_turns_until_decoded, upload_of, withdraw_p,
-}
+import server/scenarios { anonymous, consistently, kill, set_disk_fault, start, wait }
+import ./by_hand { correct_p, state_with_p, take_turn, take_turns_until_decoded, withdraw_p }
 import ./recorder { long_capture, record, recording }
 import ./scenes {
   board, is_decoded, new_recorder, scores, settle, sign_up, status_of, upload, with_server,
   withdraw,
 }
-import ./state { Station }
-import ./stewards { Stewards }
-import ./uploads
+import ./state
 
 test "a pass counts its unique frames and its damaged records" with scenarios {
   with_server(() => {
@@ -70,66 +60,6 @@ test "credits count, and open pages are told, before a pass is finished" with sc
 
     expect scores(board()) is [(1, credits)] and 0 < credits < 200
     expect not is_decoded(ann, id)
-  })
-}
-
-test "a busy station doesn't hold up another" with scenarios {
-  with_server(() => {
-    ann = sign_up("ann")
-    (busy, quiet) = (new_recorder(ann), new_recorder(ann))
-    set_disk_fault(:slow(100ms))
-    backlog = tasks.map_index(6, i => upload(busy, long_capture(160, "{i}-")).text_at("id"))
-
-    id = upload(quiet, recording([(1, "a")])).text_at("id")
-    wait(1s)
-    expect is_decoded(ann, id)
-    expect backlog.count(pass => is_decoded(ann, pass)) <= 1
-  })
-}
-
-// How many frames each station's passes have had decoded, all read at one moment.
-fn frames_by_station(operator: TestClient, stations: Size) -> List<Int> {
-  listed = operator.get("/passes?limit=200")
-  var frames = List.filled(stations, 0)
-  for i in 0..listed.int_at("passes.size") {
-    frames[listed.int_at("passes.{i}.station") - 1] += listed.int_at("passes.{i}.frames")
-  }
-
-  frames
-}
-
-// At most this many of `long_capture`'s frames start in one window.
-const window_frames = 17
-
-test "with more busy stations than turns at once, each gets a window in turn" with scenarios {
-  set_time_limit(2m)
-  are_all_anns = each(false, true)
-  with_server(() => {
-    ann = sign_up("ann")
-    busy = List.filled_by(2 * turns_at_once + 1, i => {
-      new_recorder(if are_all_anns { ann } else { sign_up("operator{i}") })
-    })
-
-    quiet = new_recorder(ann)
-    set_disk_fault(:slow(100ms))
-
-    // The first station splits its backlog into six passes, which mustn't earn it more turns.
-    tasks.each_index(busy.size + 5, i => {
-      _ = upload(busy[max(i - 5, 0)], long_capture(30 * 16, "{i}-"))
-    })
-
-    // Decoding goes on as the quiet station uploads, so count from when that's acknowledged.
-    id = upload(quiet, recording([(1, "a")])).text_at("id")
-    at_upload = frames_by_station(ann, busy.size + 1)
-    while not is_decoded(ann, id) { wait(20ms) }
-    when_decoded = frames_by_station(ann, busy.size + 1)
-    for i in 0..busy.size { expect when_decoded[i] - at_upload[i] <= 2 * window_frames }
-
-    wait(if are_all_anns { 8s } else { 3s })  // One operator has one turn at a time.
-    later = frames_by_station(ann, busy.size + 1)
-    gains = List.filled_by(busy.size, i => later[i] - when_decoded[i])
-    expect gains.all(gain => gain >= 4 * window_frames)
-    expect gains.all(gain => gains.all(other => gain - other <= 2 * window_frames))
   })
 }
 
@@ -186,9 +116,9 @@ test "a pass that's withdrawn as it decodes goes no further, even after a crash"
 
 test "a window that was decoded before its pass was withdrawn isn't saved" {
   var state = state_with_p(recording([(1, "a")]))
-  turn = next_turn(state, "p")
+  turn = turns.next_turn(state, "p")
   withdraw_p(edit state)
-  advance(edit state, "p", turn)
+  turns.advance(edit state, "p", turn)
   expect turn is :decode(window) and window.heard.size == 1
   expect state.ledger.frames.size() == 0
 }
@@ -299,32 +229,6 @@ test "a pass that was saved before its station was suspended is still decoded" w
   })
 }
 
-table FrameLength | bytes: Size {
-  short           | 4
-  medium          | 300
-  long            | 4_095
-  longest         | 4_096
-}
-
-test "no turn handles more frames than a window holds, whatever their length" (
-  runs: List<(FrameLength, u8)>,
-  is_withdrawn_first: Bool,
-) {
-  set_time_limit(2m)
-  lengths = runs.first_items(4).flat_map(((length, n)) => List.filled(n % 16, length.bytes))
-  sent = List.filled_by(lengths.size, i => record(1, "{i}".pad_end(lengths[i]))).join("")
-
-  // `take_turn` checks each turn.
-  var state = state_with_p(sent)
-  take_turns_until_decoded(edit state, "p")
-  withdraw_p(edit state)
-  while is_withdrawn_first and state.ledger.receptions.size() > 0 { take_turn(edit state, "p") }
-
-  correct_p(edit state, offset: 2)
-  take_turns_until_decoded(edit state, "q")
-  expect state.ledger.receptions.count_under("q") == lengths.size
-}
-
 test "a long part of a transcript, as an earlier build saved, is replayed a window at a time" {
   var state = state_with_p([])
   withdraw_p(edit state)
@@ -338,38 +242,4 @@ test "a long part of a transcript, as an earlier build saved, is replayed a wind
   correct_p(edit state, offset: 2)
   take_turns_until_decoded(edit state, "q")
   expect state.ledger.receptions.count_under("q") == counts.sum()
-}
-
-test "a pass whose turns fail doesn't stop its operator's others, and is finished once they work"
-    with Fs, Disk, FileInfo, FileControl = FakeDisk.new() {
-  with settings.Given = settings.give(Allowance { passes: 2, bytes: 1 << 20 }),
-      settings.Given = settings.give(Stewards { ids: [] }),
-      saved_state.Store = saved_state_disk.open_in(database, "data") {
-    database.change(rules.no_caller(), (state, tx) => {
-      state.stations.put(1, Station { name: "Hilltop", operator: tx.user_id })
-      for id in ["bad", "good"] {
-        sent = id.repeat(window_bytes)
-        uploads.spend_allowance(edit state, upload_of(sent), tx.now)
-        add_pass(edit state, edit tx, id, upload_of(sent), sent)
-      }
-    })
-
-    mended_at = Clock.now() + 1m
-    tasks.cancel_when(
-      () => {
-        _ = tasks.sleep(50s)
-        expect database.state().turns.places.all().keys() == ["bad"]
-        _ = tasks.sleep(15s)
-        expect database.state().passes.all().values().all(pass => pass.is_decoded())
-      },
-      () => NextTurns {}.run(database, :exact, job => {
-        turn = begin_turn(job)
-        if job.value == "bad" and turn is not :missed and Clock.now() < mended_at {
-          fail error.unavailable("its window can't be read")
-        }
-
-        turn
-      }, save_turn),
-    )
-  }
 }

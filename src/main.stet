@@ -16,6 +16,7 @@ import server/saved_state_disk
 import ./accounts
 import ./allowance
 import ./corrections
+import ./turns
 import ./uploads
 import ./decoding
 import ./leaderboard
@@ -51,7 +52,7 @@ fn add_routes(edit router: http.Router<Text>) {
   withdrawals.add_routes(edit router)
   corrections.add_routes(edit router)
   leaderboard.add_routes(edit router)
-  decoding.add_worker(edit router)
+  turns.add_worker(edit router)
   upgrading.add_worker(edit router)
   router.health("/healthz", () => true)
 }

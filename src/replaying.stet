@@ -11,7 +11,7 @@ pub fn add_correction(edit state: State, edit tx: Tx, id: Str, upload: Upload, c
   claim (old state).passes.row(id) is none and state.passes.differs_only_at((old state).passes, id)
   claim state.has_one_more_pass(old state, upload, (old tx).now)
   claim if (old state).is_valid() { state.is_valid() }
-  claim line_up(id: id) called
+  claim turns.line_up(id: id) called
 
   source_id = state.source_of(corrects)
   source = state.passes.get(source_id) else panic("no pass is ever removed")
@@ -30,7 +30,7 @@ pub fn add_correction(edit state: State, edit tx: Tx, id: Str, upload: Upload, c
   })
 
   copy_windows(edit state, source_id, id)
-  line_up(edit state, edit tx, id)
+  turns.line_up(edit state, edit tx, id)
 }
 
 fn copy_windows(edit state: State, source: Str, id: Str) {
@@ -61,7 +61,7 @@ fn copy_windows(edit state: State, source: Str, id: Str) {
 }
 
 // One turn of a correction, until it has caught up with its source.
-fn replay_part(edit state: State, id: Str) {
+pub fn replay_part(edit state: State, id: Str) {
   // It isn't done while its source has more to give.
   claim state.passes.row(id) is some(saved)
     and saved.replay is some(now)
@@ -101,7 +101,7 @@ fn next_to_replay(state: State, replay: Replay) -> (List<capture.Record>, Replay
   }
 
   state.transcripts.read((replay.source, replay.parts_done), part => {
-    records = first_window(part[replay.records_done..], record => record.frame.size)
+    records = turns.first_window(part[replay.records_done..], record => record.frame.size)
     records_done = replay.records_done + records.size
     (
       copy records,

@@ -3,9 +3,9 @@ import server/http
 import server/jobs
 import server/rules
 import server/store
-import ./decoding
 import ./ledger { FrameId }
 import ./state { database }
+import ./turns
 
 const receptions_per_change = 10_000
 
@@ -38,7 +38,7 @@ pub fn add_worker(edit router: http.Router<Text>) {
       database,
       :exact,
       _ => (),
-      (state, tx, id, _) => decoding.line_up(edit state, edit tx, id),
+      (state, tx, id, _) => turns.line_up(edit state, edit tx, id),
       jobs.Options { give_up: :not_ever },
     )
   )
