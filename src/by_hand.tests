@@ -6,6 +6,7 @@ import ./clock { Offset }
 import ./decoding
 import ./state { State, Station, Upload, Withdrawal }
 import ./turns
+import ./withdrawals
 
 // Nothing runs the jobs that are added to this.
 fn unsaved_tx() -> Tx { saved_state.fake_tx("", Moment.epoch()) }
@@ -27,7 +28,7 @@ pub fn state_with_p(capture: [u8], offset: Offset = 0) -> State {
 pub fn withdraw_p(edit state: State) {
   var tx = unsaved_tx()
   withdrawal = Withdrawal { by: "ann", at: tx.now, reason: "typo" }
-  decoding.withdraw_pass(edit state, edit tx, "p", withdrawal)
+  withdrawals.withdraw_pass(edit state, edit tx, "p", withdrawal)
 }
 
 // Adds "q", once "p" has been withdrawn.

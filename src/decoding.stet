@@ -1,18 +1,16 @@
-// Decodes a pass one window of its capture at a time, and undoes that for a pass that's withdrawn.
+// Decodes a pass one window of its capture at a time.
 part replaying
 
 import server/saved_state { Tx }
 import ./capture
-import ./clock { Stamp }
+import ./clock
 import ./credit { Reception }
 import ./ledger { FrameId, Ledger }
-import ./state { Pass, Replay, State, Upload, window_bytes, Withdrawal }
+import ./state { Pass, Replay, State, Upload, window_bytes }
 import ./turns
+import ./withdrawals
 
 expect window_bytes >= capture.lookahead_bytes  // so a record never reaches past the next window
-
-// That's about as many as a window can hold.
-const forgotten_per_turn = 1_000
 
 // Saves a new pass, along with the work of decoding its capture's bytes.
 pub fn add_pass(edit state: State, edit tx: Tx, id: Str, take upload: Upload, bytes: [u8]) {
@@ -50,7 +48,7 @@ spec fn holds_windows(state: State, id: Text, bytes: [u8], first: Size, end: Int
   }
 }
 
-data Heard { id: FrameId, bytes: List<u8>, reception: Reception }
+pub data Heard { id: FrameId, bytes: List<u8>, reception: Reception }
 
 spec fn Heard.is_from(self, pass: Str, upload: Upload) -> Bool {
   @reception.pass == pass
@@ -59,7 +57,7 @@ spec fn Heard.is_from(self, pass: Str, upload: Upload) -> Bool {
 }
 
 // What was found in the next window of `pass`, which is that row as it was read.
-pub type Window { id: Text, pass: Pass, heard: List<Heard>, damaged: Size }
+pub type Window { id: Text, pass: Pass, pub readonly heard: List<Heard>, damaged: Size }
   claim every heard in @heard { heard.is_from(@id, @pass.upload) }
 
 // A pass's next window, and the one after it, where its last record may end.
@@ -202,80 +200,4 @@ pub fn save_window(edit state: State, id: Text, window: Window) {
   pass.damaged_records += window.damaged
   state.announce(pass.upload.satellite)
   state.passes.put(id, pass)
-}
-
-// Stops a pass's decoding, and saves the work of forgetting what it heard.
-pub fn withdraw_pass(edit state: State, edit tx: Tx, id: Str, take withdrawal: Withdrawal) {
-  claim (old state).passes.row(id) is some(was)
-    and state.passes.row(id) == some(Pass { ..was, withdrawal: old withdrawal })
-  claim turns.line_up(id: id) called
-  claim state.passes.differs_only_at((old state).passes, id)
-  claim if (old state).is_valid() { state.is_valid() }
-
-  var pass = state.passes.get(id) else panic("no pass is ever removed")
-  pass.withdrawal = withdrawal
-  state.announce(pass.upload.satellite)
-  state.passes.put(id, pass)
-  turns.line_up(edit state, edit tx, id)
-}
-
-// Nothing differs but receptions of this pass that have gone, and frames whose credits it held.
-spec fn only_forgets(after: Ledger, before: Ledger, pass: Str) -> Bool {
-  every key: (Text, FrameId) {
-    after.receptions.row(key) == before.receptions.row(key)
-      or (key.0 == pass and after.receptions.row(key) is none)
-  }
-    and every id: FrameId {
-      after.frames.row(id) == before.frames.row(id)
-        or (before.frames.row(id) is some(frame) and frame.credit.pass == pass)
-    }
-}
-
-// Moves some of a withdrawn pass's receptions out of the ledger, and into its transcript. One
-// that's a correction needs none, since it heard only what its upload did.
-pub fn forget_some(edit state: State, id: Str) {
-  require state.is_withdrawn(id)
-  claim only_forgets(state.ledger, (old state).ledger, id)
-  claim if (old state).is_valid() { state.is_valid() }
-
-  Pass { upload, corrects, .. } = state.passes.get(id) else panic("no pass is ever removed")
-  frames = next_to_forget(state.ledger, id)
-  if corrects is none {
-    part = frames.map(frame => record_of(state.ledger, id, frame, upload))
-    state.transcripts.insert((id, state.transcripts.count_under(id)), part)
-  }
-
-  spec before = state.ledger
-  spec was_valid = state.is_valid()
-  for frame in frames {
-    invariant if was_valid { state.is_valid() }
-    invariant only_forgets(state.ledger, before, id)
-
-    heir = state.ledger.forget(id, frame) else continue
-    if state.passes.read(heir.pass, pass => pass.upload.satellite) != some(upload.satellite) {
-      panic("two satellites' frames never have the same SHA-256")
-    }
-  }
-
-  state.announce(upload.satellite)
-}
-
-fn next_to_forget(all: Ledger, pass: Str) -> List<FrameId> {
-  frames = all.receptions.all().under(pass).limit(forgotten_per_turn).keys().map(key => key.1)
-  turns.first_window(frames, id => {
-    all.frames.read(id, frame => frame.bytes.size) else panic("a reception is saved with its frame")
-  })
-}
-
-// The record that a pass's reception was decoded from.
-fn record_of(all: Ledger, pass: Str, id: FrameId, upload: Upload) -> capture.Record {
-  claim all.receptions.row((pass, id)) is some(heard)
-    and heard.at == result.stamp + upload.clock_offset
-  claim all.frames.row(id)?.bytes == some(result.frame)
-
-  at = all.receptions.get((pass, id))?.at else panic("it was just listed")
-  capture.Record {
-    stamp: Stamp.of(at - upload.clock_offset) else panic("it's a stamp plus this offset"),
-    frame: all.frames.get(id)?.bytes else panic("a reception is saved with its frame"),
-  }
 }

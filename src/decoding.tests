@@ -1,12 +1,9 @@
 import sim
 import tasks
-import server/scenarios { anonymous, consistently, kill, set_disk_fault, start, wait }
+import server/scenarios { anonymous, kill, set_disk_fault, start, wait }
 import ./by_hand { correct_p, state_with_p, take_turn, take_turns_until_decoded, withdraw_p }
 import ./recorder { long_capture, record, recording }
-import ./scenes {
-  board, is_decoded, new_recorder, scores, settle, sign_up, status_of, upload, with_server,
-  withdraw,
-}
+import ./scenes { board, is_decoded, new_recorder, scores, settle, sign_up, upload, with_server }
 import ./state
 
 test "a pass counts its unique frames and its damaged records" with scenarios {
@@ -89,90 +86,13 @@ test "a window that's saved twice can't make its pass skip the next" {
   }) fails tasks.StopReport { .. }
 }
 
-test "a pass that's withdrawn as it decodes goes no further, even after a crash" with scenarios {
-  with_server(() => {
-    ann = sign_up("ann")
-    recorder = new_recorder(ann)
-    set_disk_fault(:slow(1s))
-    id = upload(recorder, long_capture(200)).text_at("id")
-    wait(4s)
-    reply = withdraw(ann, id)
-    expect reply.text_at("status") == "withdrawing" and 0 < reply.int_at("frames") < 200
-
-    if each(true, false) {
-      kill()
-      set_disk_fault(:ok)
-      start([])
-    }
-
-    expect consistently(
-      20s,
-      () => ann.get("/passes/{id}").int_at("frames") <= reply.int_at("frames"),
-    )
-    expect status_of(ann, id) == "withdrawn"
-    expect board().body == `{"frames":0,"stations":[],"next":null}`
-  })
-}
-
-test "a window that was decoded before its pass was withdrawn isn't saved" {
-  var state = state_with_p(recording([(1, "a")]))
-  turn = turns.next_turn(state, "p")
-  withdraw_p(edit state)
-  turns.advance(edit state, "p", turn)
-  expect turn is :decode(window) and window.heard.size == 1
-  expect state.ledger.frames.size() == 0
-}
-
-test "a withdrawn pass keeps what it heard as it was stamped, and the windows that it had left" {
-  var sent = recording([(9, "a"), (5, "a")])
-  sent.grow_to(window_bytes + 1, 0xc0)
-  var state = state_with_p(sent, offset: -40)
-  take_turn(edit state, "p")
-  withdraw_p(edit state)
-
-  expect next_window(state, "p") is none
-  take_turn(edit state, "p")
-  expect state.transcripts.get(("p", 0)) == some([capture.Record { stamp: 5, frame: ['a'] }])
-  expect state.undecoded.all().keys() == [("p", window_bytes)]
-}
-
-test "a long withdrawal holds up no other station, and its scores always add up" with scenarios {
-  set_time_limit(2m)
-  with_server(() => {
-    ann = sign_up("ann")
-    (busy, rival, quiet) = (new_recorder(ann), new_recorder(ann), new_recorder(ann))
-    frames = 10 * forgotten_per_turn + 1
-    sent = List.filled_by(frames, i => record(u64(i), "{i}"))
-    id = scenes.decoded(ann, upload(busy, sent.join("")))
-    _ = scenes.decoded(ann, upload(rival, sent[..300].join(""), offset: 1))
-
-    set_disk_fault(:slow(1s))
-    expect withdraw(ann, id).status() == 202
-    _ = scenes.decoded(ann, upload(quiet, recording([(1, "a")])))
-    expect status_of(ann, id) == "withdrawing"
-
-    // Each turn is announced.
-    live = anonymous().stream("/leaderboard/live")
-    expect live.read_for(3s).size > 1
-    ranking = board()
-    expect scores(ranking).sum(((_, credits)) => credits) == ranking.int_at("frames") < frames
-    expect status_of(ann, id) == "withdrawing"
-
-    kill()
-    set_disk_fault(:ok)
-    start([])
-    settle(ann)
-    expect scores(board()) == [(2, 300), (3, 1)]
-  })
-}
-
 test "a correction hears the whole capture, however far the passes before it had got"
     with scenarios {
   set_time_limit(2m)
   pause = each(0s, 3s, 6s, 1m)
   with_server(() => {
     ann = sign_up("ann")
-    (recorder, frames) = (new_recorder(ann), 3 * forgotten_per_turn + 1)
+    (recorder, frames) = (new_recorder(ann), 3 * withdrawals.forgotten_per_turn + 1)
     sent = List.filled_by(
       frames,
       i => record(u64(i), "{i}") + if i % 1_000 == 0 { [0xc0, 'x'] } else { [] },
@@ -207,26 +127,6 @@ test "a correction that's ahead of its source's withdrawal takes that work on" {
   for _ in 0..3 { take_turn(edit state, "q") }
   expect state.passes.get("q") is some(pass) and pass.is_finished()
   expect state.ledger.receptions.all().values() == [Reception { at: 7, station: 1, pass: "q" }]
-}
-
-test "a pass that was saved before its station was suspended is still decoded" with scenarios {
-  (is_corrected, is_killed) = (each(false, true), each(false, true))
-  with_server(() => {
-    (sue, _) = scenes.appoint_stewards()
-    ann = sign_up("ann")
-    recorder = new_recorder(ann)
-    set_disk_fault(:slow(1s))
-    var id = upload(recorder, long_capture(200)).text_at("id")
-    if is_corrected { id = scenes.correct(ann, id, 1).text_at("id") }
-    expect scenes.suspend(sue, 1).status() == 200
-    expect ann.get("/passes/{id}").int_at("frames") < 200
-
-    if is_killed { kill() }
-    set_disk_fault(:ok)
-    if is_killed { start([]) }
-    settle(ann)
-    expect is_decoded(ann, id) and scores(board()) == [(1, 200)]
-  })
 }
 
 test "a long part of a transcript, as an earlier build saved, is replayed a window at a time" {

@@ -82,7 +82,7 @@ pub fn replay_part(edit state: State, id: Str) {
     replay = then
   } else if state.ledger.receptions.count_under(replay.source) > 0 {
     // The next part isn't written yet, so this turn writes it.
-    forget_some(edit state, replay.source)
+    withdrawals.forget_some(edit state, replay.source)
   } else {
     replay.is_done = true
   }

@@ -1,11 +1,13 @@
 import tasks
 import time
-import server/scenarios { Reply, TestClient, anonymous, checkpoint, kill, start, wait }
-import ./recorder { recording }
+import server/scenarios {
+  Reply, TestClient, anonymous, checkpoint, kill, set_disk_fault, start, wait,
+}
+import ./recorder { long_capture, recording }
 import ./rivals { capture_c, Rivals, satellite, with_c, with_c_corrected, with_rivals, without_c }
 import ./scenes {
-  board, correct, is_barred, is_receipt, is_refusal, issue_key, new_recorder, pass_count,
-  recorder_with, scores, settle, sign_up, status_of, upload, with_server, withdraw,
+  board, correct, is_barred, is_decoded, is_receipt, is_refusal, issue_key, new_recorder,
+  pass_count, recorder_with, scores, settle, sign_up, status_of, upload, with_server, withdraw,
 }
 
 fn capture_v() -> List<u8> { recording([(15_000, "v")]) }
@@ -279,5 +281,25 @@ test "a steward can suspend and reinstate their own station" with scenarios {
     expect is_barred(upload(three, recording([(100, "v")])))
     expect scenes.reinstate(cy, 3).status() == 200
     expect upload(three, recording([(100, "v")])).status() == 202
+  })
+}
+
+test "a pass that was saved before its station was suspended is still decoded" with scenarios {
+  (is_corrected, is_killed) = (each(false, true), each(false, true))
+  with_server(() => {
+    (sue, _) = scenes.appoint_stewards()
+    ann = sign_up("ann")
+    recorder = new_recorder(ann)
+    set_disk_fault(:slow(1s))
+    var id = upload(recorder, long_capture(200)).text_at("id")
+    if is_corrected { id = correct(ann, id, 1).text_at("id") }
+    expect scenes.suspend(sue, 1).status() == 200
+    expect ann.get("/passes/{id}").int_at("frames") < 200
+
+    if is_killed { kill() }
+    set_disk_fault(:ok)
+    if is_killed { start([]) }
+    settle(ann)
+    expect is_decoded(ann, id) and scores(board()) == [(1, 200)]
   })
 }

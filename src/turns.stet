@@ -13,6 +13,7 @@ import server/store
 import ./credit { StationNumber }
 import ./decoding { Window }
 import ./state { database, State, window_bytes }
+import ./withdrawals
 
 // The names are saved in keys. Replaying a correction counts as decoding.
 pub type Work = decoding | withdrawing
@@ -170,10 +171,10 @@ pub fn advance(edit state: State, id: Text, turn: Turn) {
 
   match turn {
     :missed => {}
-    :withdraw => decoding.forget_some(edit state, id)
+    :withdraw => withdrawals.forget_some(edit state, id)
 
     // The pass was withdrawn after its turn began.
-    _ if state.is_withdrawn(id) => decoding.forget_some(edit state, id)
+    _ if state.is_withdrawn(id) => withdrawals.forget_some(edit state, id)
     :replay => decoding.replay_part(edit state, id)
     :decode(window) => decoding.save_window(edit state, id, window)
   }

@@ -1,9 +1,15 @@
 import tasks
 import time
-import server/scenarios { anonymous, checkpoint, set_disk_fault, wait }
-import ./recorder { recording }
+import server/scenarios { anonymous, checkpoint, consistently, kill, set_disk_fault, start, wait }
+import ./by_hand { state_with_p, take_turn, withdraw_p }
+import ./decoding
+import ./recorder { long_capture, record, recording }
 import ./rivals { capture_c, Rivals, satellite, with_c, with_rivals, without_c }
-import ./scenes { board, is_receipt, is_refusal, pass_count, scores, settle, upload }
+import ./scenes {
+  board, is_receipt, is_refusal, new_recorder, pass_count, scores, settle, sign_up, status_of,
+  upload, with_server,
+}
+import ./state { window_bytes }
 
 test "a withdrawn pass gives its credits back, and stays listed" with scenarios {
   with_rivals([], rivals => {
@@ -127,8 +133,85 @@ test "whatever fails, an acknowledged withdrawal is finished" with scenarios {
     })
 
     settle(cy)
-    is_withdrawn = reply.end is :status(202) or scenes.status_of(cy, c) == "withdrawn"
+    is_withdrawn = reply.end is :status(202) or status_of(cy, c) == "withdrawn"
     expect rivals.credits() == if is_withdrawn { without_c } else { with_c }
     expect scores(board()) == if is_withdrawn { [(2, 2), (1, 1)] } else { [(3, 4)] }
+  })
+}
+
+test "a pass that's withdrawn as it decodes goes no further, even after a crash" with scenarios {
+  with_server(() => {
+    ann = sign_up("ann")
+    recorder = new_recorder(ann)
+    set_disk_fault(:slow(1s))
+    id = upload(recorder, long_capture(200)).text_at("id")
+    wait(4s)
+    reply = scenes.withdraw(ann, id)
+    expect reply.text_at("status") == "withdrawing" and 0 < reply.int_at("frames") < 200
+
+    if each(true, false) {
+      kill()
+      set_disk_fault(:ok)
+      start([])
+    }
+
+    expect consistently(
+      20s,
+      () => ann.get("/passes/{id}").int_at("frames") <= reply.int_at("frames"),
+    )
+    expect status_of(ann, id) == "withdrawn"
+    expect board().body == `{"frames":0,"stations":[],"next":null}`
+  })
+}
+
+test "a window that was decoded before its pass was withdrawn isn't saved" {
+  var state = state_with_p(recording([(1, "a")]))
+  turn = turns.next_turn(state, "p")
+  withdraw_p(edit state)
+  turns.advance(edit state, "p", turn)
+  expect turn is :decode(window) and window.heard.size == 1
+  expect state.ledger.frames.size() == 0
+}
+
+test "a withdrawn pass keeps what it heard as it was stamped, and the windows that it had left" {
+  var sent = recording([(9, "a"), (5, "a")])
+  sent.grow_to(window_bytes + 1, 0xc0)
+  var state = state_with_p(sent, offset: -40)
+  take_turn(edit state, "p")
+  withdraw_p(edit state)
+
+  expect decoding.next_window(state, "p") is none
+  take_turn(edit state, "p")
+  expect state.transcripts.get(("p", 0)) == some([Record { stamp: 5, frame: ['a'] }])
+  expect state.undecoded.all().keys() == [("p", window_bytes)]
+}
+
+test "a long withdrawal holds up no other station, and its scores always add up" with scenarios {
+  set_time_limit(2m)
+  with_server(() => {
+    ann = sign_up("ann")
+    (busy, rival, quiet) = (new_recorder(ann), new_recorder(ann), new_recorder(ann))
+    frames = 10 * forgotten_per_turn + 1
+    sent = List.filled_by(frames, i => record(u64(i), "{i}"))
+    id = scenes.decoded(ann, upload(busy, sent.join("")))
+    _ = scenes.decoded(ann, upload(rival, sent[..300].join(""), offset: 1))
+
+    set_disk_fault(:slow(1s))
+    expect scenes.withdraw(ann, id).status() == 202
+    _ = scenes.decoded(ann, upload(quiet, recording([(1, "a")])))
+    expect status_of(ann, id) == "withdrawing"
+
+    // Each turn is announced.
+    live = anonymous().stream("/leaderboard/live")
+    expect live.read_for(3s).size > 1
+    ranking = board()
+    expect scores(ranking).sum(((_, credits)) => credits) == ranking.int_at("frames") < frames
+    expect status_of(ann, id) == "withdrawing"
+
+    kill()
+    set_disk_fault(:ok)
+    start([])
+    settle(ann)
+    expect scores(board()) == [(2, 300), (3, 1)]
   })
 }
