@@ -4,6 +4,7 @@ import server/attachments { fake_file }
 import server/saved_state { Tx }
 import ./clock { Offset }
 import ./decoding
+import ./replaying
 import ./state { State, Station, Upload, Withdrawal }
 import ./turns
 import ./withdrawals
@@ -35,7 +36,7 @@ pub fn withdraw_p(edit state: State) {
 pub fn correct_p(edit state: State, offset: Offset) {
   var tx = unsaved_tx()
   sent = state.passes.get("p")?.upload else panic("it was saved")
-  decoding.add_correction(edit state, edit tx, "q", Upload { ..sent, clock_offset: offset }, "p")
+  replaying.add_correction(edit state, edit tx, "q", Upload { ..sent, clock_offset: offset }, "p")
 }
 
 // Takes one turn of a pass, and checks that it handles no more frames than a window holds.

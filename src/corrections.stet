@@ -6,7 +6,7 @@ import server/saved_state { Tx }
 import server/verbs { Verbs }
 import ./access
 import ./clock { Offset }
-import ./decoding
+import ./replaying
 import ./state { database, Reason, State, Upload }
 import ./uploads { Receipt }
 import ./withdrawals
@@ -114,6 +114,6 @@ fn add_within_limits(edit state: State, edit tx: Tx, upload: Upload, corrects: S
   uploads.spend_allowance(edit state, upload, tx.now)
   uploads.check_quota(state, upload)
   id = tx.new_id()
-  decoding.add_correction(edit state, edit tx, id, upload, corrects)
+  replaying.add_correction(edit state, edit tx, id, upload, corrects)
   id
 }

@@ -1,6 +1,9 @@
 import tasks
-import server/scenarios { Reply, anonymous, wait }
-import ./recorder { long_capture, recording }
+import server/scenarios { Reply, anonymous, kill, set_disk_fault, start, wait }
+import ./by_hand { correct_p, state_with_p, take_turn, take_turns_until_decoded, withdraw_p }
+import ./capture { Record }
+import ./credit { Reception }
+import ./recorder { long_capture, record, recording }
 import ./rivals { capture_c, Rivals, satellite, with_c, with_c_corrected, with_rivals, without_c }
 import ./scenes {
   board, is_receipt, is_refusal, new_recorder, pass_count, scores, settle, sign_up, status_of,
@@ -254,4 +257,62 @@ test "a capture's lost file isn't replaced by sending it again, and a correction
     expect reply.status() == 202
     expect ann.get("/passes/{scenes.decoded(ann, reply)}").int_at("frames") == 100
   })
+}
+
+test "a correction hears the whole capture, however far the passes before it had got"
+    with scenarios {
+  set_time_limit(2m)
+  pause = each(0s, 3s, 6s, 1m)
+  with_server(() => {
+    ann = sign_up("ann")
+    (recorder, frames) = (new_recorder(ann), 3 * withdrawals.forgotten_per_turn + 1)
+    sent = List.filled_by(
+      frames,
+      i => record(u64(i), "{i}") + if i % 1_000 == 0 { [0xc0, 'x'] } else { [] },
+    )
+    set_disk_fault(:slow(1s))
+    var id = upload(recorder, sent.join(""), offset: 7).text_at("id")
+    for offset in [-5, 100] {
+      wait(pause)
+      id = scenes.correct(ann, id, offset).text_at("id")
+    }
+
+    wait(pause)
+    kill()
+    set_disk_fault(:ok)
+    start([])
+    settle(ann)
+    pass = ann.get("/passes/{id}")
+    expect pass.int_at("frames") == frames and pass.int_at("damaged_records") == 4
+    first = ann.get("/passes/{id}/frames?limit=1")
+    expect first.int_at("frames.0.heard_at_us") == 100
+      and first.text_at("frames.0.credit.pass") == id
+    expect scores(board()) == [(1, frames)]
+  })
+}
+
+test "a correction that's ahead of its source's withdrawal takes that work on" {
+  var state = state_with_p(recording([(5, "a")]))
+  take_turn(edit state, "p")
+  withdraw_p(edit state)
+  correct_p(edit state, offset: 2)
+
+  for _ in 0..3 { take_turn(edit state, "q") }
+  expect state.passes.get("q") is some(pass) and pass.is_finished()
+  expect state.ledger.receptions.all().values() == [Reception { at: 7, station: 1, pass: "q" }]
+}
+
+test "a long part of a transcript, as an earlier build saved, is replayed a window at a time" {
+  var state = state_with_p([])
+  withdraw_p(edit state)
+  counts = [each(0, 4, 5, 21), 9]
+  for part, count in counts {
+    state.transcripts.put(("p", part), List.filled_by(count, i => {
+      Record { stamp: 1, frame: "{part} {i}".pad_end(4_096).into_bytes() }
+    }))
+  }
+
+  correct_p(edit state, offset: 2)
+  take_turns_until_decoded(edit state, "q")
+  expect state.ledger.receptions.count_under("q") == counts.sum()
 }

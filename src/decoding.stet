@@ -1,14 +1,11 @@
 // Decodes a pass one window of its capture at a time.
-part replaying
-
 import server/saved_state { Tx }
 import ./capture
 import ./clock
 import ./credit { Reception }
 import ./ledger { FrameId, Ledger }
-import ./state { Pass, Replay, State, Upload, window_bytes }
+import ./state { Pass, State, Upload, window_bytes }
 import ./turns
-import ./withdrawals
 
 expect window_bytes >= capture.lookahead_bytes  // so a record never reaches past the next window
 
@@ -200,4 +197,25 @@ pub fn save_window(edit state: State, id: Text, window: Window) {
   pass.damaged_records += window.damaged
   state.announce(pass.upload.satellite)
   state.passes.put(id, pass)
+}
+
+// Hears records that were decoded earlier, as a correction does.
+pub fn hear_records(edit state: State, id: Str, upload: Upload, records: [capture.Record]) {
+  // Each is recorded at its stamp plus this pass's offset, and nothing else is.
+  claim every record in records {
+    heard = heard_in(id, upload, record)
+    state.ledger.has_recorded(heard.id, heard.reception)
+  }
+
+  claim only_adds(
+    state.ledger,
+    (old state).ledger,
+    records.map(record => heard_in(id, upload, record)),
+  )
+
+  claim if (old state).is_valid() and state.passes.row(id)?.upload == some(upload) {
+    state.is_valid()
+  }
+
+  hear_all(edit state, records.map(record => heard_in(id, upload, record)))
 }

@@ -1,9 +1,9 @@
 import sim
 import tasks
 import server/scenarios { anonymous, kill, set_disk_fault, start, wait }
-import ./by_hand { correct_p, state_with_p, take_turn, take_turns_until_decoded, withdraw_p }
-import ./recorder { long_capture, record, recording }
-import ./scenes { board, is_decoded, new_recorder, scores, settle, sign_up, upload, with_server }
+import ./by_hand { state_with_p }
+import ./recorder { long_capture, recording }
+import ./scenes { board, is_decoded, new_recorder, scores, sign_up, upload, with_server }
 import ./state
 
 test "a pass counts its unique frames and its damaged records" with scenarios {
@@ -84,62 +84,4 @@ test "a window that's saved twice can't make its pass skip the next" {
     var again = copy state
     save_window(edit again, "p", window)
   }) fails tasks.StopReport { .. }
-}
-
-test "a correction hears the whole capture, however far the passes before it had got"
-    with scenarios {
-  set_time_limit(2m)
-  pause = each(0s, 3s, 6s, 1m)
-  with_server(() => {
-    ann = sign_up("ann")
-    (recorder, frames) = (new_recorder(ann), 3 * withdrawals.forgotten_per_turn + 1)
-    sent = List.filled_by(
-      frames,
-      i => record(u64(i), "{i}") + if i % 1_000 == 0 { [0xc0, 'x'] } else { [] },
-    )
-    set_disk_fault(:slow(1s))
-    var id = upload(recorder, sent.join(""), offset: 7).text_at("id")
-    for offset in [-5, 100] {
-      wait(pause)
-      id = scenes.correct(ann, id, offset).text_at("id")
-    }
-
-    wait(pause)
-    kill()
-    set_disk_fault(:ok)
-    start([])
-    settle(ann)
-    pass = ann.get("/passes/{id}")
-    expect pass.int_at("frames") == frames and pass.int_at("damaged_records") == 4
-    first = ann.get("/passes/{id}/frames?limit=1")
-    expect first.int_at("frames.0.heard_at_us") == 100
-      and first.text_at("frames.0.credit.pass") == id
-    expect scores(board()) == [(1, frames)]
-  })
-}
-
-test "a correction that's ahead of its source's withdrawal takes that work on" {
-  var state = state_with_p(recording([(5, "a")]))
-  take_turn(edit state, "p")
-  withdraw_p(edit state)
-  correct_p(edit state, offset: 2)
-
-  for _ in 0..3 { take_turn(edit state, "q") }
-  expect state.passes.get("q") is some(pass) and pass.is_finished()
-  expect state.ledger.receptions.all().values() == [Reception { at: 7, station: 1, pass: "q" }]
-}
-
-test "a long part of a transcript, as an earlier build saved, is replayed a window at a time" {
-  var state = state_with_p([])
-  withdraw_p(edit state)
-  counts = [each(0, 4, 5, 21), 9]
-  for part, count in counts {
-    state.transcripts.put(("p", part), List.filled_by(count, i => {
-      capture.Record { stamp: 1, frame: "{part} {i}".pad_end(4_096).into_bytes() }
-    }))
-  }
-
-  correct_p(edit state, offset: 2)
-  take_turns_until_decoded(edit state, "q")
-  expect state.ledger.receptions.count_under("q") == counts.sum()
 }

@@ -16,6 +16,7 @@ import server/saved_state_disk
 import ./accounts
 import ./allowance
 import ./corrections
+import ./replaying
 import ./turns
 import ./uploads
 import ./decoding
@@ -31,7 +32,7 @@ import ./withdrawals
 
 // These routes' claims say who may do each of these, so no other route may.
 claim never uses decoding.add_pass except [uploads.save]
-claim never uses decoding.add_correction except [corrections.save]
+claim never uses replaying.add_correction except [corrections.save]
 claim never uses corrections.save except [corrections.correct]
 claim never uses uploads.save except [uploads.receive]
 claim never uses api_keys.add except [stations.create_key]

@@ -1,6 +1,11 @@
 // A correction shares its capture with the upload that it goes back to, its source. It replays what
 // the source had heard by the time that was withdrawn, and then decodes the windows that were left.
-part of decoding
+import server/saved_state { Tx }
+import ./capture { Record }
+import ./decoding
+import ./state { Pass, Replay, State, Upload }
+import ./turns
+import ./withdrawals
 
 // Saves a new pass that corrects the withdrawn pass `corrects`, along with the work of decoding it.
 pub fn add_correction(edit state: State, edit tx: Tx, id: Str, upload: Upload, corrects: Str) {
@@ -78,7 +83,7 @@ pub fn replay_part(edit state: State, id: Str) {
   if not state.is_withdrawn(replay.source) { panic("a correction's source is withdrawn") }
 
   if next_to_replay(state, replay) is some((records, then)) {
-    hear_records(edit state, id, pass.upload, records)
+    decoding.hear_records(edit state, id, pass.upload, records)
     replay = then
   } else if state.ledger.receptions.count_under(replay.source) > 0 {
     // The next part isn't written yet, so this turn writes it.
@@ -94,7 +99,7 @@ pub fn replay_part(edit state: State, id: Str) {
 
 // Returns a turn's records and how far they take the replay, or none if its next part isn't
 // written. A turn takes a whole part, except for the longer ones that earlier builds saved.
-fn next_to_replay(state: State, replay: Replay) -> (List<capture.Record>, Replay)? {
+fn next_to_replay(state: State, replay: Replay) -> (List<Record>, Replay)? {
   claim (result is none) == (state.transcripts.row((replay.source, replay.parts_done)) is none)
   claim if result is some((_, then)) {
     then.source == replay.source and then.is_done == replay.is_done
@@ -112,24 +117,4 @@ fn next_to_replay(state: State, replay: Replay) -> (List<capture.Record>, Replay
       },
     )
   })
-}
-
-fn hear_records(edit state: State, id: Str, upload: Upload, records: [capture.Record]) {
-  // Each is recorded at its stamp plus this pass's offset, and nothing else is.
-  claim every record in records {
-    heard = heard_in(id, upload, record)
-    state.ledger.has_recorded(heard.id, heard.reception)
-  }
-
-  claim only_adds(
-    state.ledger,
-    (old state).ledger,
-    records.map(record => heard_in(id, upload, record)),
-  )
-
-  claim if (old state).is_valid() and state.passes.row(id)?.upload == some(upload) {
-    state.is_valid()
-  }
-
-  hear_all(edit state, records.map(record => heard_in(id, upload, record)))
 }

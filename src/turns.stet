@@ -12,6 +12,7 @@ import server/saved_state { Tx }
 import server/store
 import ./credit { StationNumber }
 import ./decoding { Window }
+import ./replaying
 import ./state { database, State, window_bytes }
 import ./withdrawals
 
@@ -175,7 +176,7 @@ pub fn advance(edit state: State, id: Text, turn: Turn) {
 
     // The pass was withdrawn after its turn began.
     _ if state.is_withdrawn(id) => withdrawals.forget_some(edit state, id)
-    :replay => decoding.replay_part(edit state, id)
+    :replay => replaying.replay_part(edit state, id)
     :decode(window) => decoding.save_window(edit state, id, window)
   }
 }
