@@ -21,14 +21,6 @@ pub fn check_operates(state: State, member: Str, number: StationNumber) {
   }
 }
 
-pub fn check_not_suspended(state: State, number: StationNumber) {
-  claim succeeds == (state.stations.row(number)?.suspension is none)
-
-  if state.is_suspended(number) {
-    fail error.forbidden("a steward has suspended this station", code: "station_suspended")
-  }
-}
-
 pub fn not_your_pass() -> error.Error {
   error.forbidden("that's another operator's pass", code: "not_your_pass")
 }

@@ -6,13 +6,13 @@ import server/saved_state { Tx }
 import server/verbs { Verbs }
 import ./access
 import ./clock { Offset }
+import ./new_passes
 import ./replaying
 import ./state { database, Reason, State, Upload }
-import ./uploads { Receipt }
 import ./withdrawals
 
 pub fn add_routes(edit router: http.Router<Text>) {
-  options = http.Options { cpu: uploads.cpu_to_save }
+  options = http.Options { cpu: new_passes.cpu_to_save }
   router.with(options, group => group.write("POST /passes/:id/correct", correct))
 }
 
@@ -26,11 +26,11 @@ fn correct(caller: SignedIn<Text>, request: Request, id: Str, asked: Correction)
     source.upload.capture.blob.size - source.decoded_bytes
   })
 
-  uploads.in_turn(bytes_to_copy, () => database.write(request, caller, (state, tx) => {
+  new_passes.with_memory_for(bytes_to_copy, () => database.write(request, caller, (state, tx) => {
     claim before save(_, _, named, given) { named == id and given == asked }
 
     (corrected_id, is_new) = save(edit state, edit tx, id, asked)
-    http.json_of(if is_new { 202 } else { 200 }, Receipt { id: corrected_id })
+    new_passes.receipt(corrected_id, is_new)
   }))
 }
 
@@ -81,25 +81,17 @@ fn save(edit state: State, edit tx: Tx, id: Str, asked: Correction) -> (Text, Bo
 
   if standing is some(same) { return (same, false) }
 
-  access.check_not_suspended(state, upload.station)
-  if was_withdrawn { check_none_stands(state, upload) }
-  (add_within_limits(edit state, edit tx, upload, id), true)
-}
-
-// Otherwise both passes would stand, and the one with the earlier offset would keep the credits.
-fn check_none_stands(state: State, upload: Upload) {
-  same = state.passes.all_with_key(it => it.standing, upload.recording())
-  latest = same.reversed().limit(1).keys().first() else return
-
-  // The id is the server's own, so the message has no text from outside.
-  fail error.conflict(
-    error.any_text("pass {latest} already stands for this capture, so correct that one"),
-    code: "already_corrected",
-  )
+  (add_if_admitted(edit state, edit tx, upload, id, was_withdrawn), true)
 }
 
 // Returns the new pass's id.
-fn add_within_limits(edit state: State, edit tx: Tx, upload: Upload, corrects: Str) -> Text {
+fn add_if_admitted(
+  edit state: State,
+  edit tx: Tx,
+  upload: Upload,
+  corrects: Str,
+  was_withdrawn: Bool,
+) -> Text {
   claim if succeeds {
     state.passes.row(result) is some(pass)
       and pass.upload == upload
@@ -108,11 +100,16 @@ fn add_within_limits(edit state: State, edit tx: Tx, upload: Upload, corrects: S
       and state.passes.differs_only_at((old state).passes, result)
   }
 
+  claim every other: Text {
+    if succeeds and was_withdrawn and (old state).passes.row(other) is some(rival) {
+      rival.withdrawal is not none or rival.upload.recording() != upload.recording()
+    }
+  }
+
   claim if succeeds { state.counts_its_passes(old state) }
   claim identical(state.stations, (old state).stations)
 
-  uploads.spend_allowance(edit state, upload, tx.now)
-  uploads.check_quota(state, upload)
+  new_passes.admit(edit state, upload, tx.now, corrects_withdrawn: was_withdrawn)
   id = tx.new_id()
   replaying.add_correction(edit state, edit tx, id, upload, corrects)
   id

@@ -4,7 +4,6 @@ import server/scenarios { anonymous, kill, set_disk_fault, start, wait }
 import ./by_hand { state_with_p }
 import ./recorder { long_capture, recording }
 import ./scenes { board, is_decoded, new_recorder, scores, sign_up, upload, with_server }
-import ./state
 
 test "a pass counts its unique frames and its damaged records" with scenarios {
   with_server(() => {

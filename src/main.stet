@@ -16,9 +16,9 @@ import server/saved_state_disk
 import ./accounts
 import ./allowance
 import ./corrections
+import ./quota
 import ./replaying
 import ./turns
-import ./uploads
 import ./decoding
 import ./leaderboard
 import ./passes
@@ -28,6 +28,7 @@ import ./stewards
 import ./suspensions
 import ./unfinished { Tally, Unfinished }
 import ./upgrading
+import ./uploads
 import ./withdrawals
 
 // These routes' claims say who may do each of these, so no other route may.
@@ -62,10 +63,10 @@ fn sign_in(request: http.SignInRequest) -> auth.SignIn<Text> {
   members.identify_caller(request, database.members())
 }
 
-fn main() { serve(uploads.station_quota) }
+fn main() { serve(quota.per_station) }
 
 // HOSTS lists the names that the server answers to, and DATA is the folder for its data.
-fn serve(station_quota: attachments.Options) {
+pub fn serve(station_quota: attachments.Options) {
   system.private_file_modes()  // so that this machine's other users can't read what it saves
   host = settings.host("HOST") else "127.0.0.1"
   port = settings.port("PORT") else 8080

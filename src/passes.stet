@@ -2,6 +2,7 @@
 import codec
 import error
 import json { Json }
+import server/attachments
 import server/http { Request, SignedIn }
 import server/updates
 import server/verbs { Verbs }
@@ -15,6 +16,7 @@ pub fn add_routes(edit router: http.Router<Text>) {
   router.read("GET /passes", list)
   router.read("GET /passes/:id", show)
   router.read("GET /passes/:id/frames", list_frames)
+  router.stream("GET /passes/:id/capture", download)
   router.stream("GET /passes/:id/live", watch)
   router.read("GET /frames/:id/receptions", list_receptions)
 }
@@ -140,6 +142,12 @@ fn parse_frame_id(hex: Str) -> FrameId? {
   if bytes.size != id.size { return none }
   for at, byte in bytes { id[at] = byte }
   id
+}
+
+fn download(_: SignedIn<Text>, edit out: http.Stream, request: Request, id: Str) {
+  capture = database.read(request, state => error.found(state.passes.get(id)).upload.capture)
+  folder = database.upload_folder()
+  attachments.send(request, folder, capture, "application/octet-stream", "{id}.capture", edit out)
 }
 
 // Tells a page to read the pass again. Any pass of the same satellite may take one of its credits.

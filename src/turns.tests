@@ -10,11 +10,11 @@ import ./allowance { Allowance }
 import ./by_hand {
   correct_p, state_with_p, take_turn, take_turns_until_decoded, upload_of, withdraw_p,
 }
+import ./new_passes
 import ./recorder { long_capture, record, recording }
 import ./scenes { is_decoded, new_recorder, sign_up, upload, with_server }
 import ./state { Station }
 import ./stewards { Stewards }
-import ./uploads
 
 // Each turn decodes or withdraws this many of the longest frames.
 const frames_per_turn = 4
@@ -281,7 +281,7 @@ test "a pass whose turns fail doesn't stop its operator's others, and is finishe
       state.stations.put(1, Station { name: "Hilltop", operator: tx.user_id })
       for id in ["bad", "good"] {
         sent = id.repeat(window_bytes)
-        uploads.spend_allowance(edit state, upload_of(sent), tx.now)
+        new_passes.spend_allowance(edit state, upload_of(sent), tx.now)
         decoding.add_pass(edit state, edit tx, id, upload_of(sent), sent)
       }
     })

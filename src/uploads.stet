@@ -1,37 +1,22 @@
-// Recorders upload raw captures, and operators download them.
+// Recorders upload raw captures, which wait on disk until they've arrived whole.
 import error
 import file_changes
-import json { Json }
-import settings
 import sha256
 import server/attachments
 import server/http { Request, Response, SignedIn }
 import server/rules
-import server/slots
 import server/verbs { Verbs }
 import ./access
-import ./allowance { Allowance, Usage }
 import ./clock { Offset }
 import ./decoding
 import ./ledger { Satellite }
+import ./new_passes { cpu_to_save, max_capture_bytes }
 import ./state { database, State, Upload }
 import ./unfinished { Unfinished }
 import ./wrapping
 
-// That's over a quarter of an hour at 115,200 baud.
-const max_capture_bytes = 16 << 20
-
-// Enough to hash and save the largest capture.
-pub const cpu_to_save = 2s
-
 // More of an upload than this waits on disk for the rest to arrive.
 const max_held_bytes = 16 << 10
-
-// Captures are never deleted, so this has to last a busy station for years.
-pub const station_quota = attachments.Options {
-  max_bytes_per_owner: 64 << 30,
-  max_files_per_owner: 1_000_000,
-}
 
 pub fn add_routes(edit router: http.Router<Text>) {
   from_recorders = http.Options {
@@ -42,12 +27,10 @@ pub fn add_routes(edit router: http.Router<Text>) {
   }
 
   router.with(from_recorders, group => group.write_stream("POST /passes", receive))
-  router.stream("GET /passes/:id/capture", download)
 }
 
 // The offset has no default, since a forgotten one would silently misplace credits.
 data Details is http.Query { satellite: Satellite, clock_offset_us: Offset }
-pub data Receipt is Json { id: Text }
 
 fn receive(caller: SignedIn<Text>, edit out: http.Stream, request: Request, details: Details) {
   claim before save(by, given, _) { by == caller and given == details }
@@ -67,7 +50,7 @@ fn receive(caller: SignedIn<Text>, edit out: http.Stream, request: Request, deta
   reply = unfinished.counting(operator, most_bytes_in(request), () => {
     file_changes.spool_with(database.upload_folder().path, max_held_bytes, spool => {
       digest = spool_body(edit out, request, edit spool)
-      in_turn(spool.size, () => {
+      new_passes.with_memory_for(spool.size, () => {
         sent = read_back(edit spool, digest)
         wrapping.check_body(sent)
         save(caller, details, sent)
@@ -82,12 +65,6 @@ fn most_bytes_in(request: Request) -> Size {
   length = request.header("content-length") else return max_capture_bytes
   Size.of(length.to_int() else panic("the library refuses a malformed length"))
     else panic("the library refuses a length past `max_body`")
-}
-
-// Saving a capture takes several times its size in memory, so large ones take turns.
-pub inline fn in_turn<E>(capture_bytes: Size, work: fn() -> Response fails E) -> Response {
-  slots.run_when_free_by_size("uploads", capture_bytes, max_capture_bytes, forever, work)
-    else fail error.unavailable("the request was canceled")
 }
 
 // The chunks of the request's body that have arrived, in order.
@@ -168,16 +145,14 @@ fn save(caller: SignedIn<Text>, details: Details, sent: [u8]) -> Response {
       // A recorder that got no reply sends its capture again.
       if latest_match(state, upload) is some(earlier) { return (earlier, false) }
 
-      access.check_not_suspended(state, station)
-      spend_allowance(edit state, upload, tx.now)
-      check_quota(state, upload)
+      new_passes.admit(edit state, upload, tx.now)
       new_id = tx.new_id()
       decoding.add_pass(edit state, edit tx, new_id, upload, sent)
       (new_id, true)
     },
   )
 
-  http.json_of(if is_new { 202 } else { 200 }, Receipt { id })
+  new_passes.receipt(id, is_new)
 }
 
 // A pass is only added while all that match it are withdrawn, so one that isn't is the latest.
@@ -185,31 +160,4 @@ fn latest_match(state: State, upload: Upload) -> Text? {
   key = upload.fingerprint()
   if state.passes.find(it => it.fingerprint, key) is some((id, _)) { return id }
   state.passes.all_with_key(it => it.withdrawn, key).reversed().limit(1).keys().first()
-}
-
-// The library's own quota counts each file once, but a correction counts its capture again.
-pub fn check_quota(state: State, upload: Upload) {
-  quota = settings.Given<attachments.Options>.get()
-  stored = state.passes.sum_by(it => it.stored, upload.station)
-  if stored + upload.capture.blob.size > quota.max_bytes_per_owner {
-    fail error.forbidden("over_quota", code: "over_quota")
-  }
-
-  if state.passes.count_by(it => it.stored, upload.station) >= quota.max_files_per_owner {
-    fail error.new(507, "this station has too many captures", code: "too_many_files")
-  }
-}
-
-pub fn spend_allowance(edit state: State, upload: Upload, now: Moment) {
-  key = state.usage_key(upload.station, now)
-  used = state.usage.get(key) else Usage {}
-  allowed = settings.Given<Allowance>.get()
-  spent = allowed.add_pass(used, upload.capture.blob.size) else fail allowance.over_limit(now)
-  state.usage.put(key, spent)
-}
-
-fn download(_: SignedIn<Text>, edit out: http.Stream, request: Request, id: Str) {
-  capture = database.read(request, state => error.found(state.passes.get(id)).upload.capture)
-  folder = database.upload_folder()
-  attachments.send(request, folder, capture, "application/octet-stream", "{id}.capture", edit out)
 }
