@@ -1,10 +1,13 @@
 // Who may act for a station. Everything that's been decoded is pooled, so any operator may read it.
 import error
+import settings
 import server/api_keys
 import server/http { SignedIn }
 import server/members
+import server/saved_state { Tx }
 import ./credit { StationNumber }
 import ./state { State }
+import ./stewards { Stewards }
 
 // A station's keys belong to a "team" of server/api_keys that has this id.
 pub fn key_team(station: StationNumber) -> Text {
@@ -19,6 +22,13 @@ pub fn check_operates(state: State, member: Str, number: StationNumber) {
   if error.found(state.stations.get(number)).operator != member {
     fail error.forbidden("that's another operator's station", code: "not_your_station")
   }
+}
+
+pub inline fn is_steward(tx: Tx) -> Bool { settings.Given<Stewards>.get().ids.has(tx.user_id) }
+
+// The name that a withdrawal or a suspension shows as `by`.
+pub fn caller_name(tx: Tx) -> Text {
+  tx.members.get(tx.user_id)?.name else panic("no operator is ever removed")
 }
 
 pub fn not_your_pass() -> error.Error {

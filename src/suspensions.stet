@@ -1,14 +1,13 @@
 // A steward can suspend a station, which then gains no pass until a steward reinstates it.
 import error
 import json { Json }
-import settings
 import server/http { Request, Response, SignedIn }
 import server/saved_state { Tx }
 import server/verbs { Verbs }
+import ./access
 import ./credit { StationNumber }
 import ./state { database, Reason, State, Station, Suspension }
 import ./stations
-import ./stewards { Stewards }
 
 pub fn add_routes(edit router: http.Router<Text>) {
   router.write("POST /stations/:number/suspend", suspend)
@@ -26,8 +25,7 @@ fn suspend(
   asked: SuspensionRequest,
 ) -> Response {
   database.write(request, caller, (state, tx) => {
-    by = tx.members.get(tx.user_id)?.name else panic("no operator is ever removed")
-    suspension = Suspension { by, at: tx.now, reason: asked.reason }
+    suspension = Suspension { by: access.caller_name(tx), at: tx.now, reason: asked.reason }
     set_suspension(edit state, edit tx, error.found(StationNumber.of(number)), suspension)
   })
 }
@@ -56,7 +54,7 @@ fn set_suspension(
   claim identical(state, State { ..old state, stations: state.stations })
 
   var station = error.found(state.stations.get(number))
-  if not settings.Given<Stewards>.get().ids.has(tx.user_id) {
+  if not access.is_steward(tx) {
     fail error.forbidden("only a steward may do that", code: "not_a_steward")
   }
 

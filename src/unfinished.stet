@@ -6,6 +6,7 @@ must only panic explicitly
 
 import error
 
+// The claims below spell this out as 536_870_912, so that a slip here doesn't change them too.
 const max_bytes_per_operator = 512 << 20
 
 data Counted { operator: Text, bytes: Size }

@@ -2,7 +2,6 @@
 // each of its turns.
 import error
 import json { Json }
-import settings
 import server/http { Request, Response, SignedIn }
 import server/saved_state { Tx }
 import server/verbs { Verbs }
@@ -12,7 +11,6 @@ import ./clock { Stamp }
 import ./ledger { FrameId, Ledger }
 import ./passes
 import ./state { database, Pass, Reason, State, Upload, Withdrawal }
-import ./stewards { Stewards }
 import ./turns
 
 pub fn add_routes(edit router: http.Router<Text>) {
@@ -29,8 +27,9 @@ fn withdraw(
 ) -> Response {
   database.write(request, caller, (state, tx) => {
     pass = error.found(state.passes.get(id))
-    is_steward = settings.Given<Stewards>.get().ids.has(tx.user_id)
-    if not (is_steward or state.operates(tx.user_id, pass)) { fail access.not_your_pass() }
+    if not (access.is_steward(tx) or state.operates(tx.user_id, pass)) {
+      fail access.not_your_pass()
+    }
 
     status: u16 = if withdraw_once(edit state, edit tx, id, asked.reason) { 202 } else { 200 }
     http.json_of(status, passes.pass_view(state, id, error.found(state.passes.get(id))))
@@ -45,7 +44,7 @@ pub fn withdraw_once(edit state: State, edit tx: Tx, id: Str, reason: Reason) ->
 
   if state.is_withdrawn(id) { return false }
 
-  by = tx.members.get(tx.user_id)?.name else panic("no operator is ever removed")
+  by = access.caller_name(tx)
   withdraw_pass(edit state, edit tx, id, Withdrawal { by, at: tx.now, reason })
   true
 }
