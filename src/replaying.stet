@@ -20,7 +20,7 @@ pub fn add_correction(edit state: State, edit tx: Tx, id: Str, upload: Upload, c
 
   source_id = state.source_of(corrects)
   source = state.passes.get(source_id) else panic("no pass is ever removed")
-  if source.withdrawal is none or not upload.has_recording_of(source.upload) {
+  if source.withdrawal is none or not upload.differs_only_in_offset(source.upload) {
     panic("a correction goes back to a withdrawn upload of its capture")
   }
 

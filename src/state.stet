@@ -42,13 +42,14 @@ pub fn Upload.fingerprint(self) -> Fingerprint {
   (@station, @satellite, @clock_offset, @capture.sha256)
 }
 
-// A station, a satellite and a capture's SHA-256, whatever the offset.
+// A fingerprint without its offset. Two uploads of the same bytes have the same recording.
 pub type Recording = (StationNumber, Satellite, Text)
 
 pub fn Upload.recording(self) -> Recording { (@station, @satellite, @capture.sha256) }
 
-// They differ at most in their offsets.
-pub fn Upload.has_recording_of(self, other: Upload) -> Bool {
+// That's more than having the same recording, since they also share one stored file, as a
+// correction does with its source.
+pub fn Upload.differs_only_in_offset(self, other: Upload) -> Bool {
   self == (Upload { ..other, clock_offset: @clock_offset })
 }
 
@@ -212,10 +213,10 @@ pub fn State.usage_key(self, station: StationNumber, at: Moment) -> (Text, Day) 
 // source's transcript still to replay.
 fn State.takes_over_from_its_source(self, pass: Pass) -> Bool {
   pass.replay is some(replay)
-    and replay == (Replay { source: replay.source, records_done: 0 })
+    and replay == (Replay { source: replay.source })
     and @passes.get(replay.source) is some(source)
     and source.withdrawal is not none
-    and pass.upload.has_recording_of(source.upload)
+    and pass.upload.differs_only_in_offset(source.upload)
     and pass.decoded_bytes == source.decoded_bytes
 }
 
@@ -451,7 +452,7 @@ pub State is saved_state.Stored {
       passes.get(id) is some(original)
         and after.operates(tx.user_id, original)
         and original.withdrawal is not none
-        and pass.upload.has_recording_of(original.upload)
+        and pass.upload.differs_only_in_offset(original.upload)
     })
 
     corrections_kept =
