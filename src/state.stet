@@ -1,4 +1,6 @@
 // The stored data, and the rules that every change to it has to pass.
+part state_rules
+
 import settings
 import server/attachments
 import server/saved_state { Tx }
@@ -209,38 +211,8 @@ pub fn State.usage_key(self, station: StationNumber, at: Moment) -> (Text, Day) 
   (@stations.get(station)?.operator else "", allowance.day_of(at))
 }
 
-// A correction's windows start where those of its withdrawn source stopped, and it has all of the
-// source's transcript still to replay.
-fn State.takes_over_from_its_source(self, pass: Pass) -> Bool {
-  pass.replay is some(replay)
-    and replay == (Replay { source: replay.source })
-    and @passes.get(replay.source) is some(source)
-    and source.withdrawal is not none
-    and pass.upload.differs_only_in_offset(source.upload)
-    and pass.decoded_bytes == source.decoded_bytes
-}
-
-fn State.usage_follows_passes(self, before: State) -> Bool {
-  @passes.totals_match(
-    before.passes,
-    key: pass => @usage_key(pass.upload.station, pass.uploaded_at),
-    amount: _ => 1,
-    totals: @usage,
-    totals_before: before.usage,
-    total: used => used.passes,
-  )
-    and @passes.totals_match(
-      before.passes,
-      key: pass => @usage_key(pass.upload.station, pass.uploaded_at),
-      amount: pass => pass.upload.capture.blob.size,
-      totals: @usage,
-      totals_before: before.usage,
-      total: used => used.bytes,
-    )
-}
-
-// The same rule, for the prover: each row of `usage` has risen by as much as the passes that count
-// toward it.
+// `usage_follows_passes`, for the prover: each row of `usage` has risen by as much as the passes
+// that count toward it.
 pub spec fn State.counts_its_passes(self, before: State) -> Bool {
   every key: (Text, Day) {
     used = @usage.row(key) else Usage {}
@@ -354,192 +326,30 @@ pub State is saved_state.Stored {
   keeps_files = true
   keeps_jobs = true
 
-  // A `keeps_rule` is proved for every route and job, as well as checked at each change.
   fn rules(before: State, after: State, edit tx: Tx) {
-    // A new table won't compile until it's listed here.
-    State { stations, passes, ledger: _, turns: _, undecoded, transcripts, revisions: _, usage } =
-      after
+    // A new table won't compile until it's listed here, so give it its rules then.
+    State {
+      stations: _,
+      passes: _,
+      ledger: _,
+      turns: _,
+      undecoded: _,
+      transcripts: _,
+      revisions: _,
+      usage: _,
+    } = after
 
-    // These two let a withdrawn pass give up its own credits and receptions.
-    only_improves = after.ledger.credits_only_improve(before.ledger, id => after.is_withdrawn(id))
-    credits_kept = tx.keeps_rule("a credit moves only to a reception that beats it", only_improves)
-    proved require credits_kept
-
-    none_lost = after.ledger.receptions_only_improve(before.ledger, id => after.is_withdrawn(id))
-    receptions_kept = tx.keeps_rule("a pass keeps its earliest reception of a frame", none_lost)
-    proved require receptions_kept
-
-    adds_up = after.ledger.scores_count_credits(before.ledger)
-    scores_kept = tx.keeps_rule("a station's score is the number of its credits", adds_up)
-    proved require scores_kept
-
-    // This checks the receptions that changed, and `is_valid` covers all of them.
-    is_earliest = after.ledger.no_reception_beats_its_credit(before.ledger)
-    tx.guard_rule("no reception beats its frame's credit", is_earliest)
-
-    from_its_pass = after.ledger.receptions.all_changes(
-      before.ledger.receptions,
-      ((id, _), _, now) => {
-        heard = now else return true
-        heard.pass == id and passes.read(id, pass => pass.upload.station) == some(heard.station)
-      },
-    )
-
-    passes_kept =
-      tx.keeps_rule("a reception is from a saved pass, and that pass's station", from_its_pass)
-    proved require passes_kept
-
-    same_upload = passes.all_changes(before.passes, (_, was, now) => {
-      now is some(pass) and pass.upload == (was?.upload else pass.upload)
-    })
-
-    uploads_kept = tx.keeps_rule("a pass keeps what was uploaded", same_upload)
-    proved require uploads_kept
-
-    dated_when_saved = passes.all_changes(before.passes, (_, was, now) => {
-      now is some(pass) and pass.uploaded_at == (was?.uploaded_at else tx.now)
-    })
-
-    dates_kept = tx.keeps_rule("a pass keeps the time that it was saved", dated_when_saved)
-    proved require dates_kept
-
-    from_a_station = passes.all_new_values(
-      before.passes,
-      pass => pass.upload.station,
-      number => stations.has(number),
-    )
-    stations_kept = tx.keeps_rule("a pass is from a registered station", from_a_station)
-    proved require stations_kept
-
-    moves_forward = passes.all_changes(before.passes, (_, was, now) => match (was, now) {
-      (_, none) => false
-      (none, some(pass)) => pass.decoded_bytes == 0 or after.takes_over_from_its_source(pass)
-      (some(earlier), some(pass)) => pass.decoded_bytes >= earlier.decoded_bytes
-        and pass.damaged_records >= earlier.damaged_records
-    })
-
-    progress_kept =
-      tx.keeps_rule("a pass is decoded from its start, and never goes back", moves_forward)
-    proved require progress_kept
-
-    is_steward = settings.Given<Stewards>.get().ids.has(tx.user_id)
-    by_right = passes.all_changes(before.passes, (_, was, now) => {
-      now is some(pass)
-        and (pass.withdrawal == was?.withdrawal or after.operates(tx.user_id, pass) or is_steward)
-    })
-
-    rights_kept = tx.keeps_rule("only its operator or a steward withdraws a pass", by_right)
-    proved require rights_kept
-
-    is_final = passes.all_old_rows(before.passes, pass => pass.withdrawal is none)
-      and after.ledger.receptions.all_changes(before.ledger.receptions, ((id, _), _, now) => {
-        now is none or not after.is_withdrawn(id)
-      })
-
-    withdrawals_kept = tx.keeps_rule("a withdrawn pass stays as it is, and hears no more", is_final)
-    proved require withdrawals_kept
-
-    transcripts_kept = tx.keeps_rule(
-      "a transcript is only added to",
-      transcripts.all_old_rows(before.transcripts, _ => false),
-    )
-    proved require transcripts_kept
-
-    is_whole = passes.all_changes(before.passes, (_, was, now) => {
-      pass = now else return false
-      if was is some(earlier) { return pass.corrects == earlier.corrects }
-      id = pass.corrects else return true
-      passes.get(id) is some(original)
-        and after.operates(tx.user_id, original)
-        and original.withdrawal is not none
-        and pass.upload.differs_only_in_offset(original.upload)
-    })
-
-    corrections_kept =
-      tx.keeps_rule("a correction is its operator's copy of a withdrawn pass", is_whole)
-    proved require corrections_kept
-
-    // `corrections.save` proves this, and nothing else adds a correction.
-    stands_alone = passes.all_changes(before.passes, (_, was, now) => {
-      pass = now else return true
-      id = pass.corrects else return true
-      was is not none
-        or not before.is_withdrawn(id)
-        or passes.count_by(it => it.standing, pass.upload.recording()) <= 1
-    })
-
-    tx.guard_rule("a withdrawn pass's correction stands alone", stands_alone)
-
-    // These two are proved below, since they rest on rows that a change doesn't read.
-    can_go_on = passes.all_changes(before.passes, (id, _, now) => {
-      now is some(pass) and (pass.is_decoded() or undecoded.has((id, pass.decoded_bytes)))
-    })
-
-    tx.guard_rule("an unfinished pass has its next window", can_go_on)
-
-    stays_until_decoded = undecoded.all_changes(before.undecoded, ((id, start), was, now) => {
-      was is none or (now is none and passes.get(id) is some(pass) and pass.decoded_bytes > start)
-    })
-
-    tx.guard_rule("a window stays as it is until it's decoded", stays_until_decoded)
-
-    same_operator = stations.all_changes(before.stations, (_, was, now) => {
-      now is some(station) and station.operator == (was?.operator else tx.user_id)
-    })
-
-    operators_kept =
-      tx.keeps_rule("a station stays with the operator who registered it", same_operator)
-    proved require operators_kept
-
-    by_a_steward = stations.all_changes(before.stations, (_, was, now) => {
-      now?.suspension == was?.suspension or is_steward
-    })
-
-    stewards_kept = tx.keeps_rule("only a steward suspends or reinstates a station", by_a_steward)
-    proved require stewards_kept
-
-    first_stands = stations.all_changes(before.stations, (_, was, now) => {
-      was?.suspension is none or now?.suspension is none or now?.suspension == was?.suspension
-    })
-
-    suspensions_kept = tx.keeps_rule("a suspension stays as it is until it's ended", first_stands)
-    proved require suspensions_kept
-
-    none_added = passes.all_new_values(
-      before.passes,
-      pass => pass.upload.station,
-      number => not before.is_suspended(number) and not after.is_suspended(number),
-    )
-    pool_kept = tx.keeps_rule("no pass is added to a suspended station", none_added)
-    proved require pool_kept
-
-    within_limit = stations.all_new_values(
-      before.stations,
-      station => station.operator,
-      operator => stations.count_by(it => it.operator, operator) <= 100,
-    )
-    tx.guard_rule(
-      "an operator has at most 100 stations",
-      within_limit,
-      message: "You have too many stations.",
-    )
-
-    // Together, these keep the passes that an operator saves in a day within the allowance. The
-    // first is proved below, as `counts_its_passes`.
-    is_counted = after.usage_follows_passes(before)
-    tx.guard_rule("a pass counts toward its operator's day, and no other", is_counted)
-
-    allowed = settings.Given<Allowance>.get()
-    is_allowed = usage.all_changes(before.usage, (_, _, now) => {
-      now is some(used) and used.passes <= allowed.passes and used.bytes <= allowed.bytes
-    })
-
-    allowance_kept = tx.keeps_rule("an operator stays within the daily allowance", is_allowed)
-    proved require allowance_kept
+    // These are in state_rules.stet.
+    credit_rules(before, after, edit tx)
+    pass_rules(before, after, edit tx)
+    withdrawal_rules(before, after, edit tx)
+    correction_rules(before, after, edit tx)
+    window_rules(before, after, edit tx)
+    station_rules(before, after, edit tx)
+    allowance_rules(before, after, edit tx)
 
     if not tx.skips_proof {
-      proved require after.counts_its_passes(before)
-      proved require if before.is_valid() { after.is_valid() and can_go_on and stays_until_decoded }
+      proved require if before.is_valid() { after.is_valid() }
     }
   }
 }
