@@ -5,10 +5,11 @@
 // - C, with offset -5000: x@11600, y@12300, z@13500, w@14500.
 import json { Json }
 import web
+import ./support/saved_data { unpack }
 import ./support/steps {
   Receipt, check_credits, check_leaderboard, correct, decoded, frames_of, log_in, max_capture_bytes,
-  pass_ids, receptions_of, record, recorder_for, send_capture, suspend, unpack, upload,
-  with_steward, withdraw, withdrawn,
+  pass_ids, receptions_of, record, recorder_for, send_capture, suspend, upload, with_steward,
+  withdraw, withdrawn,
 }
 
 const older_data = embed "older_data/"

@@ -7,8 +7,9 @@
 // - Station 2 heard 10 to 29, with offset -9. Its correction to offset 5 has replayed 4 of them.
 // - Station 3 heard 30 to 39, with offset -1. The first of its two windows is decoded.
 import io
+import ./support/saved_data { unpack }
 import ./support/steps {
-  check_credits, check_leaderboard, decoded, kill, log_in, pass_ids, start, stop, unpack, withdrawn,
+  check_credits, check_leaderboard, decoded, kill, log_in, pass_ids, start, stop, withdrawn,
 }
 
 const older_work = embed "older_work/"

@@ -4,7 +4,6 @@ import exec
 import io
 import json { Json }
 import settings
-import system
 import tasks
 import web
 
@@ -45,13 +44,6 @@ pub fn stop(server: exec.Child) {
 }
 
 pub fn kill(server: exec.Child) { _ = exec.stop(server, :kill, 0s) }
-
-// Fills the server's data folder with a copy of one that an earlier build saved.
-pub fn unpack(saved: [(Str, [u8])]) {
-  io.make_folders("data/blobs")
-  io.make_folders("data/store")
-  for (name, bytes) in saved { io.save(system.any_path("data/{name}"), bytes) }
-}
 
 // Runs `scene` on a server where Sue has joined and is a steward, and passes it Sue. It then
 // removes the data, so the next server starts with none.
