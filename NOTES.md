@@ -16,8 +16,6 @@
 ## Other rules
 
 ### Passes and credits
-- A raw capture is the receiver's demodulated bytes, and not audio or I/Q samples.
-- A pass is one station's recording, so two stations under the same overflight have a pass each, and share frames.
 - A frame is unique by its satellite and its bytes. So a beacon that never changes is one frame, however many passes repeat it. A pass lists it once, at the earliest time that it heard it.
 - If one station hears a frame at the same time in two passes, the pass that decodes it first keeps the credit, even if the other is listed first among the frame's receptions.
 - Credits count as they're decoded, before their pass is finished.
