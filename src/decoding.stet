@@ -157,9 +157,7 @@ fn hear_all(edit state: State, found: [Heard]) {
   claim if (old state).is_valid() and are_from_saved_passes(old state, found) { state.is_valid() }
 
   spec before = state.ledger
-  spec stays_valid = state.is_valid() and are_from_saved_passes(state, found)
   for heard in found {
-    invariant if stays_valid { state.is_valid() }
     invariant only_adds(state.ledger, before, found)
 
     state.ledger.hear(heard.id, heard.bytes, heard.reception)
